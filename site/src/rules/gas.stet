@@ -1,0 +1,129 @@
+// Where the molecules are and which way they're going. How fast they go comes from the ledger, so
+// no rounding here can make or lose any energy.
+import math { tau }
+import random
+import vectors { vec2 }
+import ./airlock { Airlock, Side }
+import ./ledger { Ledger, MoleculeId, molecule_count }
+import ./vessel { Place }
+
+const diameter = 2 * vessel.molecule_radius
+
+pub type Vector = vectors.Vec2<F64>
+
+// `heading` has a length of 1.
+pub data Molecule { place: Place, heading: Vector }
+
+// `left_to_right` orders the molecules by x, so that each is only compared with its neighbors.
+pub type Gas { pub readonly molecules: List<Molecule>, left_to_right: List<MoleculeId> }
+  where molecules.size == molecule_count
+
+pub data Census { count: Int = 0, energy: Int = 0 }
+
+// Half of the molecules start in each room.
+pub fn Gas.new(seed: Int) -> Gas {
+  var rng = random.new(seed)
+  molecules = List.filled_by(molecule_count, id => {
+    scattered(if id % 2 == 0 { Side.left } else { Side.right }, edit rng)
+  })
+
+  Gas { molecules, left_to_right: List.filled_by(molecule_count, id => MoleculeId(id)) }
+}
+
+fn scattered(room: Side, edit rng: random.Rng) -> Molecule {
+  x = room.sign * rng.between(vessel.near_wall_x + diameter, vessel.far_wall_x - diameter)
+  y = rng.between(diameter - vessel.room_half_height, vessel.room_half_height - diameter)
+  angle = rng.float() * tau
+  Molecule { place: Place { x, y }, heading: vec2(angle.cos(), angle.sin()) }
+}
+
+// The speed of a nitrogen molecule that has this much energy, in meters a second. In the vessel, it
+// goes that many grains in a tick.
+pub fn speed_of(energy: Size) -> Int { (594 * energy).isqrt() }
+
+// ## Moving
+
+pub fn Gas.drift(edit self, ledger: Ledger, airlock: Airlock) {
+  for id, energy in ledger.molecules { @molecules[id].drift(speed_of(energy), airlock) }
+}
+
+fn Molecule.drift(edit self, speed: Int, airlock: Airlock) {
+  step = @heading * F64(speed)
+  if not @place.move_across(nearest_whole(step.x), airlock) { @heading.x = -@heading.x }
+  if not @place.move_down(nearest_whole(step.y)) { @heading.y = -@heading.y }
+}
+
+// Bounces each pair of molecules that has met.
+pub fn Gas.collide(edit self, edit ledger: Ledger) {
+  claim ledger.weight == old ledger.weight and ledger.waste == old ledger.waste
+
+  for (first, second) in @touching_pairs() { @bounce(first, second, edit ledger) }
+}
+
+// Molecules in different zones never touch, so no heat leaks through a door.
+fn Gas.touching_pairs(edit self) -> List<(MoleculeId, MoleculeId)> {
+  @left_to_right.sort_by(id => @molecules[id].place.x)
+
+  var pairs = List<(MoleculeId, MoleculeId)>()
+  for rank, first in @left_to_right {
+    here = @molecules[first].place
+    for second in @left_to_right[rank + 1..] {
+      there = @molecules[second].place
+      if there.x - here.x >= diameter { break }
+      is_touching = offset(here, there).length() < F64(diameter)
+      if is_touching and here.zone() == there.zone() { pairs.push((first, second)) }
+    }
+  }
+
+  pairs
+}
+
+// Two equal balls swap the parts of their velocities that lie along the line between them.
+fn Gas.bounce(edit self, first: MoleculeId, second: MoleculeId, edit ledger: Ledger) {
+  line = offset(@molecules[first].place, @molecules[second].place).normalize_or_zero()
+  (first_velocity, second_velocity) = (@velocity(first, ledger), @velocity(second, ledger))
+  (first_part, second_part) = (first_velocity.dot(line), second_velocity.dot(line))
+  if first_part <= second_part { return }
+
+  kick = line * (first_part - second_part)
+  @molecules[first].turn_to(first_velocity - kick)
+  @molecules[second].turn_to(second_velocity + kick)
+
+  passed_on = nearest_whole(first_part * first_part - second_part * second_part)
+  if passed_on >= 0 {
+    ledger.transfer(first, second, passed_on)
+  } else {
+    ledger.transfer(second, first, -passed_on)
+  }
+}
+
+// In these units, a velocity's square is the molecule's energy.
+fn Gas.velocity(self, id: MoleculeId, ledger: Ledger) -> Vector {
+  @molecules[id].heading * F64(ledger.molecules[id]).sqrt()
+}
+
+fn Molecule.turn_to(edit self, direction: Vector) { @heading = direction.normalize() else @heading }
+
+fn offset(from: Place, to: Place) -> Vector { vec2(F64(to.x - from.x), F64(to.y - from.y)) }
+
+fn nearest_whole(number: F64) -> Int { number.round().to_int_clamped() }
+
+// ## Counting
+
+// The molecules that are in a room.
+pub fn Gas.inside(self, room: Side) -> List<MoleculeId> {
+  var found = List<MoleculeId>()
+  for id, molecule in @molecules {
+    if molecule.place.zone() == :room(room) { found.push(id) }
+  }
+
+  found
+}
+
+pub fn Gas.census(self, room: Side, ledger: Ledger) -> Census {
+  ids = @inside(room)
+  Census { count: ids.size, energy: ids.sum(id => ledger.molecules[id]) }
+}
+
+// An empty room counts as 0.
+pub fn Census.kelvin(self) -> Int { @energy / max(@count, 1) }

@@ -1,0 +1,69 @@
+fn run(edit gas: Gas, edit ledger: Ledger, airlock: Airlock, ticks: Int) {
+  for _ in 0..ticks {
+    gas.drift(ledger, airlock)
+    gas.collide(edit ledger)
+  }
+}
+
+// Puts molecules 0 and 1 in the passage, with 0 going right and 1 on its right.
+fn with_pair(x: Int, second_heading: Vector) -> Gas {
+  var gas = Gas(1)
+  gas.molecules[0] = Molecule { place: Place { x, y: 0 }, heading: vec2(1.0, 0.0) }
+  gas.molecules[1] = Molecule { place: Place { x: x + 1_500, y: 0 }, heading: second_heading }
+  gas
+}
+
+expect speed_of(300) == 422
+
+test "a molecule that hits another squarely on its side hands over all its energy" {
+  var gas = with_pair(0, vec2(0.0, 1.0)), ledger = Ledger()
+  gas.collide(edit ledger)
+  expect ledger.molecules[..2] == [0, 600]
+  expect (gas.molecules[1].heading - vec2(0.7071, 0.7071)).length() < 0.001
+}
+
+test "equal molecules that meet head on both turn back, and only once" {
+  var gas = with_pair(0, vec2(-1.0, 0.0)), ledger = Ledger()
+  for _ in 0..2 { gas.collide(edit ledger) }
+  expect ledger.molecules[..2] == [300, 300]
+  expect gas.molecules[..2].map(molecule => molecule.heading.x.round_to(9)) == [-1.0, 1.0]
+}
+
+test "molecules don't collide through a door" {
+  var gas = with_pair(vessel.door_x - 700, vec2(0.0, 1.0)), ledger = Ledger()
+  gas.collide(edit ledger)
+  expect ledger.molecules[..2] == [300, 300]
+}
+
+test "the sweep finds the same pairs as comparing every molecule with every other" {
+  var gas = Gas(each(0..5)), expected = List<(Int, Int)>()
+  for first, a in gas.molecules {
+    for second, b in gas.molecules {
+      (dx, dy) = (a.place.x - b.place.x, a.place.y - b.place.y)
+      if first < second and dx * dx + dy * dy < 1_800 * 1_800 { expected.push((first, second)) }
+    }
+  }
+
+  expect not expected.is_empty()
+  expect gas.touching_pairs().map(((a, b)) => (Int(min(a, b)), Int(max(a, b)))).sorted() == expected
+}
+
+test "behind shut doors, each room keeps its molecules and its heat" {
+  var gas = Gas(2), ledger = Ledger()
+  run(edit gas, edit ledger, Airlock(), 600)
+  for room in Side.all {
+    expect gas.census(room, ledger) == Census { count: 70, energy: 21_000 }
+  }
+}
+
+// Boltzmann's law puts 1 - 1/e of them, or 63%, below the mean.
+test "collisions spread the energies as they do in a real gas" {
+  var gas = Gas(3), ledger = Ledger(), below_mean = 0
+  run(edit gas, edit ledger, Airlock(), 200)
+  for _ in 0..50 {
+    run(edit gas, edit ledger, Airlock(), 30)
+    below_mean += ledger.molecules.count(energy => energy < 300)
+  }
+
+  expect 60 <= below_mean * 100 / (50 * molecule_count) <= 66
+}
