@@ -27,6 +27,12 @@ pub fn Gas.new(seed: Int) -> Gas {
     scattered(if id % 2 == 0 { Side.left } else { Side.right }, edit rng)
   })
 
+  Gas.of(molecules)
+}
+
+pub fn Gas.of(take molecules: List<Molecule>) -> Gas {
+  require molecules.size == molecule_count
+
   Gas { molecules, left_to_right: List.filled_by(molecule_count, id => MoleculeId(id)) }
 }
 
@@ -40,6 +46,10 @@ fn scattered(room: Side, edit rng: random.Rng) -> Molecule {
 // The speed of a nitrogen molecule that has this much energy, in meters a second. In the vessel, it
 // goes that many grains in a tick.
 pub fn speed_of(energy: Size) -> Int { (594 * energy).isqrt() }
+
+pub fn Molecule.direction(self) -> Side {
+  if @heading.x < 0.0 { :left } else { :right }
+}
 
 // ## Moving
 

@@ -1,0 +1,146 @@
+// The automatic keeper. It measures molecules that come into the passage, and opens the doors for
+// those that it remembers admitting.
+import ./airlock { Side }
+import ./gas { Gas, Molecule, speed_of }
+import ./ledger { Ledger, MoleculeId }
+import ./memory { Memory, Reading, Verdict }
+import ./vessel { Zone }
+
+const ticks_to_clear_a_slot = 3
+
+// The keeper starts to open a door this many ticks before the molecule would hit it.
+const lead_ticks = 3
+
+// What the keeper has been told to do. The speeds are in meters a second.
+pub data Policy { slow_below: Int = 360, fast_above: Int = 520, clears_when_full: Bool = true }
+
+// A door that the keeper wants open, and the molecule that it's for.
+pub data Call { door: Side, molecule: MoleculeId }
+
+// While the memory is being cleared, `next_clearing` counts the ticks until the next slot's turn.
+pub type Keeper { pub readonly memory: Memory, next_clearing: Int? = none }
+
+pub fn Keeper.new() -> Keeper { Keeper { memory: Memory() } }
+
+// ## Measuring
+
+// Measures one molecule that's new to the passage, if there's a slot to write it in.
+pub fn Keeper.watch(edit self, gas: Gas, ledger: Ledger, policy: Policy) {
+  claim @memory.cleared == old @memory.cleared
+
+  // The memory only gains a true reading of a molecule that's in the passage.
+  claim if @memory.readings != old @memory.readings {
+    @memory.readings.last() is some(new)
+      and @memory.readings == old @memory.readings + [new]
+      and new.speed == speed_of(ledger.molecules[new.molecule])
+      and gas.molecules[new.molecule].place.is_in_passage()
+  }
+
+  if @memory.is_full() or @is_clearing() { return }
+  id = @newcomer(gas) else return
+  molecule = gas.molecules[id]
+  speed = speed_of(ledger.molecules[id])
+  verdict = judge(molecule.place.zone(), speed, molecule.direction(), policy)
+  @memory.record(Reading { molecule: id, speed, verdict })
+}
+
+fn Keeper.newcomer(self, gas: Gas) -> MoleculeId? {
+  for id, molecule in gas.molecules {
+    if molecule.place.is_in_passage() and not @memory.knows(id) { return id }
+  }
+
+  none
+}
+
+// Fast molecules belong on the right, and slow ones on the left. One that has slipped into the
+// chamber behind another has to be let out somewhere, even if it's neither.
+fn judge(zone: Zone, speed: Int, direction: Side, policy: Policy) -> Verdict {
+  (is_slow, is_fast) = (speed < policy.slow_below, speed > policy.fast_above)
+  match zone {
+    :room(:left) if is_fast and direction == :right => :admit(:right)
+    :room(:right) if is_slow and direction == :left => :admit(:left)
+    :room(_) => :refuse
+    :chamber if is_fast => :admit(:right)
+    :chamber if is_slow => :admit(:left)
+    :chamber => :admit(direction)
+  }
+}
+
+// A reading expires when its molecule leaves the passage, or gets in after being refused.
+pub fn Keeper.expire_readings(edit self, gas: Gas) {
+  claim @memory.measured == old @memory.measured and @memory.cleared == old @memory.cleared
+
+  for position in 0..@memory.readings.size {
+    reading = @memory.readings[position]
+    place = gas.molecules[reading.molecule].place
+    has_slipped_in = reading.verdict == :refuse and place.zone() == :chamber
+    if has_slipped_in or not place.is_in_passage() { @memory.expire(position) }
+  }
+}
+
+// ## Working the doors
+
+// If several molecules need a door, the one that was measured first is served.
+pub fn Keeper.call(self, gas: Gas) -> Call? {
+  // The keeper acts only for a molecule that it has measured and admitted, and still remembers.
+  claim if result is some(call) { has_admitted(@memory, call.molecule) }
+
+  reading = try @memory.readings.first_where(reading => door_for(reading, gas) is not none)
+  Call { door: try door_for(reading, gas), molecule: reading.molecule }
+}
+
+pub spec fn has_admitted(memory: Memory, molecule: MoleculeId) -> Bool {
+  any reading in memory.readings {
+    reading.molecule == molecule and reading.is_current and reading.verdict != :refuse
+  }
+}
+
+// Whatever the unmeasured molecules are doing, it makes no difference to the doors.
+pub proof fn ignores_the_unmeasured(keeper: Keeper, one: Gas, other: Gas) {
+  require every reading in keeper.memory.readings {
+    identical(one.molecules[reading.molecule], other.molecules[reading.molecule])
+  }
+
+  claim keeper.call(one) == keeper.call(other)
+}
+
+// The door that an admitted molecule is about to reach, on its way to its new room.
+fn door_for(reading: Reading, gas: Gas) -> Side? {
+  :admit(destination) = reading.verdict else return none
+  molecule = gas.molecules[reading.molecule]
+  if not reading.is_current or molecule.direction() != destination { return none }
+
+  door = match molecule.place.zone() {
+    :chamber => destination
+    :room(side) if side != destination => side
+    :room(_) => return none
+  }
+
+  gap = molecule.place.distance_to(door) - vessel.door_reach
+  if gap / lead_ticks <= reading.speed { door } else { none }
+}
+
+// ## Forgetting
+
+pub fn Keeper.is_clearing(self) -> Bool { @next_clearing is not none }
+
+pub fn Keeper.start_clearing(edit self) { @next_clearing = @next_clearing else 0 }
+
+// Goes on clearing the memory a slot at a time, until it's empty or the weight can't pay.
+pub fn Keeper.go_on_clearing(edit self, edit ledger: Ledger) {
+  claim @memory.measured == old @memory.measured
+
+  // Each slot that's cleared is paid for, and nothing else is.
+  spec price = old ledger.clearing_price()
+  claim ledger.weight == old ledger.weight - (@memory.cleared - old @memory.cleared) * price
+  claim ledger.weight + ledger.waste == old ledger.weight + old ledger.waste
+
+  wait = @next_clearing else return
+  if wait > 0 {
+    @next_clearing = wait - 1
+  } else if @memory.clear_oldest(edit ledger) {
+    @next_clearing = ticks_to_clear_a_slot - 1
+  } else {
+    @next_clearing = none
+  }
+}
