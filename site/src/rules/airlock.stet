@@ -6,6 +6,10 @@ pub table Side | sign: Int {
   right        | 1
 }
 
+pub fn Side.opposite(self) -> Side {
+  if self == :left { :right } else { :left }
+}
+
 // A door takes this many ticks to slide all the way.
 pub const wide_open = 4
 

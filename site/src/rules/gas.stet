@@ -18,8 +18,6 @@ pub data Molecule { place: Place, heading: Vector }
 pub type Gas { pub readonly molecules: List<Molecule>, left_to_right: List<MoleculeId> }
   where molecules.size == molecule_count
 
-pub data Census { count: Int = 0, energy: Int = 0 }
-
 // Half of the molecules start in each room.
 pub fn Gas.new(seed: Int) -> Gas {
   var rng = random.new(seed)
@@ -80,7 +78,7 @@ fn Gas.touching_pairs(edit self) -> List<(MoleculeId, MoleculeId)> {
     for second in @left_to_right[rank + 1..] {
       there = @molecules[second].place
       if there.x - here.x >= diameter { break }
-      is_touching = offset(here, there).length() < F64(diameter)
+      is_touching = offset(here, there).length_squared() < F64(diameter * diameter)
       if is_touching and here.zone() == there.zone() { pairs.push((first, second)) }
     }
   }
@@ -130,10 +128,14 @@ pub fn Gas.inside(self, room: Side) -> List<MoleculeId> {
   found
 }
 
-pub fn Gas.census(self, room: Side, ledger: Ledger) -> Census {
-  ids = @inside(room)
-  Census { count: ids.size, energy: ids.sum(id => ledger.molecules[id]) }
-}
+// A room's temperature is the mean energy of its molecules. An empty room counts as 0.
+pub fn Gas.kelvin(self, room: Side, ledger: Ledger) -> Int {
+  var count = 0, energy = 0
+  for id, molecule in @molecules {
+    if molecule.place.zone() != :room(room) { continue }
+    count += 1
+    energy += ledger.molecules[id]
+  }
 
-// An empty room counts as 0.
-pub fn Census.kelvin(self) -> Int { @energy / max(@count, 1) }
+  energy / max(count, 1)
+}

@@ -18,21 +18,21 @@ expect speed_of(300) == 422
 test "a molecule that hits another squarely on its side hands over all its energy" {
   var gas = with_pair(0, vec2(0.0, 1.0)), ledger = Ledger()
   gas.collide(edit ledger)
-  expect ledger.molecules[..2] == [0, 600]
+  expect ledger.molecules[..2] == [0, 596]
   expect (gas.molecules[1].heading - vec2(0.7071, 0.7071)).length() < 0.001
 }
 
 test "equal molecules that meet head on both turn back, and only once" {
   var gas = with_pair(0, vec2(-1.0, 0.0)), ledger = Ledger()
   for _ in 0..2 { gas.collide(edit ledger) }
-  expect ledger.molecules[..2] == [300, 300]
+  expect ledger.molecules[..2] == [298, 298]
   expect gas.molecules[..2].map(molecule => molecule.heading.x.round_to(9)) == [-1.0, 1.0]
 }
 
 test "molecules don't collide through a door" {
   var gas = with_pair(vessel.door_x - 700, vec2(0.0, 1.0)), ledger = Ledger()
   gas.collide(edit ledger)
-  expect ledger.molecules[..2] == [300, 300]
+  expect ledger.molecules[..2] == [298, 298]
 }
 
 test "the sweep finds the same pairs as comparing every molecule with every other" {
@@ -52,7 +52,7 @@ test "behind shut doors, each room keeps its molecules and its heat" {
   var gas = Gas(2), ledger = Ledger()
   run(edit gas, edit ledger, Airlock(), 600)
   for room in Side.all {
-    expect gas.census(room, ledger) == Census { count: 70, energy: 21_000 }
+    expect (gas.inside(room).size, gas.kelvin(room, ledger)) == (70, 298)
   }
 }
 
@@ -62,7 +62,7 @@ test "collisions spread the energies as they do in a real gas" {
   run(edit gas, edit ledger, Airlock(), 200)
   for _ in 0..50 {
     run(edit gas, edit ledger, Airlock(), 30)
-    below_mean += ledger.molecules.count(energy => energy < 300)
+    below_mean += ledger.molecules.count(energy => energy < 298)
   }
 
   expect 60 <= below_mean * 100 / (50 * molecule_count) <= 66

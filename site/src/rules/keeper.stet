@@ -12,7 +12,7 @@ const ticks_to_clear_a_slot = 3
 const lead_ticks = 3
 
 // What the keeper has been told to do. The speeds are in meters a second.
-pub data Policy { slow_below: Int = 360, fast_above: Int = 520, clears_when_full: Bool = true }
+pub data Policy { slow_below: Int = 380, fast_above: Int = 540, clears_when_full: Bool = true }
 
 // A door that the keeper wants open, and the molecule that it's for.
 pub data Call { door: Side, molecule: MoleculeId }

@@ -1,6 +1,6 @@
 import vectors { vec2 }
 
-// Under this policy, a molecule of a new ledger is fast, at 422 meters a second.
+// Under this policy, a molecule of a new ledger is fast, at 420 meters a second.
 const lenient = Policy { slow_below: 100, fast_above: 400 }
 
 // A gas whose first molecules are on the passage's center line, going right.
@@ -47,7 +47,7 @@ test "a stowaway is sorted if it can be, and otherwise sent on its way" {
 test "a molecule is measured once on each visit" {
   gas = arriving_at([-11_000])
   var keeper = after_watching(gas, lenient)
-  expect keeper.memory.readings == [Reading { molecule: 0, speed: 422, verdict: :admit(:right) }]
+  expect keeper.memory.readings == [Reading { molecule: 0, speed: 420, verdict: :admit(:right) }]
 
   keeper.expire_readings(arriving_at([-13_000]))
   keeper.watch(gas, Ledger(), lenient)
@@ -74,7 +74,6 @@ test "no door opens for a molecule that's unmeasured, refused or forgotten" {
 
   var keeper = after_watching(gas, lenient), ledger = Ledger()
   expect keeper.call(gas) == Call { door: :left, molecule: 0 }
-  ledger.lift(99, 300)
   clear(edit keeper, edit ledger)
   expect keeper.call(gas) is none
 }
@@ -86,8 +85,9 @@ test "a full memory takes no more measurements" {
 
 test "clearing goes from the oldest slot, and stops when the weight can't pay" {
   var keeper = after_watching(arriving_at(List.filled(5, -11_000)), lenient), ledger = Ledger()
+  while ledger.pay_for_clearing() {}
   ledger.lift(99, 10)
   clear(edit keeper, edit ledger)
   expect keeper.memory.readings.map(reading => Int(reading.molecule)) == [3, 4]
-  expect (ledger.weight, ledger.waste) == (1, 9)
+  expect (ledger.weight, ledger.waste) == (1, 280 + 9)
 }

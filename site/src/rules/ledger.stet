@@ -5,21 +5,26 @@
 // a room's molecules the same number as its temperature.
 
 pub const molecule_count = 140
-pub const starting_kelvin = 300
+pub const starting_kelvin = 298
 pub const total_energy = 42_000
 
+// The weight starts a little off the ground, or the keeper could fill its memory before it had
+// earned enough to clear it.
+pub const starting_lift = 280
+
 // The weight holds this much when it touches the bell, and can go no higher.
-pub const full_lift = 6_000
+pub const full_lift = 3_000
 
 // Waste heat goes into a flask that starts very cold, and warms as it fills.
-const empty_flask_kelvin = 4
-const waste_per_kelvin = 100
+const empty_flask_kelvin = 2
+const waste_per_kelvin = 250
+pub const full_flask = 3_000
 
 pub type MoleculeId = Int where 0 <= it < molecule_count
 
 pub type Ledger {
   pub readonly molecules: List<Size>,
-  pub readonly weight: Size = 0,
+  pub readonly weight: Size = starting_lift,
   pub readonly waste: Size = 0,
 } where molecules.size == molecule_count
   claim @molecules.sum() + @weight + @waste == total_energy

@@ -1,0 +1,84 @@
+// The heat engine. At each stroke, its piston takes heat from a molecule in the hotter room, turns
+// Carnot's share of that into work, and gives the rest to a molecule in the colder room.
+import ./airlock { Side }
+import ./gas { Gas }
+import ./ledger { Ledger, MoleculeId, full_lift }
+import ./vessel
+
+// The engine touches each room by a copper plate, this far down its inner wall.
+pub const plate_y = 14_000
+
+// The crank turns this many notches for each stroke, and makes two strokes in a turn.
+pub const notches_per_stroke = 100_000
+
+pub type Throttle = Int where 0 <= it <= 100
+
+pub data Stroke { giver: MoleculeId, taker: MoleculeId }
+
+// `crank` counts all the notches that it has turned.
+pub type Engine { pub readonly crank: Int = 0 }
+
+pub fn Engine.new() -> Engine { Engine {} }
+
+// Runs for a tick. It works whichever room is the hot one, and goes faster the more they differ.
+pub fn Engine.turn(edit self, gas: Gas, edit ledger: Ledger, throttle: Throttle) -> Stroke? {
+  // No work comes from two rooms at one temperature.
+  claim if gas.kelvin(:left, old ledger) == gas.kelvin(:right, old ledger) {
+    identical(ledger, old ledger)
+  }
+
+  claim ledger.weight >= old ledger.weight and ledger.waste == old ledger.waste
+
+  (left, right) = (gas.kelvin(:left, ledger), gas.kelvin(:right, ledger))
+  (hot, cold) = (max(left, right), min(left, right))
+  if not (0 < cold < hot) { return none }
+
+  strokes_before = @crank / notches_per_stroke
+  @crank += crank_speed(hot, cold, throttle)
+  if @crank / notches_per_stroke == strokes_before { return none }
+
+  hot_room = if left > right { Side.left } else { Side.right }
+  stroke = Stroke {
+    giver: try nearest_to_plate(gas, hot_room),
+    taker: try nearest_to_plate(gas, hot_room.opposite()),
+  }
+
+  stroke.move_heat(edit ledger, hot, cold)
+  stroke
+}
+
+fn nearest_to_plate(gas: Gas, room: Side) -> MoleculeId? {
+  gas.inside(room).min_by(id => {
+    place = gas.molecules[id].place
+    (place.x.abs() - vessel.near_wall_x).abs() + (place.y - plate_y).abs()
+  })
+}
+
+// The engine barely moves on a small difference, which leaves the keeper time to build a large one.
+fn crank_speed(hot: Int, cold: Int, throttle: Throttle) -> Int {
+  throttle * (100 + efficiency_percent(hot, cold).pow(2)) / 60
+}
+
+// The share of the heat that an engine between these two temperatures can turn into work.
+pub fn efficiency_percent(one: Int, other: Int) -> Int {
+  100 * (one - other).abs() / max(max(one, other), 1)
+}
+
+// The giver loses a third of its energy.
+fn Stroke.move_heat(self, edit ledger: Ledger, hot: Int, cold: Int) {
+  proved require 0 <= cold < hot
+  spec taken = old ledger.molecules[@giver] / 3
+  claim ledger.weight == min(old ledger.weight + taken * (hot - cold) / hot, full_lift)
+  claim ledger.waste == old ledger.waste
+  claim if @giver != @taker {
+    ledger.molecules[@giver] == old ledger.molecules[@giver] - taken
+  }
+
+  // The engine never beats Carnot's limit.
+  claim 0 <= (ledger.weight - old ledger.weight) * hot <= taken * (hot - cold)
+
+  heat = ledger.molecules[@giver] / 3
+  work = min(heat * (hot - cold) / hot, full_lift - ledger.weight)
+  ledger.lift(@giver, work)
+  ledger.transfer(@giver, @taker, heat - work)
+}

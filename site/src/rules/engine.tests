@@ -1,0 +1,45 @@
+// A new gas has its even molecules on the left. This leaves one room at 447 K, and one at 149 K.
+fn with_hot_room(room: Side) -> Ledger {
+  var ledger = Ledger()
+  for left in 0..140 by 2 {
+    match room {
+      :left => ledger.transfer(left + 1, left, 149)
+      :right => ledger.transfer(left, left + 1, 149)
+    }
+  }
+
+  ledger
+}
+
+fn first_stroke(gas: Gas, edit ledger: Ledger, throttle: Throttle) -> Stroke? {
+  var engine = Engine()
+  for _ in 0..600 {
+    if engine.turn(gas, edit ledger, throttle) is some(stroke) { return stroke }
+  }
+
+  none
+}
+
+test "between 447 K and 149 K, two thirds of the heat lifts the weight" {
+  (gas, hot_room) = (Gas(1), each(Side.left, Side.right))
+  var ledger = with_hot_room(hot_room)
+  stroke = first_stroke(gas, edit ledger, 50) else panic("the engine didn't run")
+  expect gas.molecules[stroke.giver].place.zone() == :room(hot_room)
+  expect ledger.molecules[stroke.giver] == 447 - 149
+  expect ledger.molecules[stroke.taker] == 149 + 50
+  expect ledger.weight == 280 + 99
+}
+
+test "the engine stands still with its throttle shut" {
+  var ledger = with_hot_room(:right)
+  expect first_stroke(Gas(1), edit ledger, 0) is none
+}
+
+test "an empty room can't take the engine's heat" {
+  crowded = Gas.of(List.filled(140, Gas(1).molecules[0]))
+  var ledger = Ledger()
+  expect first_stroke(crowded, edit ledger, 100) is none
+}
+
+expect efficiency_percent(100, 400) == 75
+expect efficiency_percent(0, 0) == 0

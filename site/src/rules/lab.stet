@@ -1,0 +1,92 @@
+// One run of the experiment: all the parts of the apparatus, and the order that they move in.
+import ./airlock { Airlock, Side }
+import ./engine { Engine, Stroke, Throttle }
+import ./gas { Gas }
+import ./keeper { Keeper, Policy, has_admitted }
+import ./ledger { Ledger, full_flask, full_lift }
+
+pub const ticks_per_second = 60
+
+// The molecules all start at one speed, and this is long enough for collisions to spread them out.
+const settling_ticks = 120
+
+// Who works the doors. The student can hold one of them open.
+pub type Operator = keeper | student(holding: Side?)
+
+pub data Controls {
+  operator: Operator = :keeper,
+  policy: Policy = Policy {},
+  throttle: Throttle = 50,
+}
+
+// A run is a race between the weight and the waste.
+pub type Outcome = rang_the_bell | filled_the_flask
+
+// `stroke` is the one that the engine made in the latest tick, and `ticks` stops when the run ends.
+pub type Lab {
+  pub readonly ledger: Ledger,
+  pub readonly gas: Gas,
+  pub readonly airlock: Airlock,
+  pub readonly keeper: Keeper,
+  pub readonly engine: Engine,
+  pub readonly stroke: Stroke? = none,
+  pub readonly ticks: Int = 0,
+}
+  // Every slot that has been cleared in this run has left some heat in the flask.
+  claim @ledger.waste >= @keeper.memory.cleared
+
+pub fn Lab.new(seed: Int) -> Lab {
+  var gas = Gas(seed), ledger = Ledger()
+  for _ in 0..settling_ticks {
+    gas.drift(ledger, Airlock())
+    gas.collide(edit ledger)
+  }
+
+  Lab { ledger, gas, airlock: Airlock(), keeper: Keeper(), engine: Engine() }
+}
+
+pub fn Lab.outcome(self) -> Outcome? {
+  if @ledger.weight == full_lift { return :rang_the_bell }
+  if @ledger.waste >= full_flask { :filled_the_flask } else { none }
+}
+
+pub fn Lab.kelvin(self, room: Side) -> Int { @gas.kelvin(room, @ledger) }
+
+pub fn Lab.tick(edit self, controls: Controls) {
+  // While the keeper is on duty, a door only opens for a molecule that it has measured.
+  claim every door: Side {
+    if controls.operator == :keeper and @airlock.opening(door) > (old @airlock).opening(door) {
+      @keeper.call(@gas) is some(call)
+        and call.door == door
+        and has_admitted(@keeper.memory, call.molecule)
+    }
+  }
+
+  // Once a run is over, its result stands.
+  claim if (old self).outcome() is not none {
+    @ledger.weight == old @ledger.weight and @ledger.waste == old @ledger.waste
+  }
+
+  @gas.drift(@ledger, @airlock)
+  @gas.collide(edit @ledger)
+  @keeper.expire_readings(@gas)
+  @stroke = none
+  if @outcome() is none { @work(controls) }
+  @airlock.slide_toward(match controls.operator {
+    :keeper => @keeper.call(@gas)?.door
+    :student(holding) => holding
+  })
+}
+
+fn Lab.work(edit self, controls: Controls) {
+  @ticks += 1
+  if controls.operator == :keeper {
+    @keeper.watch(@gas, @ledger, controls.policy)
+    if controls.policy.clears_when_full and @keeper.memory.is_full() { @keeper.start_clearing() }
+  }
+
+  @keeper.go_on_clearing(edit @ledger)
+  @stroke = @engine.turn(@gas, edit @ledger, controls.throttle)
+}
+
+pub fn Lab.clear_memory(edit self) { @keeper.start_clearing() }

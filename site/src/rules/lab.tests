@@ -1,0 +1,79 @@
+const by_hand = Controls { operator: :student(none) }
+
+type Speed = Int where 0 <= it <= 1_000
+type Move = operate(Operator) | admit(slow: Speed, fast: Speed) | throttle(Throttle) | clear
+
+fn Lab.run(edit self, seconds: Int, controls: Controls) {
+  for _ in 0..seconds * ticks_per_second {
+    if @outcome() is none { @tick(controls) }
+  }
+}
+
+test "left to itself, the keeper heats the right room, cools the left, and rings the bell" {
+  set_time_limit(120s)
+  var lab = Lab(each(1..=6))
+  lab.run(240, Controls {})
+  expect lab.outcome() == Outcome.rang_the_bell
+  expect lab.kelvin(:left) < 250 and lab.kelvin(:right) > 300
+  expect lab.ledger.waste > 300
+}
+
+test "a keeper who refuses nearly everything wastes more than it earns" {
+  set_time_limit(120s)
+  var lab = Lab(1)
+  lab.run(400, Controls { policy: Policy { slow_below: 200, fast_above: 720 } })
+  expect lab.outcome() == Outcome.filled_the_flask
+}
+
+test "a keeper whose memory isn't cleared stops opening doors, until it is" {
+  frugal = Controls { policy: Policy { clears_when_full: false } }
+  var lab = Lab(1)
+  lab.run(30, frugal)
+  for _ in 0..600 {
+    lab.tick(frugal)
+    expect lab.airlock == Airlock()
+  }
+
+  expect (lab.keeper.memory.measured, lab.ledger.waste) == (24, 0)
+
+  lab.clear_memory()
+  lab.run(30, frugal)
+  expect (lab.keeper.memory.measured, lab.ledger.waste) == (48, 48)
+}
+
+test "the student can ferry molecules across by hand, with no measurements" {
+  var lab = Lab(1)
+  lab.run(5, by_hand)
+  expect lab.gas.inside(:right).all(id => id % 2 == 1)
+
+  for _ in 0..8 {
+    for door in Side.all { lab.run(1, Controls { operator: :student(door) }) }
+  }
+
+  expect lab.gas.inside(:right).any(id => id % 2 == 0)
+  expect lab.keeper.memory.measured == 0
+}
+
+test "whatever the student does, no molecule gets across without stopping in the chamber" (
+  seed: u8,
+  moves: [Move; 6],
+) {
+  set_time_limit(120s)
+  var lab = Lab(seed), controls = Controls {}
+  for move in moves {
+    match move {
+      :operate(operator) => controls.operator = operator
+      :admit(slow, fast) => controls.policy = Policy { slow_below: slow, fast_above: fast }
+      :throttle(throttle) => controls.throttle = throttle
+      :clear => lab.clear_memory()
+    }
+
+    for _ in 0..30 {
+      before = lab.gas.molecules.map(molecule => molecule.place.zone())
+      lab.tick(controls)
+      for id, molecule in lab.gas.molecules {
+        if before[id] is :room(side) { expect molecule.place.zone() != :room(side.opposite()) }
+      }
+    }
+  }
+}
