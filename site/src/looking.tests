@@ -1,0 +1,45 @@
+// Helpers for the tests that look at the picture. Places are in the stage's units, and are written
+// out in the tests, so that a mistake in the layout can't move a test along with it.
+import test_tabs { BrowserTab, css, open_blank_tab, wait }
+
+pub type Hue = dark | gray | white | blue | green | gold | orange | violet
+
+// Opens the page, with a canvas that has five pixels for each unit, and shows just the stage.
+pub fn open_with_gpu() -> BrowserTab {
+  tab = open_blank_tab()
+  tab.add_gpu()
+  tab.resize(900, 600)
+  tab.visit("/")
+  wait(50ms)
+  tab
+}
+
+// Lets time pass without drawing, which is slow in a test, and then draws.
+pub fn play(tab: BrowserTab, time: Duration) {
+  tab.set_gpu_drawing(false)
+  tab.set_frame_rate(4)
+  wait(time)
+  tab.set_gpu_drawing(true)
+  wait(250ms)
+}
+
+pub fn point_at(tab: BrowserTab, x: F64, y: F64) {
+  tab.point_at(css("canvas"), (x + 76.0) * 5.0, (y + 60.0) * 5.0)
+}
+
+pub fn hue_at(tab: BrowserTab, x: F64, y: F64) -> Hue {
+  color = tab.color_at(css("canvas"), (x + 76.0) * 5.0, (y + 60.0) * 5.0)
+  (red, green, blue) = (color.r, color.g, color.b)
+  (most, least) = (max(red, max(green, blue)), min(red, min(green, blue)))
+  if most < 130 { return :dark }
+  if most - least < 50 {
+    return if least > 190 { :white } else { :gray }
+  }
+
+  if most == green { return :green }
+  if most == blue {
+    return if red > green { :violet } else { :blue }
+  }
+
+  if (green - blue) * 2 > red - blue { :gold } else { :orange }
+}

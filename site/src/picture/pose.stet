@@ -1,0 +1,34 @@
+// The positions of the picture's moving parts. The rules move in whole steps, and these follow them
+// smoothly.
+import ../rules/airlock { Side, wide_open }
+import ../rules/lab { Lab }
+
+// The doors run from 0, which is shut, to 1.
+pub data Pose { left_door: F32, right_door: F32, left_kelvin: F32, right_kelvin: F32 }
+pub Pose is vector
+
+// This share of the way is made up in each tick.
+const easing: F32 = 0.07
+
+pub fn Pose.of(lab: Lab) -> Pose {
+  Pose {
+    left_door: share(lab.airlock.opening(:left), wide_open),
+    right_door: share(lab.airlock.opening(:right), wide_open),
+    left_kelvin: F32(lab.kelvin(:left)),
+    right_kelvin: F32(lab.kelvin(:right)),
+  }
+}
+
+// The doors don't lag, or molecules would seem to pass through them.
+pub fn Pose.following(self, lab: Lab) -> Pose {
+  goal = Pose.of(lab)
+  Pose { ..@mix(goal, easing), left_door: goal.left_door, right_door: goal.right_door }
+}
+
+pub fn Pose.mix(self, other: Pose, amount: F32) -> Pose { self + (other - self) * amount }
+
+pub fn Pose.door(self, side: Side) -> F32 {
+  if side == :left { @left_door } else { @right_door }
+}
+
+fn share(part: Int, whole: Int) -> F32 { F32(part) / F32(whole) }

@@ -1,0 +1,59 @@
+// The whole picture. A Scene watches the lab and keeps what the animation needs, but never changes
+// it.
+import browser
+import graphics as g
+import shading { Rgb, black, tanh, transparent }
+import ../rules/airlock { Side }
+import ../rules/lab { Lab, ticks_per_second }
+import ./backdrop { Backdrop }
+import ./drawing { Drawing }
+import ./layout
+import ./molecules { Trails }
+import ./pose { Pose }
+import ./rooms
+
+pub type Scene { trails: Trails, earlier_pose: Pose, pose: Pose, ticks: Int = 0 }
+
+pub fn Scene.new(lab: Lab) -> Scene {
+  Scene { trails: Trails(lab.gas), earlier_pose: Pose.of(lab), pose: Pose.of(lab) }
+}
+
+// Call this after each of the lab's ticks.
+pub fn Scene.follow(edit self, lab: Lab) {
+  @ticks += 1
+  @trails.follow(lab.gas)
+  (@earlier_pose, @pose) = (@pose, @pose.following(lab))
+}
+
+// `progress` is how far the frame is from the last tick but one to the last, from 0 to 1.
+pub fn Scene.draw(self, canvas: HTMLCanvasElement, lab: Lab, progress: F32) {
+  var frame = g.Frame.new(canvas)
+  camera = layout.camera(F32(frame.width) / F32(frame.height))
+  pixel_size = camera.size.y / F32(frame.height)
+  pose = @earlier_pose.mix(@pose, progress)
+  seconds = (F32(@ticks) + progress) / F32(ticks_per_second)
+  backdrop = Backdrop { left_kelvin: pose.left_kelvin, right_kelvin: pose.right_kelvin, seconds }
+  art = @drawing(lab, pose, progress)
+
+  light = frame.render_to_texture(frame.width, frame.height, transparent, (edit pass) => {
+    pass.camera = camera
+    pass.fill(pixel => backdrop.color_at(pixel.position_2d()))
+    art.draw(edit pass, pixel_size)
+  })
+
+  frame.render_to_screen(black, (edit pass) => {
+    pass.fill(pixel => developed(pixel.sample(light, pixel.uv).rgb()))
+  })
+}
+
+// Lets bright colors level off gently, as they do on film.
+fn developed(light: Rgb) -> Rgb { light.map(amount => tanh(min(amount, 4) * 1.25)) }
+
+fn Scene.drawing(self, lab: Lab, pose: Pose, progress: F32) -> Drawing {
+  var art = Drawing()
+  rooms.draw_legs(edit art)
+  molecules.draw(edit art, @trails, lab.ledger, progress)
+  rooms.draw_walls(edit art)
+  for side in Side.all { rooms.draw_door(edit art, side, pose.door(side)) }
+  art
+}
