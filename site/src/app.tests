@@ -1,5 +1,5 @@
-import test_tabs { BrowserTab, css, open_tab, wait }
-import ./looking { hue_at, open_with_gpu, play }
+import test_tabs { BrowserTab, becomes_true, css, open_tab, wait }
+import ./looking { brightness_at, hue_at, open_with_gpu, play }
 import ./rules/lab { Controls, Lab }
 import ./session
 
@@ -42,6 +42,24 @@ test "the rooms start alike, and then the left glows blue and the right red" {
 fn warmth(tab: BrowserTab, column: F64) -> Int {
   colors = List.filled_by(9, row => tab.color_at(css("canvas"), column, 220.0 + F64(row) * 20.0))
   colors.map(color => color.r - color.b).sorted()[4]
+}
+
+test "the piston moves, the weight climbs its ruler, and the bell rings" {
+  set_time_limit(300s)
+  tab = open_with_gpu()
+  expect hue_at(tab, 90.0, 44.5) == :gold and hue_at(tab, 90.0, -34.5) == :dark
+  expect hue_at(tab, 100.0, 48.0) == :gold and hue_at(tab, 100.0, 42.0) == :dark
+  expect hue_at(tab, 93.0, -50.0) == :gold
+  (piston_at_rest, quiet) = (brightness_at(tab, -2.0, 21.5), brightness_at(tab, 97.5, -53.5))
+  expect piston_at_rest > 130
+
+  play(tab, 20s)
+  expect becomes_true(5s, () => brightness_at(tab, -2.0, 21.5) < 90)
+
+  play(tab, 80s)
+  expect hue_at(tab, 90.0, 44.5) == :dark and hue_at(tab, 90.0, -34.5) == :gold
+  expect hue_at(tab, 100.0, -31.0) == :gold
+  expect brightness_at(tab, 97.5, -53.5) > quiet + 60
 }
 
 test "a browser with no GPU is told so" {

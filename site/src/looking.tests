@@ -1,6 +1,6 @@
 // Helpers for the tests that look at the picture. Places are in the stage's units, and are written
 // out in the tests, so that a mistake in the layout can't move a test along with it.
-import test_tabs { BrowserTab, css, open_blank_tab, wait }
+import test_tabs { BrowserTab, TestColor, css, open_blank_tab, wait }
 
 pub type Hue = dark | gray | white | blue | green | gold | orange | violet
 
@@ -27,8 +27,17 @@ pub fn point_at(tab: BrowserTab, x: F64, y: F64) {
   tab.point_at(css("canvas"), (x + 76.0) * 5.0, (y + 60.0) * 5.0)
 }
 
+pub fn color_at(tab: BrowserTab, x: F64, y: F64) -> TestColor {
+  tab.color_at(css("canvas"), (x + 76.0) * 5.0, (y + 60.0) * 5.0)
+}
+
+pub fn brightness_at(tab: BrowserTab, x: F64, y: F64) -> Int {
+  color = color_at(tab, x, y)
+  max(color.r, max(color.g, color.b))
+}
+
 pub fn hue_at(tab: BrowserTab, x: F64, y: F64) -> Hue {
-  color = tab.color_at(css("canvas"), (x + 76.0) * 5.0, (y + 60.0) * 5.0)
+  color = color_at(tab, x, y)
   (red, green, blue) = (color.r, color.g, color.b)
   (most, least) = (max(red, max(green, blue)), min(red, min(green, blue)))
   if most < 130 { return :dark }

@@ -1,10 +1,21 @@
 // The positions of the picture's moving parts. The rules move in whole steps, and these follow them
 // smoothly.
 import ../rules/airlock { Side, wide_open }
-import ../rules/lab { Lab }
+import ../rules/engine { notches_per_stroke }
+import ../rules/lab { Lab, Outcome }
+import ../rules/ledger { full_lift }
 
-// The doors run from 0, which is shut, to 1.
-pub data Pose { left_door: F32, right_door: F32, left_kelvin: F32, right_kelvin: F32 }
+// All but the temperatures and the engine's strokes run from 0 to 1.
+pub data Pose {
+  left_door: F32,
+  right_door: F32,
+  left_kelvin: F32,
+  right_kelvin: F32,
+  strokes: F32,
+  lift: F32,
+  ringing: F32,
+}
+
 pub Pose is vector
 
 // This share of the way is made up in each tick.
@@ -16,6 +27,9 @@ pub fn Pose.of(lab: Lab) -> Pose {
     right_door: share(lab.airlock.opening(:right), wide_open),
     left_kelvin: F32(lab.kelvin(:left)),
     right_kelvin: F32(lab.kelvin(:right)),
+    strokes: share(lab.engine.crank, notches_per_stroke),
+    lift: share(lab.ledger.weight, full_lift),
+    ringing: level(lab.outcome() == Outcome.rang_the_bell),
   }
 }
 
@@ -29,6 +43,14 @@ pub fn Pose.mix(self, other: Pose, amount: F32) -> Pose { self + (other - self) 
 
 pub fn Pose.door(self, side: Side) -> F32 {
   if side == :left { @left_door } else { @right_door }
+}
+
+pub fn Pose.kelvin(self, side: Side) -> F32 {
+  if side == :left { @left_kelvin } else { @right_kelvin }
+}
+
+fn level(is_on: Bool) -> F32 {
+  if is_on { 1 } else { 0 }
 }
 
 fn share(part: Int, whole: Int) -> F32 { F32(part) / F32(whole) }

@@ -7,8 +7,10 @@ import ../rules/airlock { Side }
 import ../rules/lab { Lab, ticks_per_second }
 import ./backdrop { Backdrop }
 import ./drawing { Drawing }
+import ./hoist
 import ./layout
 import ./molecules { Trails }
+import ./piston
 import ./pose { Pose }
 import ./rooms
 
@@ -33,7 +35,7 @@ pub fn Scene.draw(self, canvas: HTMLCanvasElement, lab: Lab, progress: F32) {
   pose = @earlier_pose.mix(@pose, progress)
   seconds = (F32(@ticks) + progress) / F32(ticks_per_second)
   backdrop = Backdrop { left_kelvin: pose.left_kelvin, right_kelvin: pose.right_kelvin, seconds }
-  art = @drawing(lab, pose, progress)
+  art = @drawing(lab, pose, progress, seconds)
 
   light = frame.render_to_texture(frame.width, frame.height, transparent, (edit pass) => {
     pass.camera = camera
@@ -49,11 +51,14 @@ pub fn Scene.draw(self, canvas: HTMLCanvasElement, lab: Lab, progress: F32) {
 // Lets bright colors level off gently, as they do on film.
 fn developed(light: Rgb) -> Rgb { light.map(amount => tanh(min(amount, 4) * 1.25)) }
 
-fn Scene.drawing(self, lab: Lab, pose: Pose, progress: F32) -> Drawing {
+fn Scene.drawing(self, lab: Lab, pose: Pose, progress: F32, seconds: F32) -> Drawing {
   var art = Drawing()
+  hoist.draw_belt(edit art, pose)
   rooms.draw_legs(edit art)
   molecules.draw(edit art, @trails, lab.ledger, progress)
   rooms.draw_walls(edit art)
+  piston.draw(edit art, pose)
+  hoist.draw(edit art, pose, seconds)
   for side in Side.all { rooms.draw_door(edit art, side, pose.door(side)) }
   art
 }
