@@ -1,17 +1,25 @@
+import math { pi }
 import test_tabs { BrowserTab, becomes_true, css, open_tab, wait }
-import ./looking { brightness_at, hue_at, open_with_gpu, play }
+import ./looking { Hue, brightness_at, hue_at, open_with_gpu, play }
 import ./rules/lab { Controls, Lab }
 import ./session
 
 with test_tabs
+
+// The page's first run is always the same, so a test can work out where things should be.
+// A new tab has played two ticks, and its picture is just past the first.
+fn twin_after(ticks: Int) -> Lab {
+  var twin = Lab(session.first_seed)
+  for _ in 0..ticks { twin.tick(Controls {}) }
+  twin
+}
 
 // ## The picture
 
 test "each molecule is drawn where it is, blue if it's slow and orange if it's fast" {
   set_time_limit(120s)
   tab = open_with_gpu()
-  var twin = Lab(session.first_seed)
-  twin.tick(Controls {})
+  twin = twin_after(1)
 
   var checked = 0
   for id, molecule in twin.gas.molecules {
@@ -60,6 +68,55 @@ test "the piston moves, the weight climbs its ruler, and the bell rings" {
   expect hue_at(tab, 90.0, 44.5) == :dark and hue_at(tab, 90.0, -34.5) == :gold
   expect hue_at(tab, 100.0, -31.0) == :gold
   expect brightness_at(tab, 97.5, -53.5) > quiet + 60
+}
+
+test "each measurement lights a lamp in the color of its verdict" {
+  set_time_limit(180s)
+  tab = open_with_gpu()
+  expect hue_at(tab, -1.0, -31.0) == :green
+  expect lamps(tab).count(hue => hue != :dark) == twin_after(2).keeper.memory.measured
+
+  play(tab, 5s)
+  readings = twin_after(316).keeper.memory.readings
+  lit = readings.map(reading => match reading.verdict {
+    :admit(:left) => Hue.blue
+    :admit(:right) => Hue.orange
+    :refuse => Hue.pale
+  })
+
+  expect lit.has(:blue) and lit.has(:orange) and lit.has(:pale)
+  expect lamps(tab) == lit + List.filled(24 - lit.size, Hue.dark)
+}
+
+test "a measured molecule has a ring around it" {
+  set_time_limit(120s)
+  (tab, twin) = (open_with_gpu(), twin_after(1))
+  place = twin.gas.molecules[twin.keeper.memory.readings[0].molecule].place
+  (x, y) = (F64(place.x) / 1000.0, F64(place.y) / 1000.0)
+  for hour in 0..12 {
+    (across, down) = ((F64(hour) * pi / 6.0).cos(), (F64(hour) * pi / 6.0).sin())
+    expect [1.9, 2.1].any(
+      radius => brightness_at(tab, x + across * radius, y + down * radius) > 140
+    )
+  }
+}
+
+fn lamps(tab: BrowserTab) -> List<Hue> {
+  List.filled_by(24, slot => {
+    angle = pi - 0.18 + F64(slot) * (pi + 0.36) / 23.0
+    hue_at(tab, angle.cos() * 20.0 + 0.3, angle.sin() * 20.0 - 27.7)
+  })
+}
+
+test "clearing the memory sends violet sparks to the flask, which fills" {
+  set_time_limit(180s)
+  tab = open_with_gpu()
+  expect hue_at(tab, 36.0, -25.3) == :dark and hue_at(tab, 36.0, -53.7) == :dark
+
+  play(tab, 8s)
+  expect becomes_true(4s, () => hue_at(tab, 36.0, -53.7) == :violet)
+  play(tab, 60s)
+  expect hue_at(tab, 31.0, -27.0) == :violet and hue_at(tab, 36.0, -40.0) == :dark
 }
 
 test "a browser with no GPU is told so" {

@@ -2,7 +2,7 @@
 // out in the tests, so that a mistake in the layout can't move a test along with it.
 import test_tabs { BrowserTab, TestColor, css, open_blank_tab, wait }
 
-pub type Hue = dark | gray | white | blue | green | gold | orange | violet
+pub type Hue = dark | pale | blue | green | gold | orange | violet
 
 // Opens the page, with a canvas that has five pixels for each unit, and shows just the stage.
 pub fn open_with_gpu() -> BrowserTab {
@@ -41,9 +41,7 @@ pub fn hue_at(tab: BrowserTab, x: F64, y: F64) -> Hue {
   (red, green, blue) = (color.r, color.g, color.b)
   (most, least) = (max(red, max(green, blue)), min(red, min(green, blue)))
   if most < 130 { return :dark }
-  if most - least < 50 {
-    return if least > 190 { :white } else { :gray }
-  }
+  if most - least < 50 { return :pale }
 
   if most == green { return :green }
   if most == blue {

@@ -22,7 +22,7 @@ pub fn advance(seconds: F64) {
   while @unspent_ticks >= 1.0 {
     @unspent_ticks -= 1.0
     @run.tick(@controls)
-    @picture.follow(@run)
+    @picture.follow(@run, @controls)
   }
 }
 

@@ -9,7 +9,7 @@ import ./piston
 import ./pose { Pose }
 import ./wheels { draw_rope, draw_wheel }
 
-const winch = vec2(77.7, 49)
+pub const winch = vec2(77.7, 49)
 const winch_radius: F32 = 3
 const pulley = vec2(83.5, -49)
 const pulley_radius: F32 = 4.5

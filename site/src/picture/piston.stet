@@ -16,6 +16,7 @@ pub const cylinder_head = vec2(0, 10.5)
 const plate_y = layout.units(engine.plate_y)
 const crank_length: F32 = 4
 const link_length: F32 = 23.5
+const flame = srgb(0xffa53a)
 const enamel = srgb(0x9c3a30)
 
 pub fn draw(edit art: Drawing, pose: Pose) {
@@ -52,15 +53,11 @@ fn draw_conductor(edit art: Drawing, side: Side, kelvin: F32) {
 // The gas above the piston grows brighter as it's squeezed.
 fn draw_cylinder(edit art: Drawing, piston_y: F32, pose: Pose) {
   cylinder = slab(vec2(0, 16.5), vec2(3.6, 8), 0.8)
-  squeezed = slab(vec2(0, (9 + piston_y) / 2), vec2(3, (piston_y - 9) / 2))
+  squeezed = rod(cylinder_head, vec2(0, piston_y - 2.5), 0.4)
   difference = min((pose.left_kelvin - pose.right_kelvin).abs(), 200)
   art.shadow(cylinder)
   art.paint(cylinder, colors.ink)
-  art.glow(
-    squeezed,
-    colors.work.mix(colors.hot, 0.4) * (difference * 0.012 / squeezed.half_size.y),
-    2,
-  )
+  art.glow(squeezed, flame * (difference * 0.02 / squeezed.half_size.x), 5.5)
   art.metal(slab(vec2(0, piston_y), vec2(3.3, 1.4)), steel)
   art.glass(cylinder)
   art.metal(cylinder.outlined(0.4), brass)

@@ -2,10 +2,13 @@
 // smoothly.
 import ../rules/airlock { Side, wide_open }
 import ../rules/engine { notches_per_stroke }
-import ../rules/lab { Lab, Outcome }
-import ../rules/ledger { full_lift }
+import ../rules/lab { Lab, Operator, Outcome }
+import ../rules/ledger { full_flask, full_lift }
+import ../rules/memory
+import ../rules/vessel
 
-// All but the temperatures and the engine's strokes run from 0 to 1.
+// `gaze` runs from -1 on the left to 1 on the right. Apart from that, the temperatures and the
+// engine's strokes, they all run from 0 to 1.
 pub data Pose {
   left_door: F32,
   right_door: F32,
@@ -14,6 +17,11 @@ pub data Pose {
   strokes: F32,
   lift: F32,
   ringing: F32,
+  waste: F32,
+  gaze: F32,
+  wakefulness: F32,
+  worry: F32,
+  forgetting: F32,
 }
 
 pub Pose is vector
@@ -21,7 +29,7 @@ pub Pose is vector
 // This share of the way is made up in each tick.
 const easing: F32 = 0.07
 
-pub fn Pose.of(lab: Lab) -> Pose {
+pub fn Pose.of(lab: Lab, operator: Operator) -> Pose {
   Pose {
     left_door: share(lab.airlock.opening(:left), wide_open),
     right_door: share(lab.airlock.opening(:right), wide_open),
@@ -30,12 +38,22 @@ pub fn Pose.of(lab: Lab) -> Pose {
     strokes: share(lab.engine.crank, notches_per_stroke),
     lift: share(lab.ledger.weight, full_lift),
     ringing: level(lab.outcome() == Outcome.rang_the_bell),
+    waste: share(lab.ledger.waste, full_flask),
+    gaze: gaze_of(lab),
+    wakefulness: level(operator == :keeper),
+    worry: share(lab.keeper.memory.readings.size, memory.capacity).powi(4),
+    forgetting: level(lab.keeper.is_clearing() and lab.outcome() is none),
   }
 }
 
+// The keeper looks at the latest molecule that it has measured, while that's in the passage.
+fn gaze_of(lab: Lab) -> F32 {
+  reading = lab.keeper.memory.readings.last_where(reading => reading.is_current) else return 0
+  share(lab.gas.molecules[reading.molecule].place.x, vessel.door_x).clamp(-1, 1)
+}
+
 // The doors don't lag, or molecules would seem to pass through them.
-pub fn Pose.following(self, lab: Lab) -> Pose {
-  goal = Pose.of(lab)
+pub fn Pose.following(self, goal: Pose) -> Pose {
   Pose { ..@mix(goal, easing), left_door: goal.left_door, right_door: goal.right_door }
 }
 

@@ -4,27 +4,57 @@ import browser
 import graphics as g
 import shading { Rgb, black, tanh, transparent }
 import ../rules/airlock { Side }
-import ../rules/lab { Lab, ticks_per_second }
+import ../rules/engine { Stroke }
+import ../rules/lab { Controls, Lab, ticks_per_second }
 import ./backdrop { Backdrop }
+import ./colors
 import ./drawing { Drawing }
+import ./flask
 import ./hoist
+import ./imp
 import ./layout
 import ./molecules { Trails }
 import ./piston
 import ./pose { Pose }
 import ./rooms
+import ./slots
+import ./sparks { Sparks }
 
-pub type Scene { trails: Trails, earlier_pose: Pose, pose: Pose, ticks: Int = 0 }
+// `cleared` is how many of the memory's slots it has seen cleared.
+pub type Scene {
+  trails: Trails,
+  sparks: Sparks,
+  earlier_pose: Pose,
+  pose: Pose,
+  cleared: Int = 0,
+  ticks: Int = 0,
+}
 
 pub fn Scene.new(lab: Lab) -> Scene {
-  Scene { trails: Trails(lab.gas), earlier_pose: Pose.of(lab), pose: Pose.of(lab) }
+  pose = Pose.of(lab, :keeper)
+  Scene { trails: Trails(lab.gas), sparks: Sparks(), earlier_pose: pose, pose }
 }
 
 // Call this after each of the lab's ticks.
-pub fn Scene.follow(edit self, lab: Lab) {
+pub fn Scene.follow(edit self, lab: Lab, controls: Controls) {
   @ticks += 1
   @trails.follow(lab.gas)
-  (@earlier_pose, @pose) = (@pose, @pose.following(lab))
+  (@earlier_pose, @pose) = (@pose, @pose.following(Pose.of(lab, controls.operator)))
+
+  @sparks.tick()
+  if lab.stroke is some(stroke) { @show_stroke(stroke) }
+  for slot in @cleared..lab.keeper.memory.cleared {
+    @sparks.send(slots.slot_center(slot), flask.mouth, colors.waste, arch: 9)
+  }
+
+  @cleared = lab.keeper.memory.cleared
+}
+
+// Heat goes into the cylinder, and comes out as work and as cooler heat.
+fn Scene.show_stroke(edit self, stroke: Stroke) {
+  @sparks.send(@trails.point(stroke.giver, 1), piston.cylinder_head, colors.hot)
+  @sparks.send(piston.cylinder_head, @trails.point(stroke.taker, 1), colors.cold)
+  @sparks.send(piston.axle, hoist.winch, colors.work)
 }
 
 // `progress` is how far the frame is from the last tick but one to the last, from 0 to 1.
@@ -60,5 +90,10 @@ fn Scene.drawing(self, lab: Lab, pose: Pose, progress: F32, seconds: F32) -> Dra
   piston.draw(edit art, pose)
   hoist.draw(edit art, pose, seconds)
   for side in Side.all { rooms.draw_door(edit art, side, pose.door(side)) }
+  flask.draw(edit art, pose.waste, seconds)
+  slots.draw(edit art, lab.keeper.memory)
+  slots.draw_threads(edit art, lab.keeper.memory, @trails, progress)
+  imp.draw(edit art, pose, seconds)
+  @sparks.draw(edit art, progress)
   art
 }
