@@ -119,6 +119,45 @@ test "clearing the memory sends violet sparks to the flask, which fills" {
   expect hue_at(tab, 31.0, -27.0) == :violet and hue_at(tab, 36.0, -40.0) == :dark
 }
 
+test "the charts show the left room slowing down and the right one speeding up" {
+  set_time_limit(180s)
+  tab = open_with_gpu()
+  expect hue_at(tab, -39.9, 29.0) == :orange and hue_at(tab, 36.8, 29.0) == :blue
+  play(tab, 60s)
+
+  // At 50 seconds, the rooms were at 220 K and 373 K.
+  expect hue_at(tab, -54.5, -34.7) == :blue and hue_at(tab, -54.5, -44.9) == :orange
+  expect hue_at(tab, -54.5, -31.0) == :gold and hue_at(tab, -40.0, -31.0) == :pale
+
+  // These are each room's bars for 225 and 725 meters a second.
+  expect bar_height(tab, -52.2) > bar_height(tab, 30.8) > 0
+  expect bar_height(tab, -32.7) < bar_height(tab, 50.3)
+}
+
+fn bar_height(tab: BrowserTab, x: F64) -> Int {
+  List
+    .filled_by(30, row => brightness_at(tab, x, 43.0 - F64(row) / 2.0))
+    .count(level => level > 130)
+}
+
+// ## The words
+
+test "the labels give the rooms' temperatures, the memory in use, the waste and the weight" {
+  tab = open_tab("/")
+  expect tab.texts(css(".room")) == ["298 K 70 molecules", "298 K 70 molecules"]
+  expect tab.texts(css(".weight")) == ["280"]
+
+  tab.set_frame_rate(4)
+  wait(60s)
+  expect tab.texts(css(".memory, .flask, .weight, .room")) == [
+    "Memory 8 of 24",
+    "Waste heat 379 3 to clear a slot",
+    "1,339",
+    "197 K 70 molecules",
+    "389 K 67 molecules",
+  ]
+}
+
 test "a browser with no GPU is told so" {
   tab = open_tab("/")
   expect tab.is_visible("The picture needs WebGPU, which this browser doesn't offer.")

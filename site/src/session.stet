@@ -14,6 +14,8 @@ pub var run = Lab(first_seed)
 pub var controls = Controls {}
 var picture = Scene(Lab(first_seed))
 
+pub live weight_center = @picture.weight_center()
+
 // The part of a tick that has passed, but hasn't been played yet.
 var unspent_ticks = 0.0
 
@@ -26,4 +28,6 @@ pub fn advance(seconds: F64) {
   }
 }
 
-pub fn draw(canvas: HTMLCanvasElement) { @picture.draw(canvas, @run, F32(@unspent_ticks)) }
+pub fn draw(canvas: HTMLCanvasElement) {
+  @picture.draw(canvas, @run, @controls, F32(@unspent_ticks))
+}

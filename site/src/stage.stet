@@ -2,6 +2,7 @@
 import browser
 import gpu
 import graphics
+import ./labels { Labels }
 import ./session
 
 var screen: HTMLCanvasElement? = none
@@ -42,6 +43,7 @@ pub view Stage() {
       aria-label="Two glass rooms of bouncing molecules, joined by an airlock."
       on.mount={@screen = element}
     ></canvas>
+    <Labels/>
     if @has_gpu == false {
       <p class="alert">"The picture needs WebGPU, which this browser doesn't offer."</p>
     }

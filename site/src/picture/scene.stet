@@ -2,7 +2,7 @@
 // it.
 import browser
 import graphics as g
-import shading { Rgb, black, tanh, transparent }
+import shading { Rgb, Vec2, black, tanh, transparent }
 import ../rules/airlock { Side }
 import ../rules/engine { Stroke }
 import ../rules/lab { Controls, Lab, ticks_per_second }
@@ -10,12 +10,14 @@ import ./backdrop { Backdrop }
 import ./colors
 import ./drawing { Drawing }
 import ./flask
+import ./histogram { Histogram }
 import ./hoist
 import ./imp
 import ./layout
 import ./molecules { Trails }
 import ./piston
 import ./pose { Pose }
+import ./recorder { Recorder }
 import ./rooms
 import ./slots
 import ./sparks { Sparks }
@@ -24,6 +26,8 @@ import ./sparks { Sparks }
 pub type Scene {
   trails: Trails,
   sparks: Sparks,
+  histograms: List<Histogram>,
+  recorder: Recorder,
   earlier_pose: Pose,
   pose: Pose,
   cleared: Int = 0,
@@ -32,7 +36,14 @@ pub type Scene {
 
 pub fn Scene.new(lab: Lab) -> Scene {
   pose = Pose.of(lab, :keeper)
-  Scene { trails: Trails(lab.gas), sparks: Sparks(), earlier_pose: pose, pose }
+  Scene {
+    trails: Trails(lab.gas),
+    sparks: Sparks(),
+    histograms: Side.all.map(room => Histogram(lab, room)),
+    recorder: Recorder(pose),
+    earlier_pose: pose,
+    pose,
+  }
 }
 
 // Call this after each of the lab's ticks.
@@ -40,6 +51,8 @@ pub fn Scene.follow(edit self, lab: Lab, controls: Controls) {
   @ticks += 1
   @trails.follow(lab.gas)
   (@earlier_pose, @pose) = (@pose, @pose.following(Pose.of(lab, controls.operator)))
+  for edit chart in @histograms { chart.follow(lab) }
+  if @ticks % ticks_per_second == 0 { @recorder.add(@pose) }
 
   @sparks.tick()
   if lab.stroke is some(stroke) { @show_stroke(stroke) }
@@ -57,15 +70,17 @@ fn Scene.show_stroke(edit self, stroke: Stroke) {
   @sparks.send(piston.axle, hoist.winch, colors.work)
 }
 
+pub fn Scene.weight_center(self) -> Vec2 { hoist.weight_center(@pose.lift) }
+
 // `progress` is how far the frame is from the last tick but one to the last, from 0 to 1.
-pub fn Scene.draw(self, canvas: HTMLCanvasElement, lab: Lab, progress: F32) {
+pub fn Scene.draw(self, canvas: HTMLCanvasElement, lab: Lab, controls: Controls, progress: F32) {
   var frame = g.Frame.new(canvas)
   camera = layout.camera(F32(frame.width) / F32(frame.height))
   pixel_size = camera.size.y / F32(frame.height)
   pose = @earlier_pose.mix(@pose, progress)
   seconds = (F32(@ticks) + progress) / F32(ticks_per_second)
   backdrop = Backdrop { left_kelvin: pose.left_kelvin, right_kelvin: pose.right_kelvin, seconds }
-  art = @drawing(lab, pose, progress, seconds)
+  art = @drawing(lab, controls, pose, progress, seconds)
 
   light = frame.render_to_texture(frame.width, frame.height, transparent, (edit pass) => {
     pass.camera = camera
@@ -81,10 +96,19 @@ pub fn Scene.draw(self, canvas: HTMLCanvasElement, lab: Lab, progress: F32) {
 // Lets bright colors level off gently, as they do on film.
 fn developed(light: Rgb) -> Rgb { light.map(amount => tanh(min(amount, 4) * 1.25)) }
 
-fn Scene.drawing(self, lab: Lab, pose: Pose, progress: F32, seconds: F32) -> Drawing {
+fn Scene.drawing(
+  self,
+  lab: Lab,
+  controls: Controls,
+  pose: Pose,
+  progress: F32,
+  seconds: F32,
+) -> Drawing {
   var art = Drawing()
   hoist.draw_belt(edit art, pose)
   rooms.draw_legs(edit art)
+  for chart in @histograms { chart.draw(edit art, controls.policy) }
+  @recorder.draw(edit art)
   molecules.draw(edit art, @trails, lab.ledger, progress)
   rooms.draw_walls(edit art)
   piston.draw(edit art, pose)
