@@ -3,7 +3,7 @@
 
 :root { --font-sans: "Iowan Old Style", "Palatino Linotype", Palatino, "Liberation Serif", serif; --font-heading: var(--font-sans); --font-size: 16px; --radius: 4px; }
 body { margin: 0; background: #0b1517; font-variant-numeric: lining-nums tabular-nums; }
-main { display: grid; height: 100dvh; }
+main { display: grid; grid-template: 100dvh / 1fr 320px; }
 
 .stage { container-type: size; position: relative; min-width: 0; overflow: hidden; }
 .stage canvas { position: absolute; inset: 0; width: 100%; height: 100%; touch-action: none; }
@@ -25,3 +25,30 @@ main { display: grid; height: 100dvh; }
 .hot { color: var(--hot); }
 .work { color: var(--work); }
 .waste { color: var(--waste); }
+
+.book {
+  display: flex; flex-direction: column; gap: 0.7rem; overflow-y: auto;
+  padding: 1rem 1.1rem 1rem 1.4rem;
+  color: #2d2418; background: #f1e7cf;
+  box-shadow: inset 14px 0 16px -12px #3c280fb0;
+  --cold: #175d9f; --hot: #ae3a10; --work: #805b00; --waste: #7330b4;
+}
+.book h1 { font-size: 1.45rem; line-height: 1.2; }
+.book p { margin: 0; }
+.book hgroup p { font-size: 0.87rem; }
+
+.balance { display: block; margin: 0; }
+.balance div { display: flex; justify-content: space-between; border-bottom: 1px solid #9db3bb80; }
+.balance :is(dt, dd) { margin: 0; color: inherit; font: inherit; }
+.balance dd { width: 4.6rem; text-align: right; border-left: 3px double #c4695c99; }
+.balance .total { font-weight: bold; border-top: 1px solid; border-bottom: 3px double; }
+
+/* It has room for three lines, so that the controls below it stay still. */
+.advice { min-height: 3lh; flex: none; align-content: center; font-style: italic; line-height: 1.25; }
+
+@media (orientation: portrait) {
+  main { grid-template: auto 1fr / minmax(0, 1fr); min-height: 100dvh; }
+  .stage { position: sticky; top: 0; z-index: 2; aspect-ratio: 3 / 2; background: #0b1517; }
+  .labels { font-size: 2cqw; }
+  .labels small { display: none; }
+}

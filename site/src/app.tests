@@ -158,6 +158,34 @@ test "the labels give the rooms' temperatures, the memory in use, the waste and 
   ]
 }
 
+test "the ledger shows where the energy is, and its column always adds up" {
+  tab = open_tab("/")
+  expect tab.texts(css(".balance div")) == [
+    "Left room 20,860",
+    "Airlock 0",
+    "Right room 20,860",
+    "Weight 280",
+    "Waste heat 0",
+    "All the energy 42,000",
+  ]
+  expect tab.has_text(css(".advice"), "The keeper is letting fast molecules go right")
+
+  tab.set_frame_rate(4)
+  for _ in 0..20 {
+    wait(3s)
+    column = amounts(tab)
+    expect column[..5].sum() == 42_000 and column[5] == 42_000
+  }
+
+  [left, _, right, weight, waste, _] = amounts(tab) else panic("a line is missing")
+  expect (left / 70, right / 67, weight, waste) == (197, 389, 1_339, 379)
+  expect tab.has_text(css(".advice"), "turns 49% of the heat")
+}
+
+fn amounts(tab: BrowserTab) -> List<Int> {
+  tab.texts(css(".balance dd")).filter_map(text => text.replace(",", "").to_int())
+}
+
 test "a browser with no GPU is told so" {
   tab = open_tab("/")
   expect tab.is_visible("The picture needs WebGPU, which this browser doesn't offer.")

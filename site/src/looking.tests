@@ -8,7 +8,7 @@ pub type Hue = dark | pale | blue | green | gold | orange | violet
 pub fn open_with_gpu() -> BrowserTab {
   tab = open_blank_tab()
   tab.add_gpu()
-  tab.resize(900, 600)
+  tab.resize(900 + 320, 600)
   tab.visit("/")
   wait(50ms)
   tab
