@@ -46,6 +46,17 @@ main { display: grid; grid-template: 100dvh / 1fr 320px; }
 /* It has room for three lines, so that the controls below it stay still. */
 .advice { min-height: 3lh; flex: none; align-content: center; font-style: italic; line-height: 1.25; }
 
+.book section { display: grid; gap: 0.5rem; padding-top: 0.7rem; border-top: 1px solid #2d241833; }
+.book .segmented { display: flex; width: 100%; background: #ddcfab; }
+.book .segmented button, .book .row > button { flex: 1; }
+.book .row > button { background: #ddcfab; }
+.book .segmented button { color: inherit; }
+.book button[aria-pressed=true] { color: #fff6e0; background: #6b4413; }
+.book input[type=range] { margin: 0; }
+.book .row label { font-size: 0.9rem; }
+.setting { display: flex; justify-content: space-between; }
+.duty { min-height: 3.3rem; }
+
 @media (orientation: portrait) {
   main { grid-template: auto 1fr / minmax(0, 1fr); min-height: 100dvh; }
   .stage { position: sticky; top: 0; z-index: 2; aspect-ratio: 3 / 2; background: #0b1517; }

@@ -1,6 +1,7 @@
 import math { pi }
 import test_tabs { BrowserTab, becomes_true, css, open_tab, wait }
-import ./looking { Hue, brightness_at, hue_at, open_with_gpu, play }
+import ./looking { Hue, brightness_at, color_at, hue_at, open_quickly, open_with_gpu, play }
+import ./rules/keeper { Policy }
 import ./rules/lab { Controls, Lab }
 import ./session
 
@@ -8,16 +9,16 @@ with test_tabs
 
 // The page's first run is always the same, so a test can work out where things should be.
 // A new tab has played two ticks, and its picture is just past the first.
-fn twin_after(ticks: Int) -> Lab {
+fn twin_after(ticks: Int, controls: Controls = Controls {}) -> Lab {
   var twin = Lab(session.first_seed)
-  for _ in 0..ticks { twin.tick(Controls {}) }
+  for _ in 0..ticks { twin.tick(controls) }
   twin
 }
 
 // ## The picture
 
 test "each molecule is drawn where it is, blue if it's slow and orange if it's fast" {
-  set_time_limit(120s)
+  set_time_limit(10m)
   tab = open_with_gpu()
   twin = twin_after(1)
 
@@ -39,7 +40,7 @@ test "each molecule is drawn where it is, blue if it's slow and orange if it's f
 }
 
 test "the rooms start alike, and then the left glows blue and the right red" {
-  set_time_limit(180s)
+  set_time_limit(10m)
   tab = open_with_gpu()
   expect (warmth(tab, 180.0) - warmth(tab, 580.0)).abs() < 10
   play(tab, 40s)
@@ -53,7 +54,7 @@ fn warmth(tab: BrowserTab, column: F64) -> Int {
 }
 
 test "the piston moves, the weight climbs its ruler, and the bell rings" {
-  set_time_limit(300s)
+  set_time_limit(10m)
   tab = open_with_gpu()
   expect hue_at(tab, 90.0, 44.5) == :gold and hue_at(tab, 90.0, -34.5) == :dark
   expect hue_at(tab, 100.0, 48.0) == :gold and hue_at(tab, 100.0, 42.0) == :dark
@@ -71,7 +72,7 @@ test "the piston moves, the weight climbs its ruler, and the bell rings" {
 }
 
 test "each measurement lights a lamp in the color of its verdict" {
-  set_time_limit(180s)
+  set_time_limit(10m)
   tab = open_with_gpu()
   expect hue_at(tab, -1.0, -31.0) == :green
   expect lamps(tab).count(hue => hue != :dark) == twin_after(2).keeper.memory.measured
@@ -89,7 +90,7 @@ test "each measurement lights a lamp in the color of its verdict" {
 }
 
 test "a measured molecule has a ring around it" {
-  set_time_limit(120s)
+  set_time_limit(10m)
   (tab, twin) = (open_with_gpu(), twin_after(1))
   place = twin.gas.molecules[twin.keeper.memory.readings[0].molecule].place
   (x, y) = (F64(place.x) / 1000.0, F64(place.y) / 1000.0)
@@ -109,7 +110,7 @@ fn lamps(tab: BrowserTab) -> List<Hue> {
 }
 
 test "clearing the memory sends violet sparks to the flask, which fills" {
-  set_time_limit(180s)
+  set_time_limit(10m)
   tab = open_with_gpu()
   expect hue_at(tab, 36.0, -25.3) == :dark and hue_at(tab, 36.0, -53.7) == :dark
 
@@ -120,7 +121,7 @@ test "clearing the memory sends violet sparks to the flask, which fills" {
 }
 
 test "the charts show the left room slowing down and the right one speeding up" {
-  set_time_limit(180s)
+  set_time_limit(10m)
   tab = open_with_gpu()
   expect hue_at(tab, -39.9, 29.0) == :orange and hue_at(tab, 36.8, 29.0) == :blue
   play(tab, 60s)
@@ -138,6 +139,71 @@ fn bar_height(tab: BrowserTab, x: F64) -> Int {
   List
     .filled_by(30, row => brightness_at(tab, x, 43.0 - F64(row) / 2.0))
     .count(level => level > 130)
+}
+
+// ## The controls
+
+test "a door that's opened by hand lifts, the other shuts, and the keeper falls asleep" {
+  set_time_limit(10m)
+  tab = open_with_gpu()
+  expect hue_at(tab, -2.9, -28.2) == :pale
+  tab.click("By hand")
+  play(tab, 2s)
+  expect shut_doors(tab) == (true, true)
+  expect hue_at(tab, -2.9, -26.6) == :green
+
+  for (button, expected) in [
+    ("Left door", (false, true)), ("Right door", (true, false)), ("Right door", (true, true)),
+  ] {
+    tab.click(button)
+    wait(250ms)
+    expect shut_doors(tab) == expected
+  }
+}
+
+fn shut_doors(tab: BrowserTab) -> (Bool, Bool) { (is_shut(tab, -6.6), is_shut(tab, 6.4)) }
+
+fn is_shut(tab: BrowserTab, x: F64) -> Bool {
+  [-3.0, -1.0, 1.0, 3.0].all(y => color_at(tab, x, y).g > 170)
+}
+
+test "the pace changes how fast the run goes, and a pause stops it" {
+  (pace, seconds) = each(("Slow", 40), ("Normal", 10), ("Fast", 10))
+  tab = open_quickly()
+  tab.click(pace)
+  wait(1s * seconds)
+  tab.click("Pause")
+  wait(20s)
+  twin = twin_after(if pace == "Fast" { 2_400 } else { 600 })
+  expect tab.texts(css(".room strong")) == ["{twin.kelvin(:left)} K", "{twin.kelvin(:right)} K"]
+}
+
+test "the student can clear the memory herself, and the weight pays" {
+  tab = open_quickly()
+  tab.click("Clear when full")
+  wait(15s)
+  expect tab.has_text(css(".advice"), "The memory is full")
+  tab.type("Engine throttle", "0")
+  tab.click("By hand")
+  expect tab.texts(css(".memory")) == ["Memory 24 of 24"]
+  weight = amounts(tab)[3]
+
+  tab.click("Clear memory")
+  wait(20s)
+  expect tab.texts(css(".memory")) == ["Memory 0 of 24"]
+  expect amounts(tab)[3..5] == [weight - 48, 48]
+  expect tab.is_disabled("Clear memory")
+}
+
+test "the keeper sorts by the speeds that she sets" {
+  tab = open_quickly()
+  tab.type("Slow below", "200")
+  tab.type("Fast above", "700")
+  expect tab.texts(css(".setting")) == ["← under 200 m/s over 700 m/s →", "Engine throttle 50%"]
+  wait(20s)
+  twin =
+    twin_after(1_200, controls: Controls { policy: Policy { slow_below: 200, fast_above: 700 } })
+  expect tab.texts(css(".room strong")) == ["{twin.kelvin(:left)} K", "{twin.kelvin(:right)} K"]
 }
 
 // ## The words

@@ -1,5 +1,6 @@
 // The ledger's page, which stands beside the picture.
 import ./advice { advice }
+import ./desk
 import ./rules/accounts { Accounts }
 import ./session
 
@@ -10,7 +11,7 @@ pub view Book(children: view()) {
       <p>"Lift the weight to the bell before the flask fills."</p>
     </hgroup>
     <Balance accounts={Accounts.of(session.run)}/>
-    <p class="advice">{advice(session.run, session.controls)}</p>
+    <p class="advice">{advice(session.run, desk.controls)}</p>
     children()
   </aside>
 }

@@ -1,6 +1,6 @@
 // Helpers for the tests that look at the picture. Places are in the stage's units, and are written
 // out in the tests, so that a mistake in the layout can't move a test along with it.
-import test_tabs { BrowserTab, TestColor, css, open_blank_tab, wait }
+import test_tabs { BrowserTab, TestColor, css, open_blank_tab, open_tab, wait }
 
 pub type Hue = dark | pale | blue | green | gold | orange | violet
 
@@ -14,11 +14,21 @@ pub fn open_with_gpu() -> BrowserTab {
   tab
 }
 
-// Lets time pass without drawing, which is slow in a test, and then draws.
+// Opens the page with no GPU and few frames, for a test that only reads it.
+pub fn open_quickly() -> BrowserTab {
+  tab = open_tab("/")
+  tab.set_frame_rate(4)
+  tab
+}
+
+// Lets whole seconds pass without drawing, which is slow in a test. Then draws a frame, which takes
+// another quarter of a second.
 pub fn play(tab: BrowserTab, time: Duration) {
   tab.set_gpu_drawing(false)
   tab.set_frame_rate(4)
-  wait(time)
+  tab.click("Fast")
+  wait(time / 4)
+  tab.click("Normal")
   tab.set_gpu_drawing(true)
   wait(250ms)
 }

@@ -59,7 +59,7 @@ pub fn draw_door(edit art: Drawing, side: Side, opening: F32) {
   center = beside(side, door_x, -2 * passage_half_height * opening)
   blade = slab(center, vec2(layout.units(vessel.door_half_width) + 0.15, passage_half_height))
   art.metal(rod(center, handle(side, opening), 0.25), steel)
-  art.metal(blade, steel * 1.6)
+  art.metal(blade, steel * 2.4)
   art.metal(disc(handle(side, opening), 0.9), brass)
   for y in [-passage_y, passage_y] {
     art.metal(slab(beside(side, door_x, y * 1.04), vec2(1.5, 1)), colors.copper)

@@ -89,4 +89,9 @@ fn Lab.work(edit self, controls: Controls) {
   @stroke = @engine.turn(@gas, edit @ledger, controls.throttle)
 }
 
+pub fn Lab.can_clear_memory(self) -> Bool {
+  can_pay = @ledger.weight >= @ledger.clearing_price()
+  can_pay and @outcome() is none and not @keeper.memory.readings.is_empty()
+}
+
 pub fn Lab.clear_memory(edit self) { @keeper.start_clearing() }

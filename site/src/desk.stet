@@ -1,0 +1,98 @@
+// The student's controls, and how she has set them.
+import widgets/range_slider { Range }
+import ./rules/airlock { Side }
+import ./rules/engine { Throttle }
+import ./rules/keeper { Policy }
+import ./rules/lab { Controls, Operator }
+
+// `rate` is how many of the lab's seconds pass in a real one.
+pub table Pace | label: Str | rate: F64 {
+  paused       | "Pause"    | 0.0
+  slow         | "Slow"     | 0.25
+  normal       | "Normal"   | 1.0
+  fast         | "Fast"     | 4.0
+}
+
+const usual = Controls {}
+
+var operator: Operator = usual.operator
+var middling = Range { low: usual.policy.slow_below, high: usual.policy.fast_above }
+var clears_when_full = usual.policy.clears_when_full
+var throttle: Throttle = usual.throttle
+pub var pace = Pace.normal
+
+pub live controls = Controls {
+  operator: @operator,
+  policy: Policy {
+    slow_below: @middling.low,
+    fast_above: @middling.high,
+    clears_when_full: @clears_when_full,
+  },
+  throttle: @throttle,
+}
+
+// Touching a door takes over from the keeper.
+pub fn toggle_door(door: Side) {
+  @operator = if is_holding(door) { :student(none) } else { :student(door) }
+}
+
+fn is_holding(door: Side) -> Bool { @operator == :student(door) }
+
+pub view Desk(can_clear: Bool, on.clear) {
+  <section>
+    <div class="segmented" role="group" aria-label="Who works the doors">
+      <button aria-pressed={@operator == :keeper} on.click={@operator = :keeper}>"Keeper"</button>
+      <button aria-pressed={@operator != :keeper} on.click={@operator = :student(none)}>
+        "By hand"
+      </button>
+    </div>
+    if @operator == :keeper { <Orders/> } else { <Doors/> }
+    <div class="row">
+      <button class="small" disabled={not can_clear} on.click={on.clear()}>"Clear memory"</button>
+      <label>
+        <input type="checkbox" role="switch" checked={edit @clears_when_full}/>"Clear when full"
+      </label>
+    </div>
+  </section>
+  <section>
+    <p class="setting">"Engine throttle " <b>"{@throttle}%"</b></p>
+    <input
+      type="range"
+      aria-label="Engine throttle"
+      min="0"
+      max="100"
+      step="5"
+      value={edit @throttle}
+    />
+    <div class="segmented" role="group" aria-label="Pace">
+      for choice in Pace.all {
+        <button aria-pressed={@pace == choice} on.click={@pace = choice}>{choice.label}</button>
+      }
+    </div>
+  </section>
+}
+
+view Orders() {
+  <div class="duty">
+    <p class="setting">
+      <span class="cold">"← under " <b>"{@middling.low}"</b> " m/s"</span> " "
+      <span class="hot">"over " <b>"{@middling.high}"</b> " m/s →"</span>
+    </p>
+    <range_slider.Slider
+      aria-label="Speeds to admit"
+      low_label="Slow below"
+      high_label="Fast above"
+      min={100}
+      max={900}
+      step={10}
+      value={edit @middling}
+    />
+  </div>
+}
+
+view Doors() {
+  <div class="duty row">
+    <button aria-pressed={is_holding(:left)} on.click={toggle_door(:left)}>"Left door"</button>
+    <button aria-pressed={is_holding(:right)} on.click={toggle_door(:right)}>"Right door"</button>
+  </div>
+}
