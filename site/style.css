@@ -6,7 +6,8 @@ body { margin: 0; background: #0b1517; font-variant-numeric: lining-nums tabular
 main { display: grid; grid-template: 100dvh / 1fr 320px; }
 
 .stage { container-type: size; position: relative; min-width: 0; overflow: hidden; }
-.stage canvas { position: absolute; inset: 0; width: 100%; height: 100%; touch-action: none; }
+.stage canvas { position: absolute; inset: 0; width: 100%; height: 100%; touch-action: none; cursor: crosshair; }
+.stage canvas.over-door { cursor: pointer; }
 .stage .alert { position: absolute; inset: 45% 15% auto; }
 
 /* The labels cover the part of the canvas that always shows, and grow with it. */

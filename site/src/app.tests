@@ -1,6 +1,8 @@
 import math { pi }
 import test_tabs { BrowserTab, becomes_true, css, open_tab, wait }
-import ./looking { Hue, brightness_at, color_at, hue_at, open_quickly, open_with_gpu, play }
+import ./looking {
+  Hue, brightness_at, color_at, hue_at, open_quickly, open_with_gpu, play, point_at,
+}
 import ./rules/keeper { Policy }
 import ./rules/lab { Controls, Lab }
 import ./session
@@ -159,6 +161,26 @@ test "a door that's opened by hand lifts, the other shuts, and the keeper falls 
     wait(250ms)
     expect shut_doors(tab) == expected
   }
+}
+
+test "touching a door in the picture works it, and holding elsewhere lights the lure" {
+  set_time_limit(10m)
+  tab = open_with_gpu()
+  for (x, door) in [(-6.5, "Left door"), (6.5, "Right door")] {
+    point_at(tab, x, 0.0)
+    tab.pointer_down()
+    tab.pointer_up()
+    expect tab.texts(css("[aria-pressed=true]")) == ["By hand", door, "Normal"]
+  }
+
+  point_at(tab, -30.0, -10.0)
+  tab.pointer_down()
+  point_at(tab, 60.0, -52.0)
+  wait(34ms)
+  expect hue_at(tab, 60.0, -52.0) == :green
+  tab.pointer_up()
+  wait(34ms)
+  expect hue_at(tab, 60.0, -52.0) == :dark
 }
 
 fn shut_doors(tab: BrowserTab) -> (Bool, Bool) { (is_shut(tab, -6.6), is_shut(tab, 6.4)) }

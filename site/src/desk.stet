@@ -2,6 +2,7 @@
 import widgets/range_slider { Range }
 import ./rules/airlock { Side }
 import ./rules/engine { Throttle }
+import ./rules/gas { Vector }
 import ./rules/keeper { Policy }
 import ./rules/lab { Controls, Operator }
 
@@ -19,6 +20,7 @@ var operator: Operator = usual.operator
 var middling = Range { low: usual.policy.slow_below, high: usual.policy.fast_above }
 var clears_when_full = usual.policy.clears_when_full
 var throttle: Throttle = usual.throttle
+var lure: Vector? = none
 pub var pace = Pace.normal
 
 pub live controls = Controls {
@@ -29,7 +31,10 @@ pub live controls = Controls {
     clears_when_full: @clears_when_full,
   },
   throttle: @throttle,
+  lure: @lure,
 }
+
+pub fn hold_lure(point: Vector?) { @lure = point }
 
 // Touching a door takes over from the keeper.
 pub fn toggle_door(door: Side) {

@@ -2,11 +2,15 @@
 import browser
 import gpu
 import graphics
+import shading { Vec2, vec2 }
+import ./desk
 import ./labels { Labels }
+import ./picture/layout
 import ./session
 
 var screen: HTMLCanvasElement? = none
 var has_gpu: Bool? = none
+var is_over_door = false
 
 // A browser may take its GPU away, as after a long sleep, and then have none for a while.
 task find_gpu {
@@ -36,12 +40,38 @@ task play {
   }
 }
 
+fn point_under(event: PointerEvent) -> Vec2 {
+  size = vec2(F32(event.width), F32(event.height)).max(vec2(1, 1))
+  camera = layout.camera(size.x / size.y)
+  camera.top_left + camera.size * vec2(F32(event.x), F32(event.y)) / size
+}
+
+fn press(event: PointerEvent) {
+  if event.button != 0 { return }
+  point = point_under(event)
+  match layout.door_at(point) {
+    some(door) => desk.toggle_door(door)
+    none => desk.hold_lure(layout.in_grains(point))
+  }
+}
+
+fn move(event: PointerEvent) {
+  point = point_under(event)
+  @is_over_door = layout.door_at(point) is not none
+  if desk.controls.lure is not none { desk.hold_lure(layout.in_grains(point)) }
+}
+
 pub view Stage() {
   <div class="stage">
     <canvas
       role="img"
-      aria-label="Two glass rooms of bouncing molecules, joined by an airlock."
+      aria-label="Two glass rooms of bouncing molecules, joined by an airlock that an imp keeps. An engine between them lifts a weight."
+      class.over-door={@is_over_door}
       on.mount={@screen = element}
+      on.pointerdown={press(event)}
+      on.pointermove={move(event)}
+      on.pointerup={desk.hold_lure(none)}
+      on.pointercancel={desk.hold_lure(none)}
     ></canvas>
     <Labels/>
     if @has_gpu == false {

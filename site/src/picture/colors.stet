@@ -7,6 +7,7 @@ pub const mild = srgb(0xd9e2da)
 pub const hot = srgb(0xff6420)
 pub const work = srgb(0xffcf4a)
 pub const waste = srgb(0xb55cff)
+pub const lure = srgb(0x5cffa8)
 
 pub const brass = srgb(0xc2974a)
 pub const copper = srgb(0xc06e45)

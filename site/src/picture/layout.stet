@@ -2,6 +2,7 @@
 // the middle of the airlock.
 import shading { Camera2d, Vec2, vec2 }
 import ../rules/airlock { Side }
+import ../rules/gas { Vector }
 import ../rules/vessel { Place }
 
 const grains_per_unit = 1000
@@ -21,10 +22,20 @@ pub fn units(grains: Int) -> F32 { F32(grains) / F32(grains_per_unit) }
 
 pub fn point_of(place: Place) -> Vec2 { vec2(units(place.x), units(place.y)) }
 
+pub fn in_grains(point: Vec2) -> Vector { point.to_f64() * F64(grains_per_unit) }
+
+pub fn from_grains(point: Vector) -> Vec2 { point.to_f32() / F32(grains_per_unit) }
+
 // A point that's `x` out from the center line, on one side of it.
 pub fn beside(side: Side, x: F32, y: F32) -> Vec2 { vec2(F32(side.sign) * x, y) }
 
 pub fn room_center(side: Side) -> Vec2 { beside(side, near_wall_x + room_half_size.x, 0) }
+
+// The door that a touch here would work. Each has half of the airlock, up to its handle.
+pub fn door_at(point: Vec2) -> Side? {
+  if point.x.abs() > near_wall_x or not (-13 < point.y < 7) { return none }
+  if point.x < 0 { Side.left } else { Side.right }
+}
 
 // Shows the whole stage, in the middle of a canvas whose width over its height is `aspect`.
 pub fn camera(aspect: F32) -> Camera2d {

@@ -1,6 +1,6 @@
 // The molecules, as beads of light with short trails.
-import shading { Vec2, white }
-import ../rules/gas { Gas, speed_of }
+import shading { Vec2, fract, white }
+import ../rules/gas { Gas, lure_reach, speed_of }
 import ../rules/ledger { Ledger, MoleculeId }
 import ./colors
 import ./drawing { Drawing }
@@ -47,5 +47,15 @@ pub fn draw(edit art: Drawing, trails: Trails, ledger: Ledger, progress: F32) {
     art.glow(disc(center, molecule_radius * 0.6), tint * 0.4, 2.8)
     art.paint(disc(center, molecule_radius), tint * 1.1)
     art.glow(disc(center - 0.2, 0.05), white * 0.7, 0.9)
+  }
+}
+
+// Rings close in on the lure, from the edge of its reach.
+pub fn draw_lure(edit art: Drawing, center: Vec2, seconds: F32) {
+  art.glow(disc(center, 0.8), colors.lure, 5)
+  for ring in 0..3 {
+    age = fract(seconds * 0.6 + F32(ring) / 3)
+    radius = layout.units(lure_reach) * (1 - age)
+    art.glow(disc(center, radius).outlined(0.04), colors.lure * (0.05 + age * 0.3), 0.9)
   }
 }

@@ -118,6 +118,10 @@ fn Scene.drawing(
   slots.draw(edit art, lab.keeper.memory)
   slots.draw_threads(edit art, lab.keeper.memory, @trails, progress)
   imp.draw(edit art, pose, seconds)
+  if controls.lure is some(lure) {
+    molecules.draw_lure(edit art, layout.from_grains(lure), seconds)
+  }
+
   @sparks.draw(edit art, progress)
   art
 }

@@ -9,6 +9,10 @@ import ./vessel { Place }
 
 const diameter = 2 * vessel.molecule_radius
 
+// How far the lure reaches, in grains, and how sharply it turns a molecule in each tick.
+pub const lure_reach = 15_000
+const lure_pull = 0.09
+
 pub type Vector = vectors.Vec2<F64>
 
 // `heading` has a length of 1.
@@ -59,6 +63,17 @@ fn Molecule.drift(edit self, speed: Int, airlock: Airlock) {
   step = @heading * F64(speed)
   if not @place.move_across(nearest_whole(step.x), airlock) { @heading.x = -@heading.x }
   if not @place.move_down(nearest_whole(step.y)) { @heading.y = -@heading.y }
+}
+
+// Bends the paths of the molecules near a point toward it, as a magnet might. That does no work on
+// them, and since slow ones turn more tightly, it's mostly those that are caught.
+pub fn Gas.lure(edit self, point: Vector) {
+  for edit molecule in @molecules {
+    toward = point - vec2(F64(molecule.place.x), F64(molecule.place.y))
+    if toward.length() < F64(lure_reach) {
+      molecule.turn_to(molecule.heading + toward.normalize_or_zero() * lure_pull)
+    }
+  }
 }
 
 // Bounces each pair of molecules that has met.

@@ -67,3 +67,16 @@ test "collisions spread the energies as they do in a real gas" {
 
   expect 60 <= below_mean * 100 / (50 * molecule_count) <= 66
 }
+
+test "the lure gathers a crowd" {
+  var gas = Gas(4), ledger = Ledger()
+  spot = Place { x: -40_000, y: 0 }
+  before = gas.molecules.count(molecule => offset(molecule.place, spot).length() < 10_000.0)
+  for _ in 0..300 {
+    gas.lure(vec2(-40_000.0, 0.0))
+    run(edit gas, edit ledger, Airlock(), 1)
+  }
+
+  after = gas.molecules.count(molecule => offset(molecule.place, spot).length() < 10_000.0)
+  expect after > 2 * before
+}

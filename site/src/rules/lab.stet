@@ -1,7 +1,7 @@
 // One run of the experiment: all the parts of the apparatus, and the order that they move in.
 import ./airlock { Airlock, Side }
 import ./engine { Engine, Stroke, Throttle }
-import ./gas { Gas }
+import ./gas { Gas, Vector }
 import ./keeper { Keeper, Policy, has_admitted }
 import ./ledger { Ledger, full_flask, full_lift }
 
@@ -17,6 +17,7 @@ pub data Controls {
   operator: Operator = :keeper,
   policy: Policy = Policy {},
   throttle: Throttle = 50,
+  lure: Vector? = none,
 }
 
 // A run is a race between the weight and the waste.
@@ -67,6 +68,7 @@ pub fn Lab.tick(edit self, controls: Controls) {
     @ledger.weight == old @ledger.weight and @ledger.waste == old @ledger.waste
   }
 
+  if controls.lure is some(point) { @gas.lure(point) }
   @gas.drift(@ledger, @airlock)
   @gas.collide(edit @ledger)
   @keeper.expire_readings(@gas)

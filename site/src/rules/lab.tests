@@ -54,6 +54,14 @@ test "the student can ferry molecules across by hand, with no measurements" {
   expect lab.keeper.memory.measured == 0
 }
 
+test "the lure draws molecules in through an open door" {
+  open = Controls { operator: :student(Side.left) }
+  var lured = Lab(1), alone = Lab(1)
+  lured.run(10, Controls { ..open, lure: Vector { x: -2_000.0, y: 0.0 } })
+  alone.run(10, open)
+  expect lured.gas.inside(:left).size < alone.gas.inside(:left).size - 5
+}
+
 test "whatever the student does, no molecule gets across without stopping in the chamber" (
   seed: u8,
   moves: [Move; 6],
