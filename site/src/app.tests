@@ -274,6 +274,26 @@ fn amounts(tab: BrowserTab) -> List<Int> {
   tab.texts(css(".balance dd")).filter_map(text => text.replace(",", "").to_int())
 }
 
+test "a run that ends goes in the logbook, and the next one starts afresh" {
+  set_time_limit(10m)
+  tab = open_quickly()
+  tab.click("Logbook")
+  expect tab.is_visible("No run has ended yet.")
+  tab.click("Close")
+
+  wait(100s)
+  expect tab.has_text(css(".toast"), "Rang the bell in 96 seconds, with 667 wasted.")
+  expect tab.has_text(css(".advice"), "The bell!")
+  expect amounts(tab)[3..] == [3_000, 667, 42_000]
+
+  wait(7s)
+  expect amounts(tab)[3..] == [280, 0, 42_000]
+  tab.click("New run")
+  tab.click("Logbook")
+  cells = tab.texts(css("tbody :is(td, th)"))
+  expect cells[..8] == ["1", "Rang the bell", "96", "272", "667", "2", "Gave up", "2"]
+}
+
 test "a browser with no GPU is told so" {
   tab = open_tab("/")
   expect tab.is_visible("The picture needs WebGPU, which this browser doesn't offer.")

@@ -1,18 +1,25 @@
 // The run that's going on. None of it is on the GPU, so it carries on if the browser takes that
 // away.
 import browser
+import widgets/toasts
 import ./desk
+import ./logbook { Entry }
 import ./picture/scene { Scene }
 import ./rules/lab { Lab, ticks_per_second }
 
 // A hidden tab gets no frames, so the time between two of them has to be limited.
 const longest_frame_seconds = 0.25
 
+// A finished run stays on show for this long, and then the next one starts.
+const interval_ticks = 8 * ticks_per_second
+
 // Every visit opens on the same run, until the student changes something.
 pub const first_seed = 7
 
 pub var run = Lab(first_seed)
-var picture = Scene(Lab(first_seed))
+var picture = Scene(@run)
+pub var past_runs: List<Entry> = []
+var ticks_since_end = 0
 
 pub live weight_center = @picture.weight_center()
 
@@ -23,9 +30,31 @@ pub fn advance(seconds: F64) {
   @unspent_ticks += min(seconds, longest_frame_seconds) * desk.pace.rate * F64(ticks_per_second)
   while @unspent_ticks >= 1.0 {
     @unspent_ticks -= 1.0
-    @run.tick(desk.controls)
-    @picture.follow(@run, desk.controls)
+    tick()
   }
+}
+
+fn tick() {
+  @run.tick(desk.controls)
+  @picture.follow(@run, desk.controls)
+  if @run.outcome() is none { return }
+
+  @ticks_since_end += 1
+  if @ticks_since_end == 1 { toasts.show(log_run().summary(), duration: 8s) }
+  if @ticks_since_end == interval_ticks { start_anew() }
+}
+
+fn log_run() -> Entry {
+  entry = Entry.of(@past_runs.size + 1, @run)
+  @past_runs.push(entry)
+  entry
+}
+
+pub fn start_anew() {
+  if @run.outcome() is none { _ = log_run() }
+  @run = Lab(first_seed + @past_runs.size)
+  @picture = @picture.restarted(@run)
+  @ticks_since_end = 0
 }
 
 pub fn draw(canvas: HTMLCanvasElement) {

@@ -46,6 +46,13 @@ pub fn Scene.new(lab: Lab) -> Scene {
   }
 }
 
+// The scene for the next run, in which the weight sinks and the flask drains from where they were.
+pub fn Scene.restarted(self, lab: Lab) -> Scene {
+  // The flywheel finishes its turn, in place of spinning back through all that it has made.
+  pose = Pose { ..@pose, strokes: @pose.strokes.floor_mod(2) - 2 }
+  Scene { ..Scene(lab), earlier_pose: pose, pose }
+}
+
 // Call this after each of the lab's ticks.
 pub fn Scene.follow(edit self, lab: Lab, controls: Controls) {
   @ticks += 1
