@@ -35,7 +35,7 @@ main { display: grid; grid-template: 100dvh / 1fr 320px; }
   --cold: #175d9f; --hot: #ae3a10; --work: #805b00; --waste: #7330b4;
 }
 .book h1 { font-size: 1.45rem; line-height: 1.2; }
-.book p { margin: 0; }
+.advice, .setting { margin: 0; }
 .book hgroup p { font-size: 0.87rem; }
 
 .balance { display: block; margin: 0; }
@@ -60,6 +60,8 @@ main { display: grid; grid-template: 100dvh / 1fr 320px; }
 .book footer { margin-top: auto; }
 
 dialog { width: min(42rem, 94vw); max-width: none; }
+dialog h2 { outline: none; }
+dialog p { color: inherit; }
 dialog, .toast { background: #f8f1df; }
 .toasts { --toasts-inset: auto auto 1rem 1rem; }
 

@@ -3,28 +3,36 @@ import widgets/dialog { Dialog }
 import widgets/toasts { ToastList }
 import ./book { Book }
 import ./desk { Desk }
+import ./help { Help }
+import ./keys
 import ./logbook { Logbook }
 import ./session
 import ./stage { Stage }
 
-var shows_logbook = false
-
 view Page() {
-  <main class="light">
+  <main class="light" on.keydown={keys.press(event)}>
     <Stage/>
     <Book>
       <Desk can_clear={session.run.can_clear_memory()} on.clear={session.clear_memory()}/>
       <footer class="row">
         <button class="small" on.click={session.start_anew()}>"New run"</button>
-        <button class="small" on.click={@shows_logbook = true}>"Logbook"</button>
+        <DialogButton title="Logbook"><Logbook entries={session.past_runs}/></DialogButton>
+        <DialogButton title="Help"><Help/></DialogButton>
       </footer>
     </Book>
-    if @shows_logbook {
-      <Dialog aria-label="Logbook" on.close={@shows_logbook = false}>
-        <Logbook entries={session.past_runs}/>
-        <footer><button on.click={@shows_logbook = false}>"Close"</button></footer>
-      </Dialog>
-    }
     <ToastList/>
   </main>
+}
+
+// A button that shows its children in a dialog.
+view DialogButton(title: Str, children: view()) {
+  var is_open = false
+
+  <button class="small" on.click={@is_open = true}>{title}</button>
+  if @is_open {
+    <Dialog aria-label={title} on.close={@is_open = false}>
+      children()
+      <footer><button on.click={@is_open = false}>"Close"</button></footer>
+    </Dialog>
+  }
 }

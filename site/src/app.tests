@@ -228,6 +228,43 @@ test "the keeper sorts by the speeds that she sets" {
   expect tab.texts(css(".room strong")) == ["{twin.kelvin(:left)} K", "{twin.kelvin(:right)} K"]
 }
 
+test "the keys work the doors, the keeper, the memory and the pause" {
+  tab = open_quickly()
+  wait(2s)
+  for (key, pressed) in [
+    ("a", "By hand, Left door, Normal"),
+    ("d", "By hand, Right door, Normal"),
+    ("k", "Keeper, Normal"),
+    ("p", "Keeper, Pause"),
+    ("p", "Keeper, Normal"),
+    ("s", "By hand, Normal"),
+  ] {
+    tab.press(key)
+    expect tab.texts(css("[aria-pressed=true]")).join(", ") == pressed
+  }
+
+  expect not tab.is_visible("Memory 0 of 24")
+  tab.press("c")
+  wait(2s)
+  expect tab.is_visible("Memory 0 of 24")
+
+  tab.click("Help")
+  expect tab.has_text(css("dialog"), "one of 24 lamps") and tab.is_visible("Wake the keeper")
+}
+
+test "on a phone, the picture is above the ledger and nothing spills over" {
+  tab = open_quickly()
+  tab.resize(390, 800)
+  expect not tab.overflows_horizontally(css("html, .book"))
+  expect tab.bounding_box(css("canvas")).width == 390.0
+  expect tab.bounding_box(css(".book")).y == 260.0
+}
+
+test "random clicks and keys never make the page panic" {
+  set_time_limit(10m)
+  open_quickly().run_random_steps(40)
+}
+
 // ## The words
 
 test "the labels give the rooms' temperatures, the memory in use, the waste and the weight" {
@@ -297,4 +334,13 @@ test "a run that ends goes in the logbook, and the next one starts afresh" {
 test "a browser with no GPU is told so" {
   tab = open_tab("/")
   expect tab.is_visible("The picture needs WebGPU, which this browser doesn't offer.")
+}
+
+test "a run carries on while the GPU is lost, and is drawn again when it's back" {
+  set_time_limit(10m)
+  tab = open_with_gpu()
+  tab.lose_gpu(missing_for: 1s)
+  play(tab, 40s)
+  expect amounts(tab)[4] > 100
+  expect hue_at(tab, -1.0, -31.0) == :green and hue_at(tab, 31.0, -25.5) == :violet
 }

@@ -36,6 +36,12 @@ pub live controls = Controls {
 
 pub fn hold_lure(point: Vector?) { @lure = point }
 
+pub fn toggle_pause() {
+  @pace = if @pace == :paused { :normal } else { :paused }
+}
+
+pub fn hand_over(to: Operator) { @operator = to }
+
 // Touching a door takes over from the keeper.
 pub fn toggle_door(door: Side) {
   @operator = if is_holding(door) { :student(none) } else { :student(door) }

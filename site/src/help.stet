@@ -1,0 +1,32 @@
+import widgets/shortcuts
+import ./keys
+import ./rules/ledger { total_energy }
+import ./rules/memory
+
+pub view Help() {
+  <h2 tabindex="-1" autofocus>"How it works"</h2>
+  <p>
+    <b>"Sorting. "</b>
+    "The keeper measures each molecule that comes up to a door, and passes fast ones to the "
+    "right and slow ones to the left. Only one door can be open at a time, but a stowaway may "
+    "still slip in behind."
+  </p>
+  <p>
+    <b>"Lifting. "</b>
+    "The engine lets heat flow back from the hot room to the cold, and turns a share of it into "
+    "work. The wider the difference, the larger the share, so a full throttle can be wasteful."
+  </p>
+  <p>
+    <b>"Forgetting. "</b>
+    "Every measurement lights one of {memory.capacity} lamps, even if the molecule is refused. "
+    "To clear a lamp, the weight sinks a little, and that work ends up as heat in the flask. The "
+    "flask starts very cold, which is the only reason that the keeper makes a profit. As it "
+    "warms, the price goes up."
+  </p>
+  <p>
+    <b>"The ledger. "</b>
+    "Whatever you do, the molecules, the weight and the flask hold {total_energy.with_commas()} "
+    "between them. Can you ring the bell sooner than the keeper does alone, or with less waste?"
+  </p>
+  <shortcuts.Sheet commands={keys.commands}/>
+}
