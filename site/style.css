@@ -57,13 +57,14 @@ main { display: grid; grid-template: 100dvh / 1fr 320px; }
 .book .row label { font-size: 0.9rem; }
 .setting { display: flex; justify-content: space-between; }
 .duty { min-height: 3.3rem; }
-.book footer { margin-top: auto; }
+.book > footer { margin-top: auto; }
 
 dialog { width: min(42rem, 94vw); max-width: none; }
 dialog h2 { outline: none; }
 dialog p { color: inherit; }
-dialog, .toast { background: #f8f1df; }
-.toasts { --toasts-inset: auto auto 1rem 1rem; }
+dialog, dialog :is(th, td), .toast { background: #f8f1df; }
+dialog footer button { background: #ddcfab; }
+.toasts { --toasts-inset: auto 0.8rem 3.5rem auto; width: 290px; }
 
 @media (orientation: portrait) {
   main { grid-template: auto 1fr / minmax(0, 1fr); min-height: 100dvh; }

@@ -120,6 +120,12 @@ test "clearing the memory sends violet sparks to the flask, which fills" {
   expect becomes_true(4s, () => hue_at(tab, 36.0, -53.7) == :violet)
   play(tab, 60s)
   expect hue_at(tab, 31.0, -27.0) == :violet and hue_at(tab, 36.0, -40.0) == :dark
+
+  // A new run empties it, even during a pause.
+  tab.click("Pause")
+  tab.click("New run")
+  wait(250ms)
+  expect hue_at(tab, 31.0, -27.0) == :dark
 }
 
 test "the charts show the left room slowing down and the right one speeding up" {

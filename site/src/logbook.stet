@@ -30,11 +30,11 @@ pub fn Entry.summary(self) -> Text {
 
 pub view Logbook(entries: List<Entry>) {
   live columns = [
-    column("run", "Run", numeric: true),
+    column("run", "Run", width: 70),
     column("result", "Result"),
-    column("seconds", "Seconds", numeric: true),
-    column("measured", "Measured", numeric: true),
-    column("waste", "Waste", numeric: true),
+    column("seconds", "Seconds", width: 115, numeric: true),
+    column("measured", "Measured", width: 115, numeric: true),
+    column("waste", "Waste", width: 115, numeric: true),
   ]
   live table = data_table.table(entries, entry => "{entry.run}", @columns, is_paged: false)
 

@@ -53,8 +53,10 @@ fn log_run() -> Entry {
 pub fn start_anew() {
   if @run.outcome() is none { _ = log_run() }
   @run = Lab(first_seed + @past_runs.size)
-  @picture = @picture.restarted(@run)
   @ticks_since_end = 0
+
+  // A paused picture can't ease from the old run to the new one.
+  @picture = if desk.pace == :paused { Scene(@run) } else { @picture.restarted(@run) }
 }
 
 pub fn draw(canvas: HTMLCanvasElement) {

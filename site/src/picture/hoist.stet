@@ -36,8 +36,8 @@ pub fn draw(edit art: Drawing, pose: Pose, seconds: F32) {
   draw_rope(edit art, pulley - rim, vec2(pulley.x - pulley_radius, winch.y), risen)
   draw_rope(edit art, weight_center(pose.lift) - vec2(0, 8), pulley + rim, 0)
   draw_wheel(edit art, pulley, pulley_radius, -risen / pulley_radius, brass)
-  draw_weight(edit art, pose.lift)
   draw_bell(edit art, pose.ringing, seconds)
+  draw_weight(edit art, pose.lift)
 }
 
 pub fn weight_center(lift: F32) -> Vec2 {
