@@ -56,7 +56,24 @@ pub fn Molecule.direction(self) -> Side {
 // ## Moving
 
 pub fn Gas.drift(edit self, ledger: Ledger, airlock: Airlock) {
+  claim respects_doors(old self, self, airlock)
+
   for id, energy in ledger.molecules { @molecules[id].drift(speed_of(energy), airlock) }
+}
+
+// No molecule has entered or left a room whose door is shut.
+pub spec fn respects_doors(before: Gas, after: Gas, airlock: Airlock) -> Bool {
+  every side: Side {
+    every id in 0..molecule_count {
+      was_inside = before.molecules[id].place.zone() == :room(side)
+      is_inside = after.molecules[id].place.zone() == :room(side)
+      airlock.opening(side) > 0 or is_inside == was_inside
+    }
+  }
+}
+
+spec fn is_unmoved(before: Gas, after: Gas) -> Bool {
+  every id in 0..molecule_count { after.molecules[id].place == before.molecules[id].place }
 }
 
 fn Molecule.drift(edit self, speed: Int, airlock: Airlock) {
@@ -68,6 +85,8 @@ fn Molecule.drift(edit self, speed: Int, airlock: Airlock) {
 // Bends the paths of the molecules near a point toward it, as a magnet might. That does no work on
 // them, and since slow ones turn more tightly, it's mostly those that are caught.
 pub fn Gas.lure(edit self, point: Vector) {
+  claim is_unmoved(old self, self)
+
   for edit molecule in @molecules {
     toward = point - vec2(F64(molecule.place.x), F64(molecule.place.y))
     if toward.length() < F64(lure_reach) {
@@ -79,6 +98,7 @@ pub fn Gas.lure(edit self, point: Vector) {
 // Bounces each pair of molecules that has met.
 pub fn Gas.collide(edit self, edit ledger: Ledger) {
   claim ledger.weight == old ledger.weight and ledger.waste == old ledger.waste
+  claim is_unmoved(old self, self)
 
   for (first, second) in @touching_pairs() { @bounce(first, second, edit ledger) }
 }

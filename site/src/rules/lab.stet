@@ -1,7 +1,7 @@
 // One run of the experiment: all the parts of the apparatus, and the order that they move in.
 import ./airlock { Airlock, Side }
 import ./engine { Engine, Stroke, Throttle }
-import ./gas { Gas, Vector }
+import ./gas { Gas, Vector, respects_doors }
 import ./keeper { Keeper, Policy, has_admitted }
 import ./ledger { Ledger, full_flask, full_lift }
 
@@ -62,6 +62,13 @@ pub fn Lab.tick(edit self, controls: Controls) {
         and has_admitted(@keeper.memory, call.molecule)
     }
   }
+
+  claim respects_doors(old @gas, @gas, old @airlock)
+
+  // The flask gains just the price of each slot that's cleared.
+  spec price = old @ledger.clearing_price()
+  claim @ledger.waste - old @ledger.waste
+    == (@keeper.memory.cleared - old @keeper.memory.cleared) * price
 
   // Once a run is over, its result stands.
   claim if (old self).outcome() is not none {

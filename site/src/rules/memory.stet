@@ -41,6 +41,10 @@ pub fn Memory.record(edit self, reading: Reading) {
 pub fn Memory.expire(edit self, position: Size) {
   require position < @readings.size
   claim @measured == old @measured and @cleared == old @cleared
+  claim every at, reading in old @readings {
+    @readings[at]
+      == (if at == position { Reading { ..reading, is_current: false } } else { reading })
+  }
 
   @readings[position].is_current = false
 }
