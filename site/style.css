@@ -64,11 +64,12 @@ dialog h2 { outline: none; }
 dialog p { color: inherit; }
 dialog, dialog :is(th, td), .toast { background: #f8f1df; }
 dialog footer button { background: #ddcfab; }
-.toasts { --toasts-inset: auto 0.8rem 3.5rem auto; width: 290px; }
+.toasts { --toasts-inset: 0.5rem 0.8rem auto auto; width: 290px; }
 
 @media (orientation: portrait) {
   main { grid-template: auto 1fr / minmax(0, 1fr); min-height: 100dvh; }
   .stage { position: sticky; top: 0; z-index: 2; aspect-ratio: 3 / 2; background: #0b1517; }
   .labels { font-size: 2cqw; }
   .labels small { display: none; }
+  .toasts { --toasts-inset: 68vw auto auto 1rem; }
 }

@@ -67,7 +67,14 @@ test "the piston moves, the weight climbs its ruler, and the bell rings" {
   play(tab, 20s)
   expect becomes_true(5s, () => brightness_at(tab, -2.0, 21.5) < 90)
 
-  play(tab, 80s)
+  // Each stroke sends a spark down the belt, which lights up the winch.
+  expect becomes_true(5s, () => color_at(tab, 77.7, 49.0).r < 200)
+  expect becomes_true(10s, () => color_at(tab, 77.7, 49.0).r > 245)
+
+  tab.set_gpu_drawing(false)
+  tab.click("Fast")
+  expect becomes_true(25s, () => tab.has_text(css(".advice"), "The bell!"))
+  play(tab, 2s)
   expect hue_at(tab, 90.0, 44.5) == :dark and hue_at(tab, 90.0, -34.5) == :gold
   expect hue_at(tab, 100.0, -31.0) == :gold
   expect brightness_at(tab, 97.5, -53.5) > quiet + 60
@@ -89,6 +96,11 @@ test "each measurement lights a lamp in the color of its verdict" {
 
   expect lit.has(:blue) and lit.has(:orange) and lit.has(:pale)
   expect lamps(tab) == lit + List.filled(24 - lit.size, Hue.dark)
+
+  // After an early clearing, the lamps carry on from where they had got to.
+  tab.click("Clear memory")
+  play(tab, 1s)
+  expect lamps(tab).find_where(hue => hue != :dark) == lit.size
 }
 
 test "a measured molecule has a ring around it" {
@@ -287,6 +299,17 @@ test "the labels give the rooms' temperatures, the memory in use, the waste and 
     "197 K 70 molecules",
     "389 K 67 molecules",
   ]
+}
+
+test "each label lies over the thing that it describes" {
+  tab = open_quickly()
+  tab.resize(900 + 320, 600)
+  centers = tab.bounding_boxes(css(".memory, .flask, .weight, .room")).map(box => {
+    (x, y) = (box.x + box.width / 2.0, box.y + box.height / 2.0)
+    ((x / 5.0 - 76.0).round_to(1), (y / 5.0 - 60.0).round_to(1))
+  })
+
+  expect centers == [(0.0, -53.5), (58.0, -37.5), (88.0, 40.8), (-30.3, 31.5), (52.7, 31.5)]
 }
 
 test "the ledger shows where the energy is, and its column always adds up" {
