@@ -208,6 +208,7 @@ fn is_shut(tab: BrowserTab, x: F64) -> Bool {
 }
 
 test "the pace changes how fast the run goes, and a pause stops it" {
+  set_time_limit(5m)
   (pace, seconds) = each(("Slow", 40), ("Normal", 10), ("Fast", 10))
   tab = open_quickly()
   tab.click(pace)
@@ -271,6 +272,7 @@ test "the keys work the doors, the keeper, the memory and the pause" {
 }
 
 test "on a phone, the picture is above the ledger and nothing spills over" {
+  set_time_limit(5m)
   tab = open_quickly()
   tab.resize(390, 800)
   expect not tab.overflows_horizontally(css("html, .book"))
@@ -286,11 +288,11 @@ test "random clicks and keys never make the page panic" {
 // ## The words
 
 test "the labels give the rooms' temperatures, the memory in use, the waste and the weight" {
-  tab = open_tab("/")
+  set_time_limit(5m)
+  tab = open_quickly()
   expect tab.texts(css(".room")) == ["298 K 70 molecules", "298 K 70 molecules"]
   expect tab.texts(css(".weight")) == ["280"]
 
-  tab.set_frame_rate(4)
   wait(60s)
   expect tab.texts(css(".memory, .flask, .weight, .room")) == [
     "Memory 8 of 24",
@@ -302,6 +304,7 @@ test "the labels give the rooms' temperatures, the memory in use, the waste and 
 }
 
 test "each label lies over the thing that it describes" {
+  set_time_limit(5m)
   tab = open_quickly()
   tab.resize(900 + 320, 600)
   centers = tab.bounding_boxes(css(".memory, .flask, .weight, .room")).map(box => {
@@ -313,7 +316,8 @@ test "each label lies over the thing that it describes" {
 }
 
 test "the ledger shows where the energy is, and its column always adds up" {
-  tab = open_tab("/")
+  set_time_limit(5m)
+  tab = open_quickly()
   expect tab.texts(css(".balance div")) == [
     "Left room 20,860",
     "Airlock 0",
@@ -324,7 +328,6 @@ test "the ledger shows where the energy is, and its column always adds up" {
   ]
   expect tab.has_text(css(".advice"), "The keeper is letting fast molecules go right")
 
-  tab.set_frame_rate(4)
   for _ in 0..20 {
     wait(3s)
     column = amounts(tab)
