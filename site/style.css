@@ -62,7 +62,8 @@ main { display: grid; grid-template: 100dvh / 1fr 320px; }
 dialog { width: min(42rem, 94vw); max-width: none; }
 dialog h2 { outline: none; }
 dialog p { color: inherit; }
-dialog, dialog :is(th, td), .toast { background: #f8f1df; }
+dialog, .toast { background: #f8f1df; }
+dialog tr { --row-background: #f8f1df; }
 dialog footer button { background: #ddcfab; }
 .toasts { --toasts-inset: 0.5rem 0.8rem auto auto; width: 290px; }
 
