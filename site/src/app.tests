@@ -271,6 +271,49 @@ test "the keys work the doors, the keeper, the memory and the pause" {
   expect tab.has_text(css("dialog"), "one of 24 lamps") and tab.is_visible("Wake the keeper")
 }
 
+test "during a pause, the C key and the button both wait for the run to go on" {
+  tab = open_quickly()
+  tab.type("Engine throttle", "0")
+  tab.click("Clear when full")
+  wait(15s)
+  tab.click("By hand")
+  tab.click("Pause")
+  if each("key", "button") == "key" { tab.press("c") } else { tab.click("Clear memory") }
+  wait(5s)
+  expect tab.is_visible("Memory 24 of 24") and amounts(tab)[3..5] == [280, 0]
+
+  tab.click("Normal")
+  wait(2s)
+  expect tab.is_visible("Memory 0 of 24") and amounts(tab)[3..5] == [232, 48]
+}
+
+test "with nothing to clear, the C key doesn't make the keeper miss a measurement" {
+  tab = open_tab("/")
+  tab.click("Pause")
+  wait(1s)
+  expect tab.is_visible("Memory 0 of 24") and tab.is_disabled("Clear memory")
+  tab.press("c")
+  tab.click("Normal")
+  wait(20ms)
+  expect tab.texts(css(".memory")) == ["Memory 1 of 24"]
+}
+
+test "the C key clears nothing once the weight can't pay, or the run has ended" {
+  set_time_limit(10m)
+  (throttle, weight) = each(("0", 0), ("50", 3_000))
+  tab = open_quickly()
+  tab.type("Engine throttle", throttle)
+  expect becomes_true(240s, () => amounts(tab)[3] == weight)
+  expect tab.is_disabled("Clear memory") and not tab.is_visible("Memory 0 of 24")
+
+  // A keeper on duty would go on filling its memory.
+  tab.click("By hand")
+  before = tab.texts(css(".memory, .flask, .weight"))
+  tab.press("c")
+  wait(3s)
+  expect tab.texts(css(".memory, .flask, .weight")) == before
+}
+
 test "on a phone, the picture is above the ledger and nothing spills over" {
   set_time_limit(5m)
   tab = open_quickly()

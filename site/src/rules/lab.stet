@@ -103,4 +103,16 @@ pub fn Lab.can_clear_memory(self) -> Bool {
   can_pay and @outcome() is none and not @keeper.memory.readings.is_empty()
 }
 
-pub fn Lab.clear_memory(edit self) { @keeper.start_clearing() }
+// Asks for clearing, which the ticks that follow carry out.
+pub fn Lab.clear_memory(edit self) {
+  // The keeper can't measure while it clears, so a request that can't be met changes nothing.
+  spec is_pointless = old @keeper.memory.readings.is_empty()
+    or old @ledger.weight < old @ledger.clearing_price()
+    or (old self).outcome() is not none
+  claim if is_pointless { identical(self, old self) } else { @keeper.is_clearing() }
+
+  claim identical(self, Lab { ..old self, keeper: @keeper })
+  claim identical(@keeper.memory, old @keeper.memory)
+
+  if @can_clear_memory() { @keeper.start_clearing() }
+}

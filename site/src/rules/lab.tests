@@ -41,6 +41,25 @@ test "a keeper whose memory isn't cleared stops opening doors, until it is" {
   expect (lab.keeper.memory.measured, lab.ledger.waste) == (48, 48)
 }
 
+test "asking to clear an empty memory doesn't cost the keeper a measurement" {
+  var lab = Lab(7)
+  lab.clear_memory()
+  lab.tick(Controls {})
+  expect lab.keeper.memory.measured == 1
+}
+
+test "asking to clear does nothing once the weight can't pay, or the run has ended" {
+  set_time_limit(120s)
+  (throttle, seconds, weight) = each((0, 60, 0), (50, 240, 3_000))
+  var lab = Lab(1)
+  lab.run(seconds, Controls { throttle })
+  expect lab.ledger.weight == weight and not lab.keeper.memory.readings.is_empty()
+  expect not lab.can_clear_memory()
+
+  lab.clear_memory()
+  expect not lab.keeper.is_clearing()
+}
+
 test "the student can ferry molecules across by hand, with no measurements" {
   var lab = Lab(1)
   lab.run(5, by_hand)
