@@ -2,8 +2,8 @@
 // those that it remembers admitting.
 import ./airlock { Side }
 import ./gas { Gas, Molecule, speed_of }
-import ./ledger { Ledger, MoleculeId }
-import ./memory { Memory, Reading, Verdict }
+import ./ledger { Ledger, MoleculeId, molecule_count }
+import ./memory { Memory, Reading, Verdict, capacity }
 import ./vessel { Zone }
 
 const ticks_to_clear_a_slot = 3
@@ -28,12 +28,16 @@ pub fn Keeper.new() -> Keeper { Keeper { memory: Memory() } }
 pub fn Keeper.watch(edit self, gas: Gas, ledger: Ledger, policy: Policy) {
   claim @memory.cleared == old @memory.cleared
 
-  // The memory only gains a true reading of a molecule that's in the passage.
-  claim if @memory.readings != old @memory.readings {
+  // It measures whenever it can, and the memory gains nothing but that true reading.
+  claim if can_measure(old self, gas) {
     @memory.readings.last() is some(new)
       and @memory.readings == old @memory.readings + [new]
+      and is_newcomer(new.molecule, old @memory, gas)
+      and new.is_current
       and new.speed == speed_of(ledger.molecules[new.molecule])
-      and gas.molecules[new.molecule].place.is_in_passage()
+      and follows_policy(new, gas.molecules[new.molecule], policy)
+  } else {
+    identical(self, old self)
   }
 
   if @memory.is_full() or @is_clearing() { return }
@@ -42,6 +46,32 @@ pub fn Keeper.watch(edit self, gas: Gas, ledger: Ledger, policy: Policy) {
   speed = speed_of(ledger.molecules[id])
   verdict = judge(molecule.place.zone(), speed, molecule.direction(), policy)
   @memory.record(Reading { molecule: id, speed, verdict })
+}
+
+pub spec fn can_measure(keeper: Keeper, gas: Gas) -> Bool {
+  keeper.memory.readings.size < capacity
+    and not keeper.is_clearing()
+    and any id in 0..molecule_count { is_newcomer(id, keeper.memory, gas) }
+}
+
+// It's in the passage, and has no current reading.
+pub spec fn is_newcomer(id: MoleculeId, memory: Memory, gas: Gas) -> Bool {
+  gas.molecules[id].place.is_in_passage()
+    and every reading in memory.readings { reading.molecule != id or not reading.is_current }
+}
+
+// From a porch, only a fast molecule that's going right, or a slow one that's going left, is
+// admitted, and only to the other room. From the chamber, every molecule is admitted somewhere.
+pub spec fn follows_policy(reading: Reading, molecule: Molecule, policy: Policy) -> Bool {
+  (is_slow, is_fast) = (reading.speed < policy.slow_below, reading.speed > policy.fast_above)
+  (zone, is_going_left) = (molecule.place.zone(), molecule.heading.x < 0.0)
+  if zone == :chamber {
+    belongs_left = not is_fast and (is_slow or is_going_left)
+    return reading.verdict == :admit(if belongs_left { :left } else { :right })
+  }
+
+  (reading.verdict == :admit(:right)) == (zone == :room(:left) and is_fast and not is_going_left)
+    and (reading.verdict == :admit(:left)) == (zone == :room(:right) and is_slow and is_going_left)
 }
 
 fn Keeper.newcomer(self, gas: Gas) -> MoleculeId? {

@@ -31,3 +31,14 @@ test "the wall beside the passage is solid, and so is the passage's roof" {
   expect not inside.move_down(-300)
   expect inside.move_down(300)
 }
+
+// The claims all speak of zones, of the passage and of distances, and take these on trust.
+test "the zones change at the doors' centers, and the passage ends at the rooms' walls" {
+  zones = [-6_501, -6_500, 6_499, 6_500].map(x => Place { x, y: 0 }.zone())
+  expect zones == [:room(:left), :chamber, :chamber, :room(:right)]
+
+  passage = [-12_001, -12_000, 12_000, 12_001].map(x => Place { x, y: 0 }.is_in_passage())
+  expect passage == [false, true, true, false]
+
+  expect Side.all.map(door => Place { x: -2_000, y: 500 }.distance_to(door)) == [4_500, 8_500]
+}
