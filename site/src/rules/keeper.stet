@@ -98,6 +98,7 @@ fn judge(zone: Zone, speed: Int, direction: Side, policy: Policy) -> Verdict {
 
 // A reading expires when its molecule leaves the passage, or gets in after being refused.
 pub fn Keeper.expire_readings(edit self, gas: Gas) {
+  claim @memory.readings == aged(old @memory.readings, gas)
   claim @memory.measured == old @memory.measured and @memory.cleared == old @memory.cleared
 
   for position in 0..@memory.readings.size {
@@ -106,6 +107,18 @@ pub fn Keeper.expire_readings(edit self, gas: Gas) {
     has_slipped_in = reading.verdict == :refuse and place.zone() == :chamber
     if has_slipped_in or not place.is_in_passage() { @memory.expire(position) }
   }
+}
+
+// The same readings, of which only those that still apply are current. None comes back to life.
+pub spec fn aged(readings: [Reading], gas: Gas) -> [Reading] {
+  readings.map(reading => {
+    Reading { ..reading, is_current: reading.is_current and still_applies(reading, gas) }
+  })
+}
+
+pub spec fn still_applies(reading: Reading, gas: Gas) -> Bool {
+  place = gas.molecules[reading.molecule].place
+  place.is_in_passage() and (reading.verdict is :admit(_) or place.zone() is :room(_))
 }
 
 // ## Working the doors

@@ -61,6 +61,16 @@ test "a refused molecule that slips into the chamber is measured again" {
   expect keeper.memory.readings.map(reading => reading.verdict) == [:refuse, :admit(:right)]
 }
 
+test "an admitted molecule's reading stays current all the way through the passage" {
+  var keeper = after_watching(arriving_at([-11_000]), lenient), seen = List<Bool>()
+  for x in [-8_000, 0, 12_000, 12_001, 11_000] {
+    keeper.expire_readings(arriving_at([x]))
+    seen.push(keeper.memory.readings[0].is_current)
+  }
+
+  expect seen == [true, true, true, false, false]
+}
+
 test "each door opens in turn, just as an admitted molecule reaches it" {
   keeper = after_watching(arriving_at([-11_000]), lenient)
   doors = [-11_000, -8_500, 0, 4_500, 7_000].map(x => keeper.call(arriving_at([x]))?.door)

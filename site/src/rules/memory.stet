@@ -21,6 +21,12 @@ pub type Memory {
   claim @readings.size <= capacity
   // Every measurement is still here, or has been cleared.
   claim @measured == @readings.size + @cleared
+  // No molecule has two current readings, which might disagree.
+  claim every i, one in @readings {
+    every j, other in @readings {
+      if one.is_current and other.is_current and one.molecule == other.molecule { i == j }
+    }
+  }
 
 pub fn Memory.new() -> Memory { Memory {} }
 
@@ -31,7 +37,7 @@ pub fn Memory.knows(self, molecule: MoleculeId) -> Bool {
 }
 
 pub fn Memory.record(edit self, reading: Reading) {
-  proved require not @is_full()
+  proved require not @is_full() and not @knows(reading.molecule)
   claim @readings == old @readings + [reading] and @cleared == old @cleared
 
   @readings.push(reading)
