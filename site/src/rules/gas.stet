@@ -47,8 +47,8 @@ fn scattered(room: Side, edit rng: random.Rng) -> Molecule {
 
 // The speed of a nitrogen molecule that has this much energy, in meters a second. In the vessel, it
 // goes that many grains in a tick.
-pub fn speed_of(energy: Size) -> Int {
-  claim result >= 0 and result * result <= 594 * energy < (result + 1) * (result + 1)
+pub fn speed_of(energy: Size) -> Size {
+  claim result * result <= 594 * energy < (result + 1) * (result + 1)
 
   (594 * energy).isqrt()
 }

@@ -4,7 +4,7 @@ import ./airlock { Side }
 import ./gas { Gas, Molecule, speed_of }
 import ./ledger { Ledger, MoleculeId, molecule_count }
 import ./memory { Memory, Reading, Verdict, capacity }
-import ./vessel { Zone }
+import ./vessel { Zone, door_x }
 
 const ticks_to_clear_a_slot = 3
 
@@ -127,6 +127,8 @@ pub spec fn still_applies(reading: Reading, gas: Gas) -> Bool {
 pub fn Keeper.call(self, gas: Gas) -> Call? {
   // The keeper acts only for a molecule that it has measured and admitted, and still remembers.
   claim if result is some(call) { has_admitted(@memory, call.molecule) }
+  claim if result is some(call) { is_next_door(call.door, gas.molecules[call.molecule]) }
+  claim every door: Side { (result?.door == door) == is_due(door, @memory, gas) }
 
   reading = try @memory.readings.first_where(reading => door_for(reading, gas) is not none)
   Call { door: try door_for(reading, gas), molecule: reading.molecule }
@@ -138,10 +140,40 @@ pub spec fn has_admitted(memory: Memory, molecule: MoleculeId) -> Bool {
   }
 }
 
-// Whatever the unmeasured molecules are doing, it makes no difference to the doors.
-pub proof fn ignores_the_unmeasured(keeper: Keeper, one: Gas, other: Gas) {
-  require every reading in keeper.memory.readings {
-    identical(one.molecules[reading.molecule], other.molecules[reading.molecule])
+// The oldest reading that needs a door needs this one.
+pub spec fn is_due(door: Side, memory: Memory, gas: Gas) -> Bool {
+  any position, reading in memory.readings {
+    needs(door, reading, gas) and every earlier in memory.readings[..position] {
+      not needs(:left, earlier, gas) and not needs(:right, earlier, gas)
+    }
+  }
+}
+
+// The reading is current, and its molecule is heading for the room that it was admitted to. At the
+// speed that was measured, it will soon hit this door.
+spec fn needs(door: Side, reading: Reading, gas: Gas) -> Bool {
+  molecule = gas.molecules[reading.molecule]
+  reading.is_current
+    and reading.verdict == :admit(if molecule.heading.x < 0.0 { :left } else { :right })
+    and is_next_door(door, molecule)
+    and molecule.place.distance_to(door) < vessel.door_reach + lead_ticks * (reading.speed + 1)
+}
+
+// The door is ahead of the molecule, and the other one isn't between them.
+pub spec fn is_next_door(door: Side, molecule: Molecule) -> Bool {
+  (x, is_going_left) = (molecule.place.x, molecule.heading.x < 0.0)
+  is_between_doors = -door_x <= x < door_x
+  match door {
+    :left => if is_going_left { is_between_doors } else { x < -door_x }
+    :right => if is_going_left { x >= door_x } else { is_between_doors }
+  }
+}
+
+// Only a molecule with a current reading that admits it makes any difference to the doors. The rest
+// may be doing anything, whether they're unmeasured, refused, or were measured on an earlier visit.
+pub proof fn ignores_the_unadmitted(keeper: Keeper, one: Gas, other: Gas) {
+  require every id in 0..molecule_count {
+    if has_admitted(keeper.memory, id) { identical(one.molecules[id], other.molecules[id]) }
   }
 
   claim keeper.call(one) == keeper.call(other)

@@ -77,6 +77,28 @@ test "each door opens in turn, just as an admitted molecule reaches it" {
   expect doors == [none, some(Side.left), none, some(Side.right), none]
 }
 
+test "a door is called for three ticks before the molecule would hit it" {
+  keeper = after_watching(arriving_at([-11_000]), lenient)
+
+  // It goes 420 in a tick, and would touch the door at -7,800.
+  expect keeper.call(arriving_at([-9_060]))?.door == Side.left
+  expect keeper.call(arriving_at([-9_063])) is none
+}
+
+test "of two molecules that need different doors, the one that was measured first is served" {
+  var keeper = after_watching(arriving_at([-20_000, -11_000]), lenient)
+  keeper.watch(arriving_at([-11_000, -11_000]), Ledger(), lenient)
+  expect keeper.call(arriving_at([-8_500, 4_500])) == Call { door: :right, molecule: 1 }
+  expect keeper.call(arriving_at([4_500, -8_500])) == Call { door: :left, molecule: 1 }
+  expect keeper.call(arriving_at([-8_500, 0])) == Call { door: :left, molecule: 0 }
+}
+
+test "no door opens on the strength of an earlier visit" {
+  var keeper = after_watching(arriving_at([-11_000]), lenient)
+  keeper.expire_readings(arriving_at([-13_000]))
+  expect keeper.call(arriving_at([-8_500])) is none
+}
+
 test "no door opens for a molecule that's unmeasured, refused or forgotten" {
   gas = arriving_at([-8_500])
   expect Keeper().call(gas) is none

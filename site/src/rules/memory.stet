@@ -10,7 +10,7 @@ pub type Verdict = admit(to: Side) | refuse
 
 // Once its molecule has gone, a reading is no longer current. It's then no use, but still fills its
 // slot.
-pub data Reading { molecule: MoleculeId, speed: Int, verdict: Verdict, is_current: Bool = true }
+pub data Reading { molecule: MoleculeId, speed: Size, verdict: Verdict, is_current: Bool = true }
 
 // The oldest reading comes first. `measured` and `cleared` count all that there have ever been.
 pub type Memory {
