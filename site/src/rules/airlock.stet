@@ -56,6 +56,16 @@ pub fn Airlock.slide_toward(edit self, wanted: Side?) {
   }
 }
 
+// A door that isn't wanted has closed a notch. One that is has opened a notch, if the other was
+// shut.
+pub spec fn has_slid(door: Side, before: Airlock, after: Airlock, is_wanted: Bool) -> Bool {
+  may_open = is_wanted and before.opening(door.opposite()) == 0
+  opening = before.opening(door)
+  after.opening(door) == (if may_open { min(opening + 1, wide_open) } else { max(opening - 1, 0) })
+}
+
+expect Side.all.map(side => side.opposite()) == [Side.right, Side.left]
+
 test "the second door waits for the first to shut" {
   var airlock = Airlock(), seen = List<(Int, Int)>()
   for _ in 0..9 { airlock.slide_toward(:left) }

@@ -1,8 +1,8 @@
 // One run of the experiment: all the parts of the apparatus, and the order that they move in.
-import ./airlock { Airlock, Side }
+import ./airlock { Airlock, Side, has_slid }
 import ./engine { Engine, Stroke, Throttle }
 import ./gas { Gas, Vector, respects_doors }
-import ./keeper { Keeper, Policy, has_admitted }
+import ./keeper { Keeper, Policy, has_admitted, is_due, is_next_door, still_applies }
 import ./ledger { Ledger, full_flask, full_lift }
 
 pub const ticks_per_second = 60
@@ -35,6 +35,10 @@ pub type Lab {
 }
   // Every slot that has been cleared in this run has left some heat in the flask.
   claim @ledger.waste >= @keeper.memory.cleared
+  // A current reading is always of a molecule that's still in the passage.
+  claim every reading in @keeper.memory.readings {
+    if reading.is_current { still_applies(reading, @gas) }
+  }
 
 pub fn Lab.new(seed: Int) -> Lab {
   var gas = Gas(seed), ledger = Ledger()
@@ -54,16 +58,33 @@ pub fn Lab.outcome(self) -> Outcome? {
 pub fn Lab.kelvin(self, room: Side) -> Int { @gas.kelvin(room, @ledger) }
 
 pub fn Lab.tick(edit self, controls: Controls) {
-  // While the keeper is on duty, a door only opens for a molecule that it has measured.
+  // While the keeper is on duty, a door only opens for a molecule that it has measured, and only if
+  // it's the next door on that molecule's way.
   claim every door: Side {
     if controls.operator == :keeper and @airlock.opening(door) > (old @airlock).opening(door) {
       @keeper.call(@gas) is some(call)
         and call.door == door
         and has_admitted(@keeper.memory, call.molecule)
+        and is_next_door(door, @gas.molecules[call.molecule])
     }
   }
 
+  // The doors obey whoever is working them, and nobody else.
+  claim every door: Side {
+    has_slid(door, old @airlock, @airlock, match controls.operator {
+      :keeper => is_due(door, @keeper.memory, @gas)
+      :student(holding) => holding == door
+    })
+  }
+
   claim respects_doors(old @gas, @gas, old @airlock)
+
+  // No molecule gets from one room to the other without stopping in the chamber.
+  claim every id, molecule in old @gas.molecules {
+    if molecule.place.zone() is :room(side) {
+      @gas.molecules[id].place.zone() != :room(side.opposite())
+    }
+  }
 
   // The flask gains just the price of each slot that's cleared.
   spec price = old @ledger.clearing_price()
