@@ -4,8 +4,9 @@ import math { tau }
 import random
 import vectors { vec2 }
 import ./airlock { Airlock, Side }
+import ./heat { count_in, heat_follows_pair, heat_in, heat_of_first }
 import ./ledger { Ledger, MoleculeId, molecule_count }
-import ./vessel { Place }
+import ./vessel { Place, Zone }
 
 const diameter = 2 * vessel.molecule_radius
 
@@ -104,11 +105,32 @@ pub fn Gas.collide(edit self, edit ledger: Ledger) {
   claim ledger.weight == old ledger.weight and ledger.waste == old ledger.waste
   claim is_unmoved(old self, self)
 
-  for (first, second) in @touching_pairs() { @bounce(first, second, edit ledger) }
+  // No collision passes heat through a doorway.
+  spec zones = (old self).zones()
+  claim @zones() == zones
+  claim every zone: Zone {
+    heat_in(zone, zones, ledger) == heat_in(zone, zones, old ledger)
+  }
+
+  for (first, second) in @touching_pairs() {
+    invariant every zone: Zone {
+      heat_in(zone, zones, ledger) == heat_in(zone, zones, old ledger)
+    }
+
+    spec before = ledger
+    @bounce(first, second, edit ledger)
+    prove every zone: Zone { heat_in(zone, zones, ledger) == heat_in(zone, zones, before) } by {
+      heat_follows_pair(zone, zones, before, ledger, first, second)
+    }
+  }
 }
 
 // Molecules in different zones never touch, so no heat leaks through a door.
 fn Gas.touching_pairs(edit self) -> List<(MoleculeId, MoleculeId)> {
+  claim every pair in result {
+    @molecules[pair.0].place.zone() == @molecules[pair.1].place.zone()
+  }
+
   @left_to_right.sort_by(id => @molecules[id].place.x)
 
   var pairs = List<(MoleculeId, MoleculeId)>()
@@ -157,6 +179,13 @@ fn nearest_whole(number: F64) -> Int { number.round().to_int_clamped() }
 
 // ## Counting
 
+// The zone that each molecule is in.
+pub spec fn Gas.zones(self) -> [Zone] {
+  claim result.size == molecule_count
+
+  @molecules.map(molecule => molecule.place.zone())
+}
+
 // The molecules that are in a room.
 pub fn Gas.inside(self, room: Side) -> List<MoleculeId> {
   var found = List<MoleculeId>()
@@ -169,8 +198,14 @@ pub fn Gas.inside(self, room: Side) -> List<MoleculeId> {
 
 // A room's temperature is the mean energy of its molecules. An empty room counts as 0.
 pub fn Gas.kelvin(self, room: Side, ledger: Ledger) -> Int {
+  spec zones = @zones()
+  claim result == heat_in(:room(room), zones, ledger) / max(count_in(:room(room), zones), 1)
+
   var count = 0, energy = 0
   for id, molecule in @molecules {
+    invariant count == count_in(:room(room), zones[..id])
+    invariant energy == heat_of_first(id, :room(room), zones, ledger.molecules)
+
     if molecule.place.zone() != :room(room) { continue }
     count += 1
     energy += ledger.molecules[id]
