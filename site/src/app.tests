@@ -73,7 +73,7 @@ test "the piston moves, the weight climbs its ruler, and the bell rings" {
 
   tab.set_gpu_drawing(false)
   tab.click("Fast")
-  expect becomes_true(25s, () => tab.has_text(css(".advice"), "The bell!"))
+  expect becomes_true(32s, () => tab.has_text(css(".advice"), "The bell!"))
   play(tab, 2s)
   expect hue_at(tab, 90.0, 44.5) == :dark and hue_at(tab, 90.0, -34.5) == :gold
   expect hue_at(tab, 100.0, -31.0) == :gold
@@ -146,8 +146,8 @@ test "the charts show the left room slowing down and the right one speeding up" 
   expect hue_at(tab, -39.9, 29.0) == :orange and hue_at(tab, 36.8, 29.0) == :blue
   play(tab, 60s)
 
-  // At 50 seconds, the rooms were at 220 K and 373 K.
-  expect hue_at(tab, -54.5, -34.7) == :blue and hue_at(tab, -54.5, -44.9) == :orange
+  // At 50 seconds, the rooms were at 203 K and 375 K.
+  expect hue_at(tab, -54.5, -33.5) == :blue and hue_at(tab, -54.5, -45.0) == :orange
   expect hue_at(tab, -54.5, -31.0) == :gold and hue_at(tab, -40.0, -31.0) == :pale
 
   // These are each room's bars for 225 and 725 meters a second.
@@ -338,11 +338,11 @@ test "the labels give the rooms' temperatures, the memory in use, the waste and 
 
   wait(60s)
   expect tab.texts(css(".memory, .flask, .weight, .room")) == [
-    "Memory 8 of 24",
+    "Memory 7 of 24",
     "Waste heat 379 3 to clear a slot",
-    "1,339",
-    "197 K 70 molecules",
-    "389 K 67 molecules",
+    "1,014",
+    "215 K 70 molecules",
+    "364 K 70 molecules",
   ]
 }
 
@@ -378,8 +378,8 @@ test "the ledger shows where the energy is, and its column always adds up" {
   }
 
   [left, _, right, weight, waste, _] = amounts(tab) else panic("a line is missing")
-  expect (left / 70, right / 67, weight, waste) == (197, 389, 1_339, 379)
-  expect tab.has_text(css(".advice"), "turns 49% of the heat")
+  expect (left / 70, right / 70, weight, waste) == (215, 364, 1_014, 379)
+  expect tab.has_text(css(".advice"), "turns 40% of the heat")
 }
 
 fn amounts(tab: BrowserTab) -> List<Int> {
@@ -393,17 +393,17 @@ test "a run that ends goes in the logbook, and the next one starts afresh" {
   expect tab.is_visible("No run has ended yet.")
   tab.click("Close")
 
-  wait(100s)
-  expect tab.has_text(css(".toast"), "Rang the bell in 96 seconds, with 667 wasted.")
+  wait(130s)
+  expect tab.has_text(css(".toast"), "Rang the bell in 126 seconds, with 1,028 wasted.")
   expect tab.has_text(css(".advice"), "The bell!")
-  expect amounts(tab)[3..] == [3_000, 667, 42_000]
+  expect amounts(tab)[3..] == [3_000, 1_028, 42_000]
 
   wait(7s)
   expect amounts(tab)[3..] == [280, 0, 42_000]
   tab.click("New run")
   tab.click("Logbook")
   cells = tab.texts(css("tbody :is(td, th)"))
-  expect cells[..8] == ["1", "Rang the bell", "96", "272", "667", "2", "Gave up", "2"]
+  expect cells[..8] == ["1", "Rang the bell", "126", "375", "1028", "2", "Gave up", "2"]
 }
 
 test "a browser with no GPU is told so" {

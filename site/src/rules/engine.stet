@@ -1,7 +1,8 @@
 // The heat engine. At each stroke, its piston takes heat from a molecule in the hotter room, turns
 // Carnot's share of that into work, and gives the rest to a molecule in the colder room.
 import ./airlock { Side }
-import ./gas { Gas }
+import ./gas { Census, Gas }
+import ./heat { count_in }
 import ./ledger { Ledger, MoleculeId, full_lift }
 import ./vessel
 
@@ -43,11 +44,23 @@ pub fn Engine.turn(edit self, gas: Gas, edit ledger: Ledger, throttle: Throttle)
     taker: try nearest_to_plate(gas, hot_room.opposite()),
   }
 
-  stroke.move_heat(edit ledger, hot, cold)
+  // Rounded temperatures would let a stroke beat Carnot's limit. These are in their exact ratio.
+  (source, sink) = (gas.census(hot_room, ledger), gas.census(hot_room.opposite(), ledger))
+  proof hotter_when_rounded_is_hotter(source, sink)
+  stroke.move_heat(edit ledger, source.energy * sink.count, sink.energy * source.count)
   stroke
 }
 
+proof fn hotter_when_rounded_is_hotter(source: Census, sink: Census) {
+  require source.count > 0 and sink.count > 0
+  require sink.energy / sink.count < source.energy / source.count
+  claim sink.energy * source.count < source.energy * sink.count
+}
+
 fn nearest_to_plate(gas: Gas, room: Side) -> MoleculeId? {
+  claim if result is some(id) { gas.zones()[id] == :room(room) }
+  claim (result is none) == (count_in(:room(room), gas.zones()) == 0)
+
   gas.inside(room).min_by(id => {
     place = gas.molecules[id].place
     (place.x.abs() - vessel.near_wall_x).abs() + (place.y - plate_y).abs()
@@ -64,7 +77,8 @@ pub fn efficiency_percent(one: Int, other: Int) -> Int {
   100 * (one - other).abs() / max(max(one, other), 1)
 }
 
-// The giver loses a third of its energy.
+// The giver loses a third of its energy. Only the ratio of the temperatures matters, so they may be
+// in any unit.
 fn Stroke.move_heat(self, edit ledger: Ledger, hot: Int, cold: Int) {
   proved require 0 <= cold < hot
   spec taken = old ledger.molecules[@giver] / 3

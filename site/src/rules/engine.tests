@@ -30,6 +30,15 @@ test "between 447 K and 149 K, two thirds of the heat lifts the weight" {
   expect ledger.weight == 280 + 99
 }
 
+// The rooms read 446 K and 149 K, which would allow 99.2 of the 149. Their real limit is 98.9.
+test "rounding the temperatures doesn't take a stroke past Carnot's limit" {
+  var ledger = with_hot_room(:right)
+  ledger.transfer(1, 0, 69)
+  stroke = first_stroke(Gas(1), edit ledger, 50) else panic("the engine didn't run")
+  expect ledger.molecules[stroke.giver] == 447 - 149
+  expect ledger.weight == 280 + 98
+}
+
 test "the engine stands still with its throttle shut" {
   var ledger = with_hot_room(:right)
   expect first_stroke(Gas(1), edit ledger, 0) is none

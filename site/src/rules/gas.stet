@@ -188,6 +188,9 @@ pub spec fn Gas.zones(self) -> [Zone] {
 
 // The molecules that are in a room.
 pub fn Gas.inside(self, room: Side) -> List<MoleculeId> {
+  claim every id in result { @zones()[id] == :room(room) }
+  claim result.size == count_in(:room(room), @zones())
+
   var found = List<MoleculeId>()
   for id, molecule in @molecules {
     if molecule.place.zone() == :room(room) { found.push(id) }
@@ -196,10 +199,13 @@ pub fn Gas.inside(self, room: Side) -> List<MoleculeId> {
   found
 }
 
-// A room's temperature is the mean energy of its molecules. An empty room counts as 0.
-pub fn Gas.kelvin(self, room: Side, ledger: Ledger) -> Int {
+// How many molecules a room has, and how much energy they have between them.
+pub data Census { count: Size, energy: Size }
+
+pub fn Gas.census(self, room: Side, ledger: Ledger) -> Census {
   spec zones = @zones()
-  claim result == heat_in(:room(room), zones, ledger) / max(count_in(:room(room), zones), 1)
+  claim result.count == count_in(:room(room), zones)
+  claim result.energy == heat_in(:room(room), zones, ledger)
 
   var count = 0, energy = 0
   for id, molecule in @molecules {
@@ -211,5 +217,15 @@ pub fn Gas.kelvin(self, room: Side, ledger: Ledger) -> Int {
     energy += ledger.molecules[id]
   }
 
-  energy / max(count, 1)
+  Census { count, energy }
+}
+
+// A room's temperature is the mean energy of its molecules, rounded down. An empty room counts
+// as 0.
+pub fn Gas.kelvin(self, room: Side, ledger: Ledger) -> Int {
+  spec zones = @zones()
+  claim result == heat_in(:room(room), zones, ledger) / max(count_in(:room(room), zones), 1)
+
+  census = @census(room, ledger)
+  census.energy / max(census.count, 1)
 }
