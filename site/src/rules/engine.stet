@@ -2,9 +2,9 @@
 // Carnot's share of that into work, and gives the rest to a molecule in the colder room.
 import ./airlock { Side }
 import ./gas { Census, Gas }
-import ./heat { count_in }
+import ./heat { count_in, heat_follows_pair, heat_in }
 import ./ledger { Ledger, MoleculeId, full_lift }
-import ./vessel
+import ./vessel { Zone }
 
 // The engine touches each room by a copper plate, this far down its inner wall.
 pub const plate_y = 14_000
@@ -14,7 +14,8 @@ pub const notches_per_stroke = 100_000
 
 pub type Throttle = Int where 0 <= it <= 100
 
-pub data Stroke { giver: MoleculeId, taker: MoleculeId }
+// The giver lost `heat`. The weight gained `work` of that, and the taker the rest.
+pub data Stroke { giver: MoleculeId, taker: MoleculeId, heat: Size, work: Size }
 
 // `crank` counts all the notches that it has turned.
 pub type Engine { pub readonly crank: Int = 0 }
@@ -30,6 +31,16 @@ pub fn Engine.turn(edit self, gas: Gas, edit ledger: Ledger, throttle: Throttle)
 
   claim ledger.weight >= old ledger.weight and ledger.waste == old ledger.waste
 
+  // It moves no energy but what its stroke reports.
+  spec zones = gas.zones()
+  claim ledger.weight == old ledger.weight + (result?.work else 0)
+  claim every id, energy in old ledger.molecules { energy_before(result, id, ledger) == energy }
+  claim every zone: Zone {
+    heat_before(result, zone, zones, ledger) == heat_in(zone, zones, old ledger)
+  }
+
+  claim if result is some(stroke) { obeys_carnot(stroke, zones, ledger) }
+
   (left, right) = (gas.kelvin(:left, ledger), gas.kelvin(:right, ledger))
   (hot, cold) = (max(left, right), min(left, right))
   if not (0 < cold < hot) { return none }
@@ -39,16 +50,57 @@ pub fn Engine.turn(edit self, gas: Gas, edit ledger: Ledger, throttle: Throttle)
   if @crank / notches_per_stroke == strokes_before { return none }
 
   hot_room = if left > right { Side.left } else { Side.right }
-  stroke = Stroke {
-    giver: try nearest_to_plate(gas, hot_room),
-    taker: try nearest_to_plate(gas, hot_room.opposite()),
-  }
+  giver = try nearest_to_plate(gas, hot_room)
+  taker = try nearest_to_plate(gas, hot_room.opposite())
 
   // Rounded temperatures would let a stroke beat Carnot's limit. These are in their exact ratio.
   (source, sink) = (gas.census(hot_room, ledger), gas.census(hot_room.opposite(), ledger))
   proof hotter_when_rounded_is_hotter(source, sink)
-  stroke.move_heat(edit ledger, source.energy * sink.count, sink.energy * source.count)
+  stroke =
+    move_heat(giver, taker, edit ledger, source.energy * sink.count, sink.energy * source.count)
+  proof heat_follows_stroke(stroke, zones, old ledger, ledger)
   stroke
+}
+
+// What a molecule had before the stroke, if there was one, that left the ledger as it is.
+pub spec fn energy_before(latest: Stroke?, id: MoleculeId, ledger: Ledger) -> Int {
+  stroke = latest else return ledger.molecules[id]
+  lost = if id == stroke.giver { stroke.heat } else { 0 }
+  gained = if id == stroke.taker { stroke.heat - stroke.work } else { 0 }
+  ledger.molecules[id] + lost - gained
+}
+
+// The same for a whole zone.
+pub spec fn heat_before(latest: Stroke?, zone: Zone, zones: [Zone], ledger: Ledger) -> Int {
+  stroke = latest else return heat_in(zone, zones, ledger)
+  lost = if zones.get(stroke.giver) == zone { stroke.heat } else { 0 }
+  gained = if zones.get(stroke.taker) == zone { stroke.heat - stroke.work } else { 0 }
+  heat_in(zone, zones, ledger) + lost - gained
+}
+
+// The heat went from the hotter room to the colder. The work is at most Carnot's share of it, and
+// within a unit of that unless the weight reached the bell.
+pub spec fn obeys_carnot(stroke: Stroke, zones: [Zone], ledger: Ledger) -> Bool {
+  some(:room(hot_room)) = zones.get(stroke.giver) else return false
+  (source, sink) = (Zone.room(hot_room), Zone.room(hot_room.opposite()))
+
+  // These are the rooms' mean energies, each multiplied by both counts so that nothing is rounded.
+  hot = heat_before(stroke, source, zones, ledger) * count_in(sink, zones)
+  cold = heat_before(stroke, sink, zones, ledger) * count_in(source, zones)
+
+  zones.get(stroke.taker) == sink
+    and 0 < cold < hot
+    and stroke.work * hot <= stroke.heat * (hot - cold)
+    and (stroke.heat * (hot - cold) < (stroke.work + 1) * hot or ledger.weight == full_lift)
+}
+
+proof fn heat_follows_stroke(stroke: Stroke, zones: [Zone], before: Ledger, after: Ledger) {
+  require every id, energy in before.molecules { energy_before(stroke, id, after) == energy }
+  claim every zone: Zone {
+    heat_before(stroke, zone, zones, after) == heat_in(zone, zones, before)
+  } by {
+    heat_follows_pair(zone, zones, before, after, stroke.giver, stroke.taker)
+  }
 }
 
 proof fn hotter_when_rounded_is_hotter(source: Census, sink: Census) {
@@ -79,20 +131,27 @@ pub fn efficiency_percent(one: Int, other: Int) -> Int {
 
 // The giver loses a third of its energy. Only the ratio of the temperatures matters, so they may be
 // in any unit.
-fn Stroke.move_heat(self, edit ledger: Ledger, hot: Int, cold: Int) {
+fn move_heat(
+  giver: MoleculeId,
+  taker: MoleculeId,
+  edit ledger: Ledger,
+  hot: Int,
+  cold: Int,
+) -> Stroke {
   proved require 0 <= cold < hot
-  spec taken = old ledger.molecules[@giver] / 3
+  spec taken = old ledger.molecules[giver] / 3
   claim ledger.weight == min(old ledger.weight + taken * (hot - cold) / hot, full_lift)
   claim ledger.waste == old ledger.waste
-  claim if @giver != @taker {
-    ledger.molecules[@giver] == old ledger.molecules[@giver] - taken
+  claim if giver != taker {
+    ledger.molecules[giver] == old ledger.molecules[giver] - taken
   }
 
   // The engine never beats Carnot's limit.
   claim 0 <= (ledger.weight - old ledger.weight) * hot <= taken * (hot - cold)
 
-  heat = ledger.molecules[@giver] / 3
+  heat = ledger.molecules[giver] / 3
   work = min(heat * (hot - cold) / hot, full_lift - ledger.weight)
-  ledger.lift(@giver, work)
-  ledger.transfer(@giver, @taker, heat - work)
+  ledger.lift(giver, work)
+  ledger.transfer(giver, taker, heat - work)
+  Stroke { giver, taker, heat, work }
 }

@@ -39,6 +39,22 @@ test "rounding the temperatures doesn't take a stroke past Carnot's limit" {
   expect ledger.weight == 280 + 98
 }
 
+test "a stroke uses the molecule that's nearest to each room's plate" {
+  var molecules = copy Gas(1).molecules
+  molecules[10].place = vessel.Place { x: -13_000, y: 14_000 }
+  molecules[21].place = vessel.Place { x: 13_000, y: 14_000 }
+  var ledger = with_hot_room(:right)
+  expect first_stroke(Gas.of(molecules), edit ledger, 50)
+    == Stroke { giver: 21, taker: 10, heat: 149, work: 99 }
+}
+
+test "the crank's speed follows the throttle" {
+  (throttle, notches) = each((25, 1_856), (50, 3_713), (100, 7_426))
+  var engine = Engine(), ledger = with_hot_room(:right)
+  expect engine.turn(Gas(1), edit ledger, throttle) is none
+  expect engine.crank == notches
+}
+
 test "the engine stands still with its throttle shut" {
   var ledger = with_hot_room(:right)
   expect first_stroke(Gas(1), edit ledger, 0) is none
