@@ -49,9 +49,13 @@ fn scattered(room: Side, edit rng: random.Rng) -> Molecule {
 // The speed of a nitrogen molecule that has this much energy, in meters a second. In the vessel, it
 // goes that many grains in a tick.
 pub fn speed_of(energy: Size) -> Size {
-  claim result * result <= 594 * energy < (result + 1) * (result + 1)
+  claim is_speed_for(result, energy)
 
   (594 * energy).isqrt()
+}
+
+pub spec fn is_speed_for(speed: Size, energy: Int) -> Bool {
+  speed * speed <= 594 * energy < (speed + 1) * (speed + 1)
 }
 
 pub fn Molecule.direction(self) -> Side {

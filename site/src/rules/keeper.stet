@@ -1,7 +1,7 @@
 // The automatic keeper. It measures molecules that come into the passage, and opens the doors for
 // those that it remembers admitting.
 import ./airlock { Side }
-import ./gas { Gas, Molecule, speed_of }
+import ./gas { Gas, Molecule, is_speed_for, speed_of }
 import ./ledger { Ledger, MoleculeId, molecule_count }
 import ./memory { Memory, Reading, Verdict, capacity }
 import ./vessel { Zone, door_x }
@@ -29,13 +29,11 @@ pub fn Keeper.watch(edit self, gas: Gas, ledger: Ledger, policy: Policy) {
   claim @memory.cleared == old @memory.cleared
 
   // It measures whenever it can, and the memory gains nothing but that true reading.
-  claim if can_measure(old self, gas) {
+  claim if not (old self).is_clearing() and can_measure(old @memory.readings, gas) {
     @memory.readings.last() is some(new)
       and @memory.readings == old @memory.readings + [new]
-      and is_newcomer(new.molecule, old @memory, gas)
-      and new.is_current
-      and new.speed == speed_of(ledger.molecules[new.molecule])
-      and follows_policy(new, gas.molecules[new.molecule], policy)
+      and is_newcomer(new.molecule, old @memory.readings, gas)
+      and is_true_reading(new, gas, ledger.molecules[new.molecule], policy)
   } else {
     identical(self, old self)
   }
@@ -48,21 +46,26 @@ pub fn Keeper.watch(edit self, gas: Gas, ledger: Ledger, policy: Policy) {
   @memory.record(Reading { molecule: id, speed, verdict })
 }
 
-pub spec fn can_measure(keeper: Keeper, gas: Gas) -> Bool {
-  keeper.memory.readings.size < capacity
-    and not keeper.is_clearing()
-    and any id in 0..molecule_count { is_newcomer(id, keeper.memory, gas) }
+pub spec fn can_measure(readings: [Reading], gas: Gas) -> Bool {
+  readings.size < capacity and any id in 0..molecule_count { is_newcomer(id, readings, gas) }
 }
 
 // It's in the passage, and has no current reading.
-pub spec fn is_newcomer(id: MoleculeId, memory: Memory, gas: Gas) -> Bool {
+pub spec fn is_newcomer(id: MoleculeId, readings: [Reading], gas: Gas) -> Bool {
   gas.molecules[id].place.is_in_passage()
-    and every reading in memory.readings { reading.molecule != id or not reading.is_current }
+    and every reading in readings { reading.molecule != id or not reading.is_current }
+}
+
+// `energy` is what the molecule had as it was measured.
+pub spec fn is_true_reading(reading: Reading, gas: Gas, energy: Int, policy: Policy) -> Bool {
+  reading.is_current
+    and is_speed_for(reading.speed, energy)
+    and follows_policy(reading, gas.molecules[reading.molecule], policy)
 }
 
 // From a porch, only a fast molecule that's going right, or a slow one that's going left, is
 // admitted, and only to the other room. From the chamber, every molecule is admitted somewhere.
-pub spec fn follows_policy(reading: Reading, molecule: Molecule, policy: Policy) -> Bool {
+spec fn follows_policy(reading: Reading, molecule: Molecule, policy: Policy) -> Bool {
   (is_slow, is_fast) = (reading.speed < policy.slow_below, reading.speed > policy.fast_above)
   (zone, is_going_left) = (molecule.place.zone(), molecule.heading.x < 0.0)
   if zone == :chamber {

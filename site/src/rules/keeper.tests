@@ -115,6 +115,18 @@ test "a full memory takes no more measurements" {
   expect keeper.memory.measured == 24
 }
 
+test "clearing takes three ticks for each slot, however often it's asked for" {
+  var keeper = after_watching(arriving_at(List.filled(5, -11_000)), lenient), ledger = Ledger()
+  var seen = List<Int>()
+  for _ in 0..7 {
+    keeper.start_clearing()
+    keeper.go_on_clearing(edit ledger)
+    seen.push(keeper.memory.cleared)
+  }
+
+  expect seen == [1, 1, 1, 2, 2, 2, 3]
+}
+
 test "clearing goes from the oldest slot, and stops when the weight can't pay" {
   var keeper = after_watching(arriving_at(List.filled(5, -11_000)), lenient), ledger = Ledger()
   while ledger.pay_for_clearing() {}

@@ -3,6 +3,7 @@ import ./airlock { Airlock, Side, has_slid }
 import ./engine { Engine, Stroke, Throttle }
 import ./gas { Gas, Vector, respects_doors }
 import ./keeper { Keeper, Policy, has_admitted, is_due, is_next_door, still_applies }
+import ./laws
 import ./ledger { Ledger, full_flask, full_lift }
 
 pub const ticks_per_second = 60
@@ -86,10 +87,9 @@ pub fn Lab.tick(edit self, controls: Controls) {
     }
   }
 
-  // The flask gains just the price of each slot that's cleared.
-  spec price = old @ledger.clearing_price()
-  claim @ledger.waste - old @ledger.waste
-    == (@keeper.memory.cleared - old @keeper.memory.cleared) * price
+  claim laws.remembers_truly(old self, self, controls)
+  claim laws.clears_when_told(old self, self, controls)
+  claim laws.pays_its_way(old self, self)
 
   // Once a run is over, its result stands.
   claim if (old self).outcome() is not none {

@@ -1,0 +1,53 @@
+// The longer of the claims on `Lab.tick`. Each compares the lab before a tick with the lab after
+// it, and none is ever run.
+import ./engine { energy_before }
+import ./keeper { aged, can_measure, is_newcomer, is_true_reading }
+import ./lab { Controls, Lab }
+import ./memory { capacity }
+
+// On duty, the keeper takes one true reading whenever it can, and otherwise nothing is measured.
+// Every other reading stays, unless it's the oldest and has been cleared.
+pub spec fn remembers_truly(before: Lab, after: Lab, controls: Controls) -> Bool {
+  earlier = aged(before.keeper.memory.readings, after.gas)
+  cleared = slots_cleared(before, after)
+  if not (0 <= cleared <= min(earlier.size, 1)) { return false }
+
+  readings = after.keeper.memory.readings
+  is_watching = is_on_duty(before, controls) and not before.keeper.is_clearing()
+  if not (is_watching and can_measure(earlier, after.gas)) { return readings == earlier[cleared..] }
+
+  new = readings.last() else return false
+  energy = energy_before(after.stroke, new.molecule, after.ledger)
+  readings == earlier[cleared..] + [new]
+    and is_newcomer(new.molecule, earlier, after.gas)
+    and is_true_reading(new, after.gas, energy, controls.policy)
+}
+
+// Clearing only starts by itself if the keeper has orders to clear a full memory. It only stops
+// when the memory is empty or the weight can't pay.
+pub spec fn clears_when_told(before: Lab, after: Lab, controls: Controls) -> Bool {
+  (readings, cleared) = (after.keeper.memory.readings, slots_cleared(before, after))
+  can_pay = before.ledger.weight >= before.ledger.clearing_price()
+  if before.keeper.is_clearing() {
+    return after.keeper.is_clearing() or readings.is_empty() or not can_pay
+  }
+
+  has_orders = is_on_duty(before, controls) and controls.policy.clears_when_full
+  starts = has_orders and readings.size + cleared == capacity and can_pay
+  after.keeper.is_clearing() == starts and (cleared == 1) == starts
+}
+
+// The weight pays the flask just the price of each slot that's cleared, and only a stroke lifts it.
+pub spec fn pays_its_way(before: Lab, after: Lab) -> Bool {
+  bill = slots_cleared(before, after) * before.ledger.clearing_price()
+  after.ledger.waste == before.ledger.waste + bill
+    and after.ledger.weight == before.ledger.weight - bill + (after.stroke?.work else 0)
+}
+
+spec fn is_on_duty(lab: Lab, controls: Controls) -> Bool {
+  controls.operator == :keeper and lab.outcome() is none
+}
+
+spec fn slots_cleared(before: Lab, after: Lab) -> Int {
+  after.keeper.memory.cleared - before.keeper.memory.cleared
+}
