@@ -1,7 +1,8 @@
 // One run of the experiment: all the parts of the apparatus, and the order that they move in.
 import ./airlock { Airlock, Side, has_slid }
-import ./engine { Engine, Stroke, Throttle }
+import ./engine { Engine, Stroke, Throttle, obeys_carnot }
 import ./gas { Gas, Vector, respects_doors }
+import ./heat { heat_ignores_outsiders, heat_in }
 import ./keeper { Keeper, Policy, has_admitted, is_due, is_next_door, still_applies }
 import ./laws
 import ./ledger { Ledger, full_flask, full_lift }
@@ -87,6 +88,8 @@ pub fn Lab.tick(edit self, controls: Controls) {
     }
   }
 
+  claim laws.keeps_heat_behind_shut_doors(old self, self)
+  claim if @stroke is some(stroke) { obeys_carnot(stroke, @gas.zones(), @ledger) }
   claim laws.remembers_truly(old self, self, controls)
   claim laws.clears_when_told(old self, self, controls)
   claim laws.pays_its_way(old self, self)
@@ -98,6 +101,15 @@ pub fn Lab.tick(edit self, controls: Controls) {
 
   if controls.lure is some(point) { @gas.lure(point) }
   @gas.drift(@ledger, @airlock)
+  prove every side: Side {
+    if @airlock.opening(side) == 0 {
+      heat_in(:room(side), @gas.zones(), @ledger)
+        == heat_in(:room(side), (old @gas).zones(), @ledger)
+    }
+  } by {
+    heat_ignores_outsiders(:room(side), @gas.zones(), (old @gas).zones(), @ledger)
+  }
+
   @gas.collide(edit @ledger)
   @keeper.expire_readings(@gas)
   @stroke = none

@@ -1,9 +1,21 @@
 // The longer of the claims on `Lab.tick`. Each compares the lab before a tick with the lab after
 // it, and none is ever run.
-import ./engine { energy_before }
+import ./airlock { Side }
+import ./engine { energy_before, heat_before }
+import ./heat { heat_in }
 import ./keeper { aged, can_measure, is_newcomer, is_true_reading }
 import ./lab { Controls, Lab }
 import ./memory { capacity }
+
+// While a room's door is shut, only the engine's stroke changes the heat in it.
+pub spec fn keeps_heat_behind_shut_doors(before: Lab, after: Lab) -> Bool {
+  every side: Side {
+    if before.airlock.opening(side) == 0 {
+      heat_before(after.stroke, :room(side), after.gas.zones(), after.ledger)
+        == heat_in(:room(side), before.gas.zones(), before.ledger)
+    }
+  }
+}
 
 // On duty, the keeper takes one true reading whenever it can, and otherwise nothing is measured.
 // Every other reading stays, unless it's the oldest and has been cleared.
