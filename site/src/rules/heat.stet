@@ -20,8 +20,9 @@ spec fn share_of(id: Int, zone: Zone, zones: [Zone], energies: [Size]) -> Int {
 
 // A zone's heat doesn't depend on where the molecules outside it go.
 pub proof fn heat_ignores_outsiders(zone: Zone, one: [Zone], other: [Zone], ledger: Ledger) {
-  require every id in 0..molecule_count { (one.get(id) == zone) == (other.get(id) == zone) }
-  claim heat_in(zone, one, ledger) == heat_in(zone, other, ledger)
+  claim if every id in 0..molecule_count { (one.get(id) == zone) == (other.get(id) == zone) } {
+    heat_in(zone, one, ledger) == heat_in(zone, other, ledger)
+  }
 }
 
 // If only two molecules' energies change, then only their zones' heat does, and by just as much.

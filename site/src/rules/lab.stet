@@ -1,11 +1,12 @@
 // One run of the experiment: all the parts of the apparatus, and the order that they move in.
 import ./airlock { Airlock, Side, has_slid }
-import ./engine { Engine, Stroke, Throttle, obeys_carnot }
+import ./engine { Engine, Stroke, Throttle, energy_before, heat_before, obeys_carnot }
 import ./gas { Gas, Vector, respects_doors }
 import ./heat { heat_ignores_outsiders, heat_in }
-import ./keeper { Keeper, Policy, has_admitted, is_due, is_next_door, still_applies }
+import ./keeper { Keeper, Policy, aged, has_admitted, is_due, is_next_door, still_applies }
 import ./laws
 import ./ledger { Ledger, full_flask, full_lift }
+import ./vessel { Zone }
 
 pub const ticks_per_second = 60
 
@@ -37,6 +38,8 @@ pub type Lab {
 }
   // Every slot that has been cleared in this run has left some heat in the flask.
   claim @ledger.waste >= @keeper.memory.cleared
+  // The bell never rings once the flask is full.
+  claim @ledger.weight < full_lift or @ledger.waste < full_flask
   // A current reading is always of a molecule that's still in the passage.
   claim every reading in @keeper.memory.readings {
     if reading.is_current { still_applies(reading, @gas) }
@@ -90,7 +93,7 @@ pub fn Lab.tick(edit self, controls: Controls) {
 
   claim laws.keeps_heat_behind_shut_doors(old self, self)
   claim if @stroke is some(stroke) { obeys_carnot(stroke, @gas.zones(), @ledger) }
-  claim laws.remembers_truly(old self, self, controls)
+  claim laws.remembers_truly(old self, self, controls, aged(old @keeper.memory.readings, @gas))
   claim laws.clears_when_told(old self, self, controls)
   claim laws.pays_its_way(old self, self)
 
@@ -99,19 +102,7 @@ pub fn Lab.tick(edit self, controls: Controls) {
     @ledger.weight == old @ledger.weight and @ledger.waste == old @ledger.waste
   }
 
-  if controls.lure is some(point) { @gas.lure(point) }
-  @gas.drift(@ledger, @airlock)
-  prove every side: Side {
-    if @airlock.opening(side) == 0 {
-      heat_in(:room(side), @gas.zones(), @ledger)
-        == heat_in(:room(side), (old @gas).zones(), @ledger)
-    }
-  } by {
-    heat_ignores_outsiders(:room(side), @gas.zones(), (old @gas).zones(), @ledger)
-  }
-
-  @gas.collide(edit @ledger)
-  @keeper.expire_readings(@gas)
+  @move_molecules(controls.lure)
   @stroke = none
   if @outcome() is none { @work(controls) }
   @airlock.slide_toward(match controls.operator {
@@ -120,7 +111,37 @@ pub fn Lab.tick(edit self, controls: Controls) {
   })
 }
 
+// The two stages of a tick repeat their shares of its claims, which keeps its proof quick.
+fn Lab.move_molecules(edit self, lure: Vector?) {
+  claim respects_doors(old @gas, @gas, @airlock)
+  claim every side: Side {
+    if @airlock.opening(side) == 0 {
+      heat_in(:room(side), @gas.zones(), @ledger)
+        == heat_in(:room(side), (old @gas).zones(), old @ledger)
+    }
+  }
+
+  claim @keeper.memory.readings == aged(old @keeper.memory.readings, @gas)
+
+  if lure is some(point) { @gas.lure(point) }
+  @gas.drift(@ledger, @airlock)
+  proof heat_ignores_outsiders(:room(:left), @gas.zones(), (old @gas).zones(), @ledger)
+  proof heat_ignores_outsiders(:room(:right), @gas.zones(), (old @gas).zones(), @ledger)
+  @gas.collide(edit @ledger)
+  @keeper.expire_readings(@gas)
+}
+
 fn Lab.work(edit self, controls: Controls) {
+  proved require @outcome() is none and @stroke is none
+  claim if @stroke is some(stroke) { obeys_carnot(stroke, @gas.zones(), @ledger) }
+  claim every zone: Zone {
+    heat_before(@stroke, zone, @gas.zones(), @ledger) == heat_in(zone, @gas.zones(), old @ledger)
+  }
+
+  claim every id, energy in old @ledger.molecules { energy_before(@stroke, id, @ledger) == energy }
+  claim laws.remembers_truly(old self, self, controls, old @keeper.memory.readings)
+  claim laws.clears_when_told(old self, self, controls) and laws.pays_its_way(old self, self)
+
   @ticks += 1
   if controls.operator == :keeper {
     @keeper.watch(@gas, @ledger, controls.policy)
@@ -128,7 +149,11 @@ fn Lab.work(edit self, controls: Controls) {
   }
 
   @keeper.go_on_clearing(edit @ledger)
-  @stroke = @engine.turn(@gas, edit @ledger, controls.throttle)
+
+  // That clearing may have filled the flask, and then it's too late to ring the bell.
+  if @outcome() is none {
+    @stroke = @engine.turn(@gas, edit @ledger, controls.throttle)
+  }
 }
 
 pub fn Lab.can_clear_memory(self) -> Bool {

@@ -31,6 +31,38 @@ test "a keeper who refuses nearly everything wastes more than it earns" {
   expect lab.outcome() == Outcome.filled_the_flask
 }
 
+// The next tick has a stroke that would ring the bell, and one more clearing would fill the flask.
+fn neck_and_neck() -> Lab {
+  var lab = Lab(1)
+  lab.run(30, Controls {})
+  loop {
+    var next = copy lab
+    next.tick(by_hand)
+    if (next.stroke?.work else 0) > 30 { break }
+    lab = next
+  }
+
+  while lab.ledger.weight < 2_999 or lab.ledger.waste < 2_990 {
+    for id in 0..140 {
+      if lab.ledger.weight < 2_999 { lab.ledger.lift(id, 1) }
+      if lab.ledger.waste < 2_990 { _ = lab.ledger.pay_for_clearing() }
+    }
+  }
+
+  lab
+}
+
+test "a run is lost if the flask fills first, even within one tick" {
+  var thrifty = neck_and_neck(), wasteful = neck_and_neck()
+  thrifty.tick(by_hand)
+  expect thrifty.outcome() == Outcome.rang_the_bell
+
+  wasteful.clear_memory()
+  wasteful.tick(by_hand)
+  expect wasteful.ledger.waste >= 3_000
+  expect wasteful.outcome() == Outcome.filled_the_flask
+}
+
 test "a keeper whose memory isn't cleared stops opening doors, until it is" {
   frugal = Controls { policy: Policy { clears_when_full: false } }
   var lab = Lab(1)

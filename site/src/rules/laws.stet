@@ -3,9 +3,9 @@
 import ./airlock { Side }
 import ./engine { energy_before, heat_before }
 import ./heat { heat_in }
-import ./keeper { aged, can_measure, is_newcomer, is_true_reading }
+import ./keeper { can_measure, is_newcomer, is_true_reading }
 import ./lab { Controls, Lab }
-import ./memory { capacity }
+import ./memory { Reading, capacity }
 
 // While a room's door is shut, only the engine's stroke changes the heat in it.
 pub spec fn keeps_heat_behind_shut_doors(before: Lab, after: Lab) -> Bool {
@@ -18,9 +18,13 @@ pub spec fn keeps_heat_behind_shut_doors(before: Lab, after: Lab) -> Bool {
 }
 
 // On duty, the keeper takes one true reading whenever it can, and otherwise nothing is measured.
-// Every other reading stays, unless it's the oldest and has been cleared.
-pub spec fn remembers_truly(before: Lab, after: Lab, controls: Controls) -> Bool {
-  earlier = aged(before.keeper.memory.readings, after.gas)
+// Each of the `earlier` readings stays, unless it's the oldest and has been cleared.
+pub spec fn remembers_truly(
+  before: Lab,
+  after: Lab,
+  controls: Controls,
+  earlier: [Reading],
+) -> Bool {
   cleared = slots_cleared(before, after)
   if not (0 <= cleared <= min(earlier.size, 1)) { return false }
 
