@@ -406,6 +406,23 @@ test "a run that ends goes in the logbook, and the next one starts afresh" {
   expect cells[..8] == ["1", "Rang the bell", "126", "375", "1028", "2", "Gave up", "2"]
 }
 
+test "a lost run is logged once, even if she starts the next while it's on show" {
+  set_time_limit(10m)
+  tab = open_quickly()
+  tab.type("Slow below", "200")
+  tab.type("Fast above", "720")
+  tab.click("Fast")
+  expect becomes_true(100s, () => tab.has_text(css(".advice"), "this run is lost"))
+  expect amounts(tab)[4..] == [3_002, 42_000]
+
+  tab.click("Pause")
+  tab.click("New run")
+  expect amounts(tab) == [20_860, 0, 20_860, 280, 0, 42_000] and tab.is_visible("Memory 0 of 24")
+  tab.click("Logbook")
+  cells = tab.texts(css("tbody :is(td, th)"))
+  expect cells.size == 5 and cells[..2] == ["1", "Filled the flask"] and cells[4] == "3002"
+}
+
 test "a browser with no GPU is told so" {
   tab = open_tab("/")
   expect tab.is_visible("The picture needs WebGPU, which this browser doesn't offer.")

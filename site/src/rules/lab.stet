@@ -56,6 +56,9 @@ pub fn Lab.new(seed: Int) -> Lab {
 }
 
 pub fn Lab.outcome(self) -> Outcome? {
+  claim (result == Outcome.rang_the_bell) == (@ledger.weight >= 3_000)
+  claim (result == Outcome.filled_the_flask) == (@ledger.waste >= 3_000)
+
   if @ledger.weight == full_lift { return :rang_the_bell }
   if @ledger.waste >= full_flask { :filled_the_flask } else { none }
 }

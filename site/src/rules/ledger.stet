@@ -65,6 +65,12 @@ pub fn Ledger.clearing_price(self) -> Size {
   // Forgetting is never free.
   claim result >= 1
 
+  // For as long as a run lasts, three digits of ln 2 give the price that all of them would.
+  spec kelvin = 2 + @waste / 250
+  claim if @waste < full_flask {
+    (result - 1) * 1_000_000 < kelvin * 693_147 and kelvin * 693_148 <= result * 1_000_000
+  }
+
   (@flask_kelvin() * 693).ceil_div(1000)
 }
 
