@@ -18,7 +18,7 @@ pub data Policy { slow_below: Int = 380, fast_above: Int = 540, clears_when_full
 pub data Call { door: Side, molecule: MoleculeId }
 
 // While the memory is being cleared, `next_clearing` counts the ticks until the next slot's turn.
-pub type Keeper { pub readonly memory: Memory, next_clearing: Int? = none }
+pub type Keeper { pub readonly memory: Memory, next_clearing: Size? = none }
 
 pub fn Keeper.new() -> Keeper { Keeper { memory: Memory() } }
 
@@ -212,6 +212,11 @@ pub fn Keeper.go_on_clearing(edit self, edit ledger: Ledger) {
   spec price = old ledger.clearing_price()
   claim ledger.weight == old ledger.weight - (@memory.cleared - old @memory.cleared) * price
   claim ledger.weight + ledger.waste == old ledger.weight + old ledger.waste
+
+  // It counts down to a slot's turn, and then clears that slot if it can.
+  spec can_clear = not old @memory.readings.is_empty() and old ledger.weight >= price
+  claim (@memory.cleared > old @memory.cleared) == (old @next_clearing == 0 and can_clear)
+  claim if (old @next_clearing) is some(ticks) and ticks > 0 { @next_clearing == ticks - 1 }
 
   wait = @next_clearing else return
   if wait > 0 {

@@ -7,7 +7,7 @@
 //     +---------+                       +---------+
 //
 // Lengths are whole numbers of grains, from the middle of the chamber, with y running down.
-import ./airlock { Airlock, Side }
+import ./airlock { Airlock, Side, wide_open }
 
 pub const molecule_radius = 900
 pub const door_half_width = 400
@@ -52,6 +52,13 @@ pub fn Place.move_across(edit self, step: Int, airlock: Airlock) -> Bool {
     if airlock.opening(side) == 0 { (@zone() == :room(side)) == (old @zone() == :room(side)) }
   }
 
+  // Nothing else is in the way: a move succeeds if it fits, and each door is wide open or not near.
+  claim if fits_after(old self, step, 0) and every door: Side {
+    airlock.opening(door) == wide_open or stays_clear(door, old @x, old @x + step)
+  } {
+    result
+  }
+
   x = @x + step
   if not fits(x, @y) { return false }
   if not airlock.is_passable(:left) and runs_into(-door_x, @x, x) { return false }
@@ -63,10 +70,23 @@ pub fn Place.move_across(edit self, step: Int, airlock: Airlock) -> Bool {
 // Moves down by `step`, or returns false if the glass is in the way.
 pub fn Place.move_down(edit self, step: Int) -> Bool {
   claim @y == old @y + (if result { step } else { 0 }) and @x == old @x
+  claim result == fits_after(old self, 0, step)
 
   if not fits(@x, @y + step) { return false }
   @y += step
   true
+}
+
+// The molecule would be wholly inside the passage, or inside a room.
+spec fn fits_after(place: Place, across: Int, down: Int) -> Bool {
+  (x, y) = ((place.x + across).abs(), (place.y + down).abs())
+  is_in_room = x - molecule_radius > near_wall_x and y + molecule_radius <= room_half_height
+  x + molecule_radius <= far_wall_x and (is_in_room or y + molecule_radius <= passage_half_height)
+}
+
+spec fn stays_clear(door: Side, from: Int, to: Int) -> Bool {
+  center = door.sign * door_x
+  max(from, to) <= center - door_reach or min(from, to) >= center + door_reach
 }
 
 // Only a move toward a door is stopped, so a molecule that it shuts on can still get clear.
