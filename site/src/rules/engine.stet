@@ -59,6 +59,10 @@ pub fn Engine.turn(edit self, gas: Gas, edit ledger: Ledger, throttle: Throttle)
   stroke =
     move_heat(giver, taker, edit ledger, source.energy * sink.count, sink.energy * source.count)
   proof heat_follows_stroke(stroke, zones, old ledger, ledger)
+
+  // The censuses are of the rooms as the stroke found them.
+  prove heat_before(stroke, :room(hot_room), zones, ledger) == source.energy
+    and heat_before(stroke, :room(hot_room.opposite()), zones, ledger) == sink.energy
   stroke
 }
 
@@ -107,6 +111,10 @@ proof fn hotter_when_rounded_is_hotter(source: Census, sink: Census) {
   require source.count > 0 and sink.count > 0
   require sink.energy / sink.count < source.energy / source.count
   claim sink.energy * source.count < source.energy * sink.count
+
+  // The source's rounded temperature lies between the two exact ones.
+  between = source.energy / source.count
+  prove sink.energy < between * sink.count and between * source.count <= source.energy
 }
 
 fn nearest_to_plate(gas: Gas, room: Side) -> MoleculeId? {

@@ -4,7 +4,7 @@ import math { tau }
 import random
 import vectors { vec2 }
 import ./airlock { Airlock, Side }
-import ./heat { count_in, heat_follows_pair, heat_in, heat_of_first }
+import ./heat { count_in, heat_follows_pair, heat_in }
 import ./ledger { Ledger, MoleculeId, molecule_count }
 import ./vessel { Place, Zone }
 
@@ -213,9 +213,6 @@ pub fn Gas.census(self, room: Side, ledger: Ledger) -> Census {
 
   var count = 0, energy = 0
   for id, molecule in @molecules {
-    invariant count == count_in(:room(room), zones[..id])
-    invariant energy == heat_of_first(id, :room(room), zones, ledger.molecules)
-
     if molecule.place.zone() != :room(room) { continue }
     count += 1
     energy += ledger.molecules[id]

@@ -44,6 +44,8 @@ pub proof fn heat_follows_pair(
     == (if first == second { first_gain } else { first_gain + second_gain })
 
   halfway = was.with_item_at(first, now[first])
+
+  // Change the first molecule, and then the second.
   heat_follows_one(zone, zones, was, halfway, first)
   heat_follows_one(zone, zones, halfway, now, second)
 }
