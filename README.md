@@ -24,33 +24,71 @@ flask fills, and then the next begins.
 
 ### Proved
 
+The page can only change a run by `Lab.tick` and `Lab.clear_memory`, so these hold whatever the student
+does.
+
 - **The energy in the molecules, the weight and the waste heat always adds up to 42,000.** So do the
-  five accounts that are worked out for the ledger's page.
-- **The two doors are never open together,** even by a crack. A door that's wanted opens as soon as
-  the other has shut.
-- **The keeper acts only on molecules that it has measured.** While it's on duty, a door only slides
-  open for a molecule that its memory holds as admitted. Its choice of door is the same whatever the
-  unmeasured molecules are doing. A new reading is always of a molecule in the passage, and has the
-  speed that's worked out from that molecule's energy.
-- No molecule enters or leaves a room while that room's door is shut.
-- The memory holds at most 24 readings, and each stays until it's cleared. Clearing one moves its
-  price from the weight to the waste. The price is at least 1, and a weight that can't pay clears
-  nothing.
-- Collisions leave the weight and the waste alone. The engine does no work between equal temperatures,
-  and a stroke never beats Carnot's limit for the temperatures that it's given. Working those out, and
-  choosing the stroke's molecules, are only tested.
+  five accounts that are worked out for the ledger's page. A room's account is the energy of its
+  molecules, and its temperature is their mean, rounded down.
+- **The two doors are never open together,** even by a crack.
+  - A door that's wanted opens as soon as the other has shut, and one that isn't closes. By hand,
+    only the door that's held is wanted.
+  - No molecule enters or leaves a room while its door is shut, or gets from one room to the other
+    in a single tick. Only the engine changes the heat behind a shut door.
+- **The keeper acts only on molecules that it has measured.**
+  - It wants a door just when a molecule that a current reading admits is heading for its new room
+    and is about to reach that door, the next on its way. Of several, the oldest reading is served.
+  - Its choice is the same whatever the other molecules are doing, whether they're unmeasured,
+    refused, or were only measured on an earlier visit.
+- **It admits by speed and direction.** From the left room it admits just the fast molecules that are
+  going right, and from the right room the slow ones going left. From the chamber, fast ones go
+  right, slow ones left, and the rest the way that they're heading.
+- **Every measurement fills a slot,** of which there are 24.
+  - In each tick, the keeper measures one molecule in the passage that has no current reading, if
+    there is one. The reading has the speed for that molecule's energy at that moment.
+  - Nothing is measured by hand, after a run has ended, or while the memory is full or being cleared.
+  - A reading stops being current, for good, just when its molecule leaves the passage, or gets into
+    the chamber after being refused. No molecule has two current readings.
+  - Each reading stays until it's cleared, and the oldest goes first.
+- **Clearing a slot moves its price from the weight to the waste.** That's kT ln 2, rounded up, in a
+  flask that starts at 2 K and gains a whole kelvin for each 250. Nothing else lowers the weight or
+  changes the waste.
+  - Clearing starts only when it's asked for, or when a keeper with orders to clear has a full
+    memory. During a run, it goes on until the memory is empty or the weight can't pay.
+  - Asking changes nothing if the memory is empty, the weight can't pay or the run has ended.
+- **Only a stroke of the engine lifts the weight.** A stroke takes heat from the hotter room, and gives
+  the colder all that isn't work. The work never beats Carnot's limit for the rooms' exact, unrounded
+  temperatures, and is within a unit of it unless the weight reaches the bell.
+- The bell never rings once the flask is full, and a run's result stands.
+
+### Where the proofs stop
+
+- They say where molecules and heat can't go, but would still hold if the gas or the engine stood
+  still.
+- The claims share a few small definitions with the code: where the zones and the passage end, the
+  distance to a door, how far a door is open, which side is opposite, and whether the keeper is
+  clearing. Those are only tested.
+- They end at rules/. They don't say that the page passes on what the student has set, or shows what
+  the lab holds.
 
 ### Only tested
 
-- Whom the keeper admits, that it opens the right door at the right time, and that this really heats
-  one room and cools the other.
-- That molecules bounce like elastic balls, that their energies spread as a real gas's do, how energy
-  turns into speed, and how fast the price rises.
+- That sorting really heats one room and cools the other, and usually rings the bell. Left alone, the
+  keeper won 373 of 400 trial runs.
+- That molecules move, bounce like elastic balls and follow the lure, and that their energies spread
+  as a real gas's do.
+- That the engine turns, how fast, which molecule of each room a stroke uses, and how fast slots are
+  cleared.
+- The logbook, and starting the next run.
 - The picture, the words and the controls. Tests open the page on a GPU that's drawn in software, and
   look for the molecules, the rooms' glow, the doors, the keeper, its lamps and rings, the piston, the
   weight, the bell, the flask, the sparks, the charts and the lure. It hasn't been run on a real GPU.
 
-That a molecule is inside the glass is part of its type, and is checked wherever that isn't proved.
+### Checked as it runs
+
+That a molecule is inside the glass is part of its type, and is checked wherever that isn't proved. So
+are overflow, indexes, and that no energy is negative. A failed check would panic, and the proofs are
+only about ticks that don't.
 
 ## Where the brief was silent
 
@@ -60,13 +98,17 @@ That a molecule is inside the glass is part of its type, and is checked wherever
   is the only reason that the keeper makes a profit. The student's own eyes, and her lure, cost
   nothing. The lure turns molecules without changing their speed.
 - The weight starts with 280 of the 42,000, so that the keeper can afford its first clearings.
+- The C key does just what the Clear memory button does, so nothing while that's disabled. During a
+  pause, clearing waits for the run to go on.
+- If the flask fills in the same tick that would have rung the bell, the run is lost.
 - A new run resets the whole apparatus, with the same total. The logbook lasts until a reload.
 
 ## The code
 
 It's all in site/src.
 
-- rules/ has the world, with no drawing. Start with ledger.stet, and then lab.stet.
+- rules/ has the world, with no drawing. Start with ledger.stet, and then lab.stet. laws.stet and
+  heat.stet only serve the claims, and are never run.
 - picture/ draws it. scene.stet puts the parts together, and each is built from the one shape in
   forms.stet.
 - The rest is the page. session.stet plays the runs, and desk.stet has the controls.
