@@ -271,6 +271,15 @@ test "the keys work the doors, the keeper, the memory and the pause" {
   expect tab.has_text(css("dialog"), "one of 24 lamps") and tab.is_visible("Wake the keeper")
 }
 
+test "a door stays open while its key is held down" {
+  tab = open_quickly()
+  tab.key_down("a")
+  tab.key_repeat("a")
+  expect pressed_buttons(tab) == ["By hand", "Left door", "Normal"]
+}
+
+fn pressed_buttons(tab: BrowserTab) -> List<Text> { tab.texts(css("[aria-pressed=true]")) }
+
 test "during a pause, the C key and the button both wait for the run to go on" {
   tab = open_quickly()
   tab.type("Engine throttle", "0")
