@@ -1,5 +1,6 @@
 import math { pi }
 import test_tabs { BrowserTab, becomes_true, css, open_tab, wait }
+import ./keys
 import ./looking {
   Hue, brightness_at, color_at, hue_at, open_quickly, open_with_gpu, play, point_at,
 }
@@ -276,6 +277,20 @@ test "a door stays open while its key is held down" {
   tab.key_down("a")
   tab.key_repeat("a")
   expect pressed_buttons(tab) == ["By hand", "Left door", "Normal"]
+}
+
+test "holding down any shortcut does no more than pressing it once" {
+  set_time_limit(5m)
+  key = each(keys.commands.map(command => command.keys))
+  (held, tapped) = (open_quickly(), open_quickly())
+  wait(2s)
+  tapped.press(key)
+  held.key_down(key)
+  for _ in 0..3 {
+    wait(1s)
+    held.key_repeat(key)
+    expect held.screen() == tapped.screen()
+  }
 }
 
 fn pressed_buttons(tab: BrowserTab) -> List<Text> { tab.texts(css("[aria-pressed=true]")) }
