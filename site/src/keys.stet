@@ -18,6 +18,10 @@ var listener = Listener()
 
 pub fn press(event: KeyEvent) {
   chosen = @listener.press(event, commands) else return
+
+  // A key that's held down repeats, which would flap a door open and shut.
+  if event.repeat { return }
+
   match chosen {
     :left_door => desk.toggle_door(:left)
     :right_door => desk.toggle_door(:right)
