@@ -220,6 +220,14 @@ test "the pace changes how fast the run goes, and a pause stops it" {
   expect tab.texts(css(".room strong")) == ["{twin.kelvin(:left)} K", "{twin.kelvin(:right)} K"]
 }
 
+test "a slow run is still slow after a pause" {
+  tab = open_quickly()
+  tab.click("Slow")
+  tab.press("p")
+  tab.press("p")
+  expect pressed_buttons(tab) == ["Keeper", "Slow"]
+}
+
 test "the student can clear the memory herself, and the weight pays" {
   tab = open_quickly()
   tab.click("Clear when full")
