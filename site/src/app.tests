@@ -228,6 +228,17 @@ test "a slow run is still slow after a pause" {
   expect pressed_buttons(tab) == ["Keeper", "Slow"]
 }
 
+test "however a run is paused, P goes on with it as if it never had been" {
+  set_time_limit(5m)
+  pace = each("Slow", "Normal", "Fast")
+  (paused, unbroken) = (open_quickly(), open_quickly())
+  for tab in [paused, unbroken] { tab.click(pace) }
+  if each("key", "button") == "key" { paused.press("p") } else { paused.click("Pause") }
+  paused.press("p")
+  wait(4s)
+  expect paused.screen() == unbroken.screen()
+}
+
 test "the student can clear the memory herself, and the weight pays" {
   tab = open_quickly()
   tab.click("Clear when full")
