@@ -22,6 +22,7 @@ var clears_when_full = usual.policy.clears_when_full
 var throttle: Throttle = usual.throttle
 var lure: Vector? = none
 pub var pace = Pace.normal
+var pace_to_resume = Pace.normal
 
 pub live controls = Controls {
   operator: @operator,
@@ -36,8 +37,13 @@ pub live controls = Controls {
 
 pub fn hold_lure(point: Vector?) { @lure = point }
 
+fn choose_pace(choice: Pace) {
+  @pace = choice
+  if choice != :paused { @pace_to_resume = choice }
+}
+
 pub fn toggle_pause() {
-  @pace = if @pace == :paused { :normal } else { :paused }
+  choose_pace(if @pace == :paused { @pace_to_resume } else { :paused })
 }
 
 pub fn hand_over(to: Operator) { @operator = to }
@@ -77,7 +83,7 @@ pub view Desk(can_clear: Bool, on.clear) {
     />
     <div class="segmented" role="group" aria-label="Pace">
       for choice in Pace.all {
-        <button aria-pressed={@pace == choice} on.click={@pace = choice}>{choice.label}</button>
+        <button aria-pressed={@pace == choice} on.click={choose_pace(choice)}>{choice.label}</button>
       }
     </div>
   </section>
