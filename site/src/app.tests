@@ -2,7 +2,7 @@ import math { pi }
 import test_tabs { BrowserTab, becomes_true, css, open_tab, wait }
 import ./keys
 import ./looking {
-  Hue, brightness_at, color_at, hue_at, open_quickly, open_with_gpu, play, point_at,
+  Hue, brightness_at, color_at, hue_at, open_quickly, open_with_gpu, play, point_at, touch,
 }
 import ./rules/keeper { Policy }
 import ./rules/lab { Controls, Lab }
@@ -200,6 +200,17 @@ test "touching a door in the picture works it, and holding elsewhere lights the 
   tab.pointer_up()
   wait(34ms)
   expect hue_at(tab, 60.0, -52.0) == :dark
+}
+
+test "the lure stays lit while another finger taps a door" {
+  set_time_limit(10m)
+  tab = open_with_gpu()
+  touch(tab, 60.0, -52.0, 1)
+  touch(tab, -6.5, 0.0, 2)
+  tab.finger_up(finger: 2)
+  wait(34ms)
+  expect pressed_buttons(tab) == ["By hand", "Left door", "Normal"]
+  expect hue_at(tab, 60.0, -52.0) == :green
 }
 
 fn shut_doors(tab: BrowserTab) -> (Bool, Bool) { (is_shut(tab, -6.6), is_shut(tab, 6.4)) }

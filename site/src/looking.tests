@@ -37,6 +37,10 @@ pub fn point_at(tab: BrowserTab, x: F64, y: F64) {
   tab.point_at(css("canvas"), (x + 76.0) * 5.0, (y + 60.0) * 5.0)
 }
 
+pub fn touch(tab: BrowserTab, x: F64, y: F64, finger: Int) {
+  tab.finger_down(css("canvas"), (x + 76.0) * 5.0, (y + 60.0) * 5.0, finger: finger)
+}
+
 pub fn color_at(tab: BrowserTab, x: F64, y: F64) -> TestColor {
   tab.color_at(css("canvas"), (x + 76.0) * 5.0, (y + 60.0) * 5.0)
 }
