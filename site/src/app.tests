@@ -2,7 +2,8 @@ import math { pi }
 import test_tabs { BrowserTab, becomes_true, css, open_tab, wait }
 import ./keys
 import ./looking {
-  Hue, brightness_at, color_at, hue_at, open_quickly, open_with_gpu, play, point_at, touch,
+  Hue, brightness_at, color_at, hue_at, open_quickly, open_with_gpu, play, point_at, slide_to,
+  touch,
 }
 import ./rules/keeper { Policy }
 import ./rules/lab { Controls, Lab }
@@ -211,6 +212,30 @@ test "the lure stays lit while another finger taps a door" {
   wait(34ms)
   expect pressed_buttons(tab) == ["By hand", "Left door", "Normal"]
   expect hue_at(tab, 60.0, -52.0) == :green
+}
+
+// The gas is chaotic, so two tabs only go on agreeing if their lures are in just the same place.
+test "only the finger that lit the lure can move it or put it out" {
+  set_time_limit(10m)
+  (one_finger, two_fingers, unlured) = (open_quickly(), open_quickly(), open_quickly())
+  for tab in [one_finger, two_fingers, unlured] { tab.resize(900 + 320, 600) }
+  for tab in [one_finger, two_fingers] { touch(tab, -40.0, -10.0, 1) }
+
+  // The second finger lands on a door or in a room, and then the keeper gets the doors back.
+  touch(two_fingers, each(6.5, 40.0), -10.0, 2)
+  two_fingers.press("k")
+  match each("stays", "slides", "lifts") {
+    "slides" => slide_to(two_fingers, 30.0, -15.0, 2)
+    "lifts" => two_fingers.finger_up(finger: 2)
+    else => {}
+  }
+
+  wait(2s)
+  expect amounts(two_fingers) == amounts(one_finger) and amounts(one_finger) != amounts(unlured)
+
+  for tab in [one_finger, two_fingers] { tab.finger_up(finger: 1) }
+  wait(2s)
+  expect amounts(two_fingers) == amounts(one_finger)
 }
 
 fn shut_doors(tab: BrowserTab) -> (Bool, Bool) { (is_shut(tab, -6.6), is_shut(tab, 6.4)) }

@@ -41,6 +41,10 @@ pub fn touch(tab: BrowserTab, x: F64, y: F64, finger: Int) {
   tab.finger_down(css("canvas"), (x + 76.0) * 5.0, (y + 60.0) * 5.0, finger: finger)
 }
 
+pub fn slide_to(tab: BrowserTab, x: F64, y: F64, finger: Int) {
+  tab.finger_move(css("canvas"), (x + 76.0) * 5.0, (y + 60.0) * 5.0, finger: finger)
+}
+
 pub fn color_at(tab: BrowserTab, x: F64, y: F64) -> TestColor {
   tab.color_at(css("canvas"), (x + 76.0) * 5.0, (y + 60.0) * 5.0)
 }
