@@ -12,6 +12,9 @@ var screen: HTMLCanvasElement? = none
 var has_gpu: Bool? = none
 var is_over_door = false
 
+// The pointer that holds the lure. Other fingers are free to work the doors.
+var luring_pointer: Int? = none
+
 // A browser may take its GPU away, as after a long sleep, and then have none for a while.
 task find_gpu {
   loop {
@@ -48,17 +51,24 @@ fn point_under(event: PointerEvent) -> Vec2 {
 
 fn press(event: PointerEvent) {
   if event.button != 0 { return }
-  point = point_under(event)
-  match layout.door_at(point) {
+  match layout.door_at(point_under(event)) {
     some(door) => desk.toggle_door(door)
-    none => desk.hold_lure(layout.in_grains(point))
+    none => @luring_pointer = @luring_pointer else event.id
   }
+
+  move(event)
 }
 
 fn move(event: PointerEvent) {
   point = point_under(event)
   @is_over_door = layout.door_at(point) is not none
-  if desk.controls.lure is not none { desk.hold_lure(layout.in_grains(point)) }
+  if @luring_pointer == event.id { desk.hold_lure(layout.in_grains(point)) }
+}
+
+fn release(event: PointerEvent) {
+  if @luring_pointer != event.id { return }
+  @luring_pointer = none
+  desk.hold_lure(none)
 }
 
 pub view Stage() {
@@ -70,8 +80,8 @@ pub view Stage() {
       on.mount={@screen = element}
       on.pointerdown={press(event)}
       on.pointermove={move(event)}
-      on.pointerup={desk.hold_lure(none)}
-      on.pointercancel={desk.hold_lure(none)}
+      on.pointerup={release(event)}
+      on.pointercancel={release(event)}
     ></canvas>
     <Labels/>
     if @has_gpu == false {
