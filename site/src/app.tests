@@ -203,6 +203,17 @@ test "touching a door in the picture works it, and holding elsewhere lights the 
   expect hue_at(tab, 60.0, -52.0) == :dark
 }
 
+test "touching an open door's handle shuts it" {
+  set_time_limit(5m)
+  tab = open_quickly()
+  tab.resize(900 + 320, 600)
+  tab.press("a")
+  wait(1s)
+  point_at(tab, -6.5, -16.4)
+  tab.pointer_down()
+  expect pressed_buttons(tab) == ["By hand", "Normal"]
+}
+
 test "the lure stays lit while another finger taps a door" {
   set_time_limit(10m)
   tab = open_with_gpu()
