@@ -65,3 +65,10 @@ pub fn draw_door(edit art: Drawing, side: Side, opening: F32) {
     art.metal(slab(beside(side, door_x, y * 1.04), vec2(1.5, 1)), colors.copper)
   }
 }
+
+test "however far a door has slid, a touch anywhere from its handle to its foot works it" {
+  (side, opening) = (each(Side.all), F32(each(0..=4)) / 4)
+  top = handle(side, opening) - vec2(0, 0.9)
+  foot = beside(side, door_x, passage_half_height * (1 - 2 * opening))
+  for step in 0..=20 { expect layout.door_at(top.mix(foot, F32(step) / 20)) == side }
+}
