@@ -31,9 +31,10 @@ pub fn beside(side: Side, x: F32, y: F32) -> Vec2 { vec2(F32(side.sign) * x, y) 
 
 pub fn room_center(side: Side) -> Vec2 { beside(side, near_wall_x + room_half_size.x, 0) }
 
-// The door that a touch here would work. Each has half of the airlock, up to its handle.
+// The door that a touch here would work. Each has half of the airlock, up to as high as its handle
+// goes.
 pub fn door_at(point: Vec2) -> Side? {
-  if point.x.abs() > near_wall_x or not (-13 < point.y < 7) { return none }
+  if point.x.abs() > near_wall_x or not (-19 < point.y < 7) { return none }
   if point.x < 0 { Side.left } else { Side.right }
 }
 
