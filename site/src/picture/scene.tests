@@ -1,0 +1,21 @@
+fn holding(door: Side?) -> Controls { Controls { operator: :student(door) } }
+
+fn play(edit scene: Scene, edit lab: Lab, controls: Controls) {
+  lab.tick(controls)
+  scene.follow(lab, controls)
+}
+
+fn doors_shown_open(scene: Scene, progress: F32) -> Int {
+  pose = scene.earlier_pose.mix(scene.pose, progress)
+  Side.all.count(door => pose.door(door) > 0)
+}
+
+test "the last run's door isn't still shown open as the next run's other door lifts" {
+  var lab = Lab(1), scene = Scene(lab)
+  for _ in 0..4 { play(edit scene, edit lab, holding(Side.left)) }
+
+  lab = Lab(2)
+  scene = scene.restarted(lab)
+  play(edit scene, edit lab, holding(Side.right))
+  expect doors_shown_open(scene, 0.5) == 1
+}
