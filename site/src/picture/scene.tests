@@ -19,3 +19,26 @@ test "the last run's door isn't still shown open as the next run's other door li
   play(edit scene, edit lab, holding(Side.right))
   expect doors_shown_open(scene, 0.5) == 1
 }
+
+data Move { held: Side?, ticks: Int, starts_anew: Bool } where 1 <= ticks <= 6
+
+test "whatever she does, no frame shows both doors open, and each tick ends with the lab's doors" (
+  moves: [Move; 6],
+) {
+  set_time_limit(120s)
+  var lab = Lab(1), scene = Scene(lab)
+  for move in moves {
+    if move.starts_anew {
+      lab = Lab(1)
+      scene = scene.restarted(lab)
+    }
+
+    for _ in 0..move.ticks {
+      play(edit scene, edit lab, holding(move.held))
+      for quarter in 0..=4 { expect doors_shown_open(scene, F32(quarter) / 4) <= 1 }
+      for door in Side.all {
+        expect scene.pose.door(door) * 4 == F32(lab.airlock.opening(door))
+      }
+    }
+  }
+}
