@@ -7,11 +7,11 @@ import ../rules/ledger { full_flask, full_lift }
 import ../rules/memory
 import ../rules/vessel
 
-// `gaze` runs from -1 on the left to 1 on the right. Apart from that, the temperatures and the
+// `doors` and `gaze` run from -1 on the left to 1 on the right. One number stands for both doors,
+// so that no blend of poses can show them open together. Apart from those, the temperatures and the
 // engine's strokes, they all run from 0 to 1.
 pub data Pose {
-  left_door: F32,
-  right_door: F32,
+  doors: F32,
   left_kelvin: F32,
   right_kelvin: F32,
   strokes: F32,
@@ -31,8 +31,7 @@ const easing: F32 = 0.07
 
 pub fn Pose.of(lab: Lab, operator: Operator) -> Pose {
   Pose {
-    left_door: share(lab.airlock.opening(:left), wide_open),
-    right_door: share(lab.airlock.opening(:right), wide_open),
+    doors: share(lab.airlock.opening(:right) - lab.airlock.opening(:left), wide_open),
     left_kelvin: F32(lab.kelvin(:left)),
     right_kelvin: F32(lab.kelvin(:right)),
     strokes: share(lab.engine.crank, notches_per_stroke),
@@ -54,14 +53,12 @@ fn gaze_of(lab: Lab) -> F32 {
 
 // The doors don't lag, or molecules would seem to pass through them.
 pub fn Pose.following(self, goal: Pose) -> Pose {
-  Pose { ..@mix(goal, easing), left_door: goal.left_door, right_door: goal.right_door }
+  Pose { ..@mix(goal, easing), doors: goal.doors }
 }
 
 pub fn Pose.mix(self, other: Pose, amount: F32) -> Pose { self + (other - self) * amount }
 
-pub fn Pose.door(self, side: Side) -> F32 {
-  if side == :left { @left_door } else { @right_door }
-}
+pub fn Pose.door(self, side: Side) -> F32 { max(@doors * F32(side.sign), 0) }
 
 pub fn Pose.kelvin(self, side: Side) -> F32 {
   if side == :left { @left_kelvin } else { @right_kelvin }
