@@ -5,6 +5,8 @@ import ./looking {
   Hue, brightness_at, color_at, hue_at, open_quickly, open_with_gpu, play, point_at, slide_to,
   touch,
 }
+import ./rules/accounts { Accounts }
+import ./rules/gas { Vector }
 import ./rules/keeper { Policy }
 import ./rules/lab { Controls, Lab }
 import ./session
@@ -336,6 +338,24 @@ test "the keys work the doors, the keeper, the memory and the pause" {
 
   tab.click("Help")
   expect tab.has_text(css("dialog"), "one of 24 lamps") and tab.is_visible("Wake the keeper")
+}
+
+test "the L key lights the lure in the airlock, and puts it out again" {
+  tab = open_quickly()
+  tab.press("l")
+  wait(5s)
+  var twin = twin_after(300, controls: Controls { lure: Vector { x: 0.0, y: 0.0 } })
+  expect amounts(tab)[..3] == heats(twin)
+
+  tab.press("l")
+  wait(5s)
+  for _ in 0..300 { twin.tick(Controls {}) }
+  expect amounts(tab)[..3] == heats(twin)
+}
+
+fn heats(lab: Lab) -> List<Int> {
+  accounts = Accounts.of(lab)
+  [accounts.left_room, accounts.chamber, accounts.right_room]
 }
 
 test "a door stays open while its key is held down" {
