@@ -353,6 +353,25 @@ test "the L key lights the lure in the airlock, and puts it out again" {
   expect amounts(tab)[..3] == heats(twin)
 }
 
+test "Shift and an arrow take the lure anywhere in the glass, and no further" {
+  set_time_limit(5m)
+  (sideways, x) = each(("left", -1.0), ("right", 1.0))
+  (upright, y) = each(("up", -1.0), ("down", 1.0))
+  (repeats, across, down) =
+    each((0, 4_000.0, 4_000.0), (3, 16_000.0, 16_000.0), (20, 68_000.0, 21_000.0))
+  tab = open_quickly()
+  tab.key_down("shift")
+  for key in [sideways, upright] {
+    tab.key_down(key)
+    for _ in 0..repeats { tab.key_repeat(key) }
+    tab.key_up(key)
+  }
+
+  wait(5s)
+  twin = twin_after(300, controls: Controls { lure: Vector { x: x * across, y: y * down } })
+  expect amounts(tab)[..3] == heats(twin)
+}
+
 fn heats(lab: Lab) -> List<Int> {
   accounts = Accounts.of(lab)
   [accounts.left_room, accounts.chamber, accounts.right_room]
