@@ -18,7 +18,8 @@ flask fills, and then the next begins.
 - Set the speeds that it admits, the engine's throttle, and whether it clears its own memory. A fussy
   keeper wastes more than it earns. The logbook compares your runs.
 - Touch a door, or press A or D, to work the airlock yourself. The slow pace helps.
-- Hold the pointer anywhere else to lure molecules toward it.
+- Hold the pointer anywhere else to lure molecules toward it. Or press L to light the lure, and steer
+  it with Shift and the arrows.
 
 ## The rules
 

@@ -384,9 +384,10 @@ test "a door stays open while its key is held down" {
   expect pressed_buttons(tab) == ["By hand", "Left door", "Normal"]
 }
 
-test "holding down any shortcut does no more than pressing it once" {
+test "apart from steering the lure, holding a shortcut does no more than pressing it once" {
   set_time_limit(5m)
-  key = each(keys.commands.map(command => command.keys))
+  others = keys.commands.filter(command => command.id is not :move_lure(_, _))
+  key = each(others.map(command => command.keys))
   (held, tapped) = (open_quickly(), open_quickly())
   wait(2s)
   tapped.press(key)

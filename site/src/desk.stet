@@ -5,6 +5,7 @@ import ./rules/engine { Throttle }
 import ./rules/gas { Vector }
 import ./rules/keeper { Policy }
 import ./rules/lab { Controls, Operator }
+import ./rules/vessel
 
 // `rate` is how many of the lab's seconds pass in a real one.
 pub table Pace | label: Str | rate: F64 {
@@ -15,6 +16,10 @@ pub table Pace | label: Str | rate: F64 {
 }
 
 const usual = Controls {}
+
+// The keyboard lights the lure in the middle of the airlock, and moves it this many grains at a time.
+const middle = Vector { x: 0.0, y: 0.0 }
+const lure_step = 4_000
 
 var operator: Operator = usual.operator
 var middling = Range { low: usual.policy.slow_below, high: usual.policy.fast_above }
@@ -36,6 +41,20 @@ pub live controls = Controls {
 }
 
 pub fn hold_lure(point: Vector?) { @lure = point }
+
+pub fn toggle_lure() {
+  @lure = if @lure is none { middle } else { none }
+}
+
+// Moves the lure by whole steps, as far as the rooms' walls, and lights it if it's out.
+pub fn move_lure(across: Int, down: Int) {
+  from = @lure else middle
+  corner = Vector { x: F64(vessel.far_wall_x), y: F64(vessel.room_half_height) }
+  @lure = Vector {
+    x: (from.x + F64(across * lure_step)).clamp(-corner.x, corner.x),
+    y: (from.y + F64(down * lure_step)).clamp(-corner.y, corner.y),
+  }
+}
 
 fn choose_pace(choice: Pace) {
   @pace = choice

@@ -3,7 +3,7 @@ import widgets/shortcuts { Command, Listener }
 import ./desk
 import ./session
 
-pub type Action = left_door | right_door | shut_doors | wake_keeper | clear_memory | pause
+pub type Action = left_door | right_door | shut_doors | wake_keeper | clear_memory | pause | lure | move_lure(across: Int, down: Int)
 
 pub const commands: List<Command<Action>> = [
   Command { id: Action.left_door, label: "Open or shut the left door", keys: "a" },
@@ -12,6 +12,11 @@ pub const commands: List<Command<Action>> = [
   Command { id: Action.wake_keeper, label: "Wake the keeper", keys: "k" },
   Command { id: Action.clear_memory, label: "Clear the memory", keys: "c" },
   Command { id: Action.pause, label: "Pause or go on", keys: "p" },
+  Command { id: Action.lure, label: "Light or put out the lure", keys: "l" },
+  Command { id: Action.move_lure(-1, 0), label: "Move the lure left", keys: "shift+left" },
+  Command { id: Action.move_lure(1, 0), label: "Move the lure right", keys: "shift+right" },
+  Command { id: Action.move_lure(0, -1), label: "Move the lure up", keys: "shift+up" },
+  Command { id: Action.move_lure(0, 1), label: "Move the lure down", keys: "shift+down" },
 ]
 
 var listener = Listener()
@@ -19,8 +24,8 @@ var listener = Listener()
 pub fn press(event: KeyEvent) {
   chosen = @listener.press(event, commands) else return
 
-  // A key that's held down repeats, which would flap a door open and shut.
-  if event.repeat { return }
+  // A key that's held down repeats. That steers the lure, but would flap a door open and shut.
+  if event.repeat and chosen is not :move_lure(_, _) { return }
 
   match chosen {
     :left_door => desk.toggle_door(:left)
@@ -29,5 +34,7 @@ pub fn press(event: KeyEvent) {
     :wake_keeper => desk.hand_over(:keeper)
     :clear_memory => session.clear_memory()
     :pause => desk.toggle_pause()
+    :lure => desk.toggle_lure()
+    :move_lure(across, down) => desk.move_lure(across, down)
   }
 }
