@@ -5,10 +5,10 @@
 body { margin: 0; background: #0b1517; font-variant-numeric: lining-nums tabular-nums; }
 main { display: grid; grid-template: 100dvh / 1fr 320px; }
 
-.stage { container-type: size; position: relative; min-width: 0; overflow: hidden; }
+.stage { container-type: size; position: relative; min-width: 0; overflow: hidden; background: #0b1517; }
 .stage canvas { position: absolute; inset: 0; width: 100%; height: 100%; touch-action: none; cursor: crosshair; }
 .stage canvas.over-door { cursor: pointer; }
-.stage .alert { position: absolute; inset: 45% 15% auto; }
+.stage .alert { position: absolute; inset: 45% 15% auto; background: #f8f1df; }
 
 /* The labels cover the part of the canvas that always shows, and grow with it. */
 .labels {
@@ -69,7 +69,7 @@ dialog footer button { background: #ddcfab; }
 
 @media (orientation: portrait) {
   main { grid-template: auto 1fr / minmax(0, 1fr); min-height: 100dvh; }
-  .stage { position: sticky; top: 0; z-index: 2; aspect-ratio: 3 / 2; background: #0b1517; }
+  .stage { position: sticky; top: 0; z-index: 2; aspect-ratio: 3 / 2; }
   .labels { font-size: 2cqw; }
   .labels small { display: none; }
   .toasts { --toasts-inset: 68vw auto auto 1rem; }
