@@ -17,7 +17,7 @@ pub table Pace | label: Str | rate: F64 {
 
 const usual = Controls {}
 
-// The keyboard lights the lure in the middle of the airlock, and moves it this many grains at a time.
+// The keyboard lights the lure in the middle of the airlock, and moves it in steps of grains.
 const middle = Vector { x: 0.0, y: 0.0 }
 const lure_step = 4_000
 
@@ -102,7 +102,9 @@ pub view Desk(can_clear: Bool, on.clear) {
     />
     <div class="segmented" role="group" aria-label="Pace">
       for choice in Pace.all {
-        <button aria-pressed={@pace == choice} on.click={choose_pace(choice)}>{choice.label}</button>
+        <button aria-pressed={@pace == choice} on.click={choose_pace(choice)}>
+          {choice.label}
+        </button>
       }
     </div>
   </section>

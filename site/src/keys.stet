@@ -3,7 +3,15 @@ import widgets/shortcuts { Command, Listener }
 import ./desk
 import ./session
 
-pub type Action = left_door | right_door | shut_doors | wake_keeper | clear_memory | pause | lure | move_lure(across: Int, down: Int)
+pub type Action =
+  | left_door
+  | right_door
+  | shut_doors
+  | wake_keeper
+  | clear_memory
+  | pause
+  | lure
+  | move_lure(across: Int, down: Int)
 
 pub const commands: List<Command<Action>> = [
   Command { id: Action.left_door, label: "Open or shut the left door", keys: "a" },

@@ -52,9 +52,7 @@ fn gaze_of(lab: Lab) -> F32 {
 }
 
 // The doors don't lag, or molecules would seem to pass through them.
-pub fn Pose.following(self, goal: Pose) -> Pose {
-  Pose { ..@mix(goal, easing), doors: goal.doors }
-}
+pub fn Pose.following(self, goal: Pose) -> Pose { Pose { ..@mix(goal, easing), doors: goal.doors } }
 
 pub fn Pose.mix(self, other: Pose, amount: F32) -> Pose { self + (other - self) * amount }
 
