@@ -18,7 +18,9 @@ pub data Policy { slow_below: Int = 380, fast_above: Int = 540, clears_when_full
 pub data Call { door: Side, molecule: MoleculeId }
 
 // While the memory is being cleared, `next_clearing` counts the ticks until the next slot's turn.
-pub type Keeper { pub readonly memory: Memory, next_clearing: Size? = none }
+pub type Keeper { pub readonly memory: Memory, pub readonly next_clearing: Size? = none }
+  // A slot's turn comes at least every third tick.
+  claim if @next_clearing is some(wait) { wait < 3 }
 
 pub fn Keeper.new() -> Keeper { Keeper { memory: Memory() } }
 

@@ -39,13 +39,20 @@ pub spec fn remembers_truly(
     and is_true_reading(new, after.gas, energy, controls.policy)
 }
 
-// Clearing only starts by itself if the keeper has orders to clear a full memory. It only stops
-// when the memory is empty or the weight can't pay.
+// Clearing only starts by itself if the keeper has orders to clear a full memory. During a run,
+// it counts down to each slot's turn, and then clears that slot. It stops there just if the memory
+// is empty or the weight can't pay.
 pub spec fn clears_when_told(before: Lab, after: Lab, controls: Controls) -> Bool {
   (readings, cleared) = (after.keeper.memory.readings, slots_cleared(before, after))
   can_pay = before.ledger.weight >= before.ledger.clearing_price()
-  if before.keeper.is_clearing() {
-    return after.keeper.is_clearing() or readings.is_empty() or not can_pay
+  if before.keeper.next_clearing is some(wait) {
+    if before.outcome() is not none { return cleared == 0 and after.keeper.is_clearing() }
+    if wait > 0 {
+      return cleared == 0 and after.keeper.next_clearing == wait - 1
+    }
+
+    goes_on = can_pay and not before.keeper.memory.readings.is_empty()
+    return after.keeper.is_clearing() == goes_on and (cleared == 1) == goes_on
   }
 
   has_orders = is_on_duty(before, controls) and controls.policy.clears_when_full
