@@ -41,6 +41,9 @@ pub fn Engine.turn(edit self, gas: Gas, edit ledger: Ledger, throttle: Throttle)
 
   claim if result is some(stroke) { obeys_carnot(stroke, zones, ledger) }
 
+  spec kelvins = (gas.kelvin(:left, old ledger), gas.kelvin(:right, old ledger))
+  claim has_turned(old self, self, result, throttle, kelvins.0, kelvins.1)
+
   (left, right) = (gas.kelvin(:left, ledger), gas.kelvin(:right, ledger))
   (hot, cold) = (max(left, right), min(left, right))
   if not (0 < cold < hot) { return none }
@@ -64,6 +67,23 @@ pub fn Engine.turn(edit self, gas: Gas, edit ledger: Ledger, throttle: Throttle)
   prove heat_before(stroke, :room(hot_room), zones, ledger) == source.energy
     and heat_before(stroke, :room(hot_room.opposite()), zones, ledger) == sink.energy
   stroke
+}
+
+// With its throttle shut, the engine stands still. Otherwise, between two unequal temperatures, it
+// either makes a stroke or gets nearer to its next one.
+pub spec fn has_turned(
+  before: Engine,
+  after: Engine,
+  latest: Stroke?,
+  throttle: Throttle,
+  left: Int,
+  right: Int,
+) -> Bool {
+  if throttle == 0 { return latest is none and after.crank == before.crank }
+  if latest is not none or not (0 < min(left, right) < max(left, right)) { return true }
+
+  after.crank > before.crank
+    and after.crank / notches_per_stroke == before.crank / notches_per_stroke
 }
 
 // What a molecule had before the stroke, if there was one, that left the ledger as it is.

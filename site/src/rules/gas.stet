@@ -226,6 +226,7 @@ pub fn Gas.census(self, room: Side, ledger: Ledger) -> Census {
 pub fn Gas.kelvin(self, room: Side, ledger: Ledger) -> Int {
   spec zones = @zones()
   claim result == heat_in(:room(room), zones, ledger) / max(count_in(:room(room), zones), 1)
+  claim if count_in(:room(room), zones) == 0 { result == 0 }
 
   census = @census(room, ledger)
   census.energy / max(census.count, 1)

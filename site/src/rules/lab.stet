@@ -99,6 +99,7 @@ pub fn Lab.tick(edit self, controls: Controls) {
   claim laws.remembers_truly(old self, self, controls, aged(old @keeper.memory.readings, @gas))
   claim laws.clears_when_told(old self, self, controls)
   claim laws.pays_its_way(old self, self)
+  claim laws.runs_the_engine(old self, self, controls)
 
   // Once a run is over, its result stands.
   claim if (old self).outcome() is not none {
@@ -144,6 +145,7 @@ fn Lab.work(edit self, controls: Controls) {
   claim every id, energy in old @ledger.molecules { energy_before(@stroke, id, @ledger) == energy }
   claim laws.remembers_truly(old self, self, controls, old @keeper.memory.readings)
   claim laws.clears_when_told(old self, self, controls) and laws.pays_its_way(old self, self)
+  claim laws.runs_the_engine(old self, self, controls)
 
   @ticks += 1
   if controls.operator == :keeper {

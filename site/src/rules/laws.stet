@@ -1,7 +1,7 @@
 // The longer of the claims on `Lab.tick`. Each compares the lab before a tick with the lab after
 // it, and none is ever run.
 import ./airlock { Side }
-import ./engine { energy_before, heat_before }
+import ./engine { energy_before, heat_before, has_turned }
 import ./heat { heat_in }
 import ./keeper { can_measure, is_newcomer, is_true_reading }
 import ./lab { Controls, Lab }
@@ -65,6 +65,14 @@ pub spec fn pays_its_way(before: Lab, after: Lab) -> Bool {
   bill = slots_cleared(before, after) * before.ledger.clearing_price()
   after.ledger.waste == before.ledger.waste + bill
     and after.ledger.weight == before.ledger.weight - bill + (after.stroke?.work else 0)
+}
+
+// The engine follows the throttle for as long as the run lasts, whoever is working the doors.
+pub spec fn runs_the_engine(before: Lab, after: Lab, controls: Controls) -> Bool {
+  if after.stroke is none and after.outcome() is not none { return true }
+
+  (left, right) = (after.kelvin(:left), after.kelvin(:right))
+  has_turned(before.engine, after.engine, after.stroke, controls.throttle, left, right)
 }
 
 spec fn is_on_duty(lab: Lab, controls: Controls) -> Bool {
