@@ -3,11 +3,16 @@ import ./heat { heat_in, heat_of_first }
 import ./lab { Lab }
 import ./ledger { total_energy }
 
-pub data Accounts { left_room: Int, chamber: Int, right_room: Int, weight: Int, waste: Int }
+pub type Accounts {
+  pub readonly left_room: Int,
+  pub readonly chamber: Int,
+  pub readonly right_room: Int,
+  pub readonly weight: Int,
+  pub readonly waste: Int,
+}
+  claim @left_room + @chamber + @right_room + @weight + @waste == total_energy
 
 pub fn Accounts.of(lab: Lab) -> Accounts {
-  claim result.left_room + result.chamber + result.right_room + result.weight + result.waste
-    == total_energy
   claim result.weight == lab.ledger.weight and result.waste == lab.ledger.waste
 
   spec zones = lab.gas.zones()
@@ -30,4 +35,8 @@ pub fn Accounts.of(lab: Lab) -> Accounts {
   Accounts { left_room, chamber, right_room, weight: lab.ledger.weight, waste: lab.ledger.waste }
 }
 
-pub fn Accounts.total(self) -> Int { @left_room + @chamber + @right_room + @weight + @waste }
+pub fn Accounts.total(self) -> Int {
+  claim result == total_energy
+
+  @left_room + @chamber + @right_room + @weight + @waste
+}

@@ -2,7 +2,7 @@
 import ./airlock { Airlock, Side, has_slid }
 import ./engine { Engine, Stroke, Throttle, energy_before, heat_before, obeys_carnot }
 import ./gas { Gas, Vector, respects_doors }
-import ./heat { heat_ignores_outsiders, heat_in }
+import ./heat { count_in, heat_ignores_outsiders, heat_in }
 import ./keeper { Keeper, Policy, aged, has_admitted, is_due, is_next_door, still_applies }
 import ./laws
 import ./ledger { Ledger, full_flask, full_lift }
@@ -63,7 +63,12 @@ pub fn Lab.outcome(self) -> Outcome? {
   if @ledger.waste >= full_flask { :filled_the_flask } else { none }
 }
 
-pub fn Lab.kelvin(self, room: Side) -> Int { @gas.kelvin(room, @ledger) }
+pub fn Lab.kelvin(self, room: Side) -> Int {
+  spec zones = @gas.zones()
+  claim result == heat_in(:room(room), zones, @ledger) / max(count_in(:room(room), zones), 1)
+
+  @gas.kelvin(room, @ledger)
+}
 
 pub fn Lab.tick(edit self, controls: Controls) {
   // While the keeper is on duty, a door only opens for a molecule that it has measured, and only if
