@@ -15,6 +15,15 @@ fn with_pair(x: Int, second_heading: Vector) -> Gas {
 
 expect speed_of(300) == 422
 
+test "in a tick, a molecule goes as many grains as its speed, the way that it's heading" {
+  (gift, expected) = each((0, Place { x: 252, y: -336 }), (298, Place { x: 356, y: -475 }))
+  var gas = Gas(1), ledger = Ledger()
+  gas.molecules[0] = Molecule { place: Place { x: 0, y: 0 }, heading: vec2(0.6, -0.8) }
+  ledger.transfer(1, 0, gift)
+  gas.drift(ledger, Airlock())
+  expect gas.molecules[0].place == expected
+}
+
 test "a molecule that hits another squarely on its side hands over all its energy" {
   var gas = with_pair(0, vec2(0.0, 1.0)), ledger = Ledger()
   gas.collide(edit ledger)
