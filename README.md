@@ -12,6 +12,31 @@ flask fills, and then the next begins.
     stet test
     stet prove
 
+## Questions for the owner
+
+The brief doesn't settle these. Each says what's built, and then the alternative.
+
+1. **Should the weight be able to rise with no measuring at all?** It can. Swapping the doors blindly
+   every two seconds, at full throttle, rang the bell in 10 runs of 10, in 15 to 30 minutes and with no
+   waste. Rooms this small drift apart by chance, and the engine finds the hotter one for free. Energy
+   is kept, but a student may conclude that the second law isn't. The engine's look at the rooms could
+   fill a slot too.
+2. **Should sorting by hand, and the lure, be free?** They are, so "with less waste" is easily won.
+   Each door that she opens could fill a slot.
+3. **May a stowaway use a door that was opened for another molecule?** It may, since an open door is
+   only a gap. In 40 runs, 7% of passes through a doorway were by a molecule that was refused or had no
+   current reading. A door could instead pass only the molecule that it was opened for.
+4. **Is one slot enough for a whole visit?** Once it has admitted a molecule, the keeper follows its
+   place and heading for free, and keeps its verdict even if a collision changes its speed. It could
+   have to measure again at the second door.
+5. **Should the keeper get 280 units that nobody earned?** The weight starts with them, to pay for the
+   first clearings. It could start at 0, though the keeper then got stuck in 8 runs of 40.
+6. **Should a run that can't go on count as lost?** With a full memory, a weight that can't pay and
+   rooms at one temperature, it waits for her to sort by hand or start anew. Only changed settings led
+   there in our trials. It could end by itself.
+7. **Should the logbook outlast a reload?** It doesn't. It could be saved in the browser, but would then
+   need a way to empty it, since a page that's left open adds a run every few minutes.
+
 ## What you can do
 
 - Watch. Left alone, the keeper usually rings the bell in two or three minutes.
@@ -29,8 +54,8 @@ The page can only change a run by `Lab.tick` and `Lab.clear_memory`, so these ho
 does.
 
 - **The energy in the molecules, the weight and the waste heat always adds up to 42,000.** So do the
-  five accounts that are worked out for the ledger's page. A room's account is the energy of its
-  molecules, and its temperature is their mean, rounded down.
+  five accounts that are worked out for the ledger's page, and their total says so. A room's account is
+  the energy of its molecules, and its temperature is their mean, rounded down, or 0 if it's empty.
 - **The two doors are never open together,** even by a crack.
   - A door that's wanted opens as soon as the other has shut, and one that isn't closes. By hand,
     only the door that's held is wanted.
@@ -55,20 +80,23 @@ does.
   flask that starts at 2 K and gains a whole kelvin for each 250. Nothing else lowers the weight or
   changes the waste.
   - Clearing starts only when it's asked for, or when a keeper with orders to clear has a full
-    memory. During a run, it goes on until the memory is empty or the weight can't pay.
+    memory. During a run, it clears a slot at least every third tick, whoever is working the doors.
+    It stops at the first turn that finds the memory empty or the weight unable to pay.
   - Asking changes nothing if the memory is empty, the weight can't pay or the run has ended.
 - **Only a stroke of the engine lifts the weight.** A stroke takes heat from the hotter room, and gives
   the colder all that isn't work. The work never beats Carnot's limit for the rooms' exact, unrounded
   temperatures, and is within a unit of it unless the weight reaches the bell.
+  - With its throttle shut, the engine stands still. Otherwise, while the run lasts and the rooms show
+    different temperatures above 0, each tick makes a stroke or brings the next one nearer.
 - The bell never rings once the flask is full, and a run's result stands.
 
 ### Where the proofs stop
 
-- They say where molecules and heat can't go, but would still hold if the gas or the engine stood
-  still.
+- They say where molecules and heat can't go, but would still hold if the gas stood still, or a
+  stroke moved no heat.
 - The claims share a few small definitions with the code: where the zones and the passage end, the
-  distance to a door, how far a door is open, which side is opposite, and whether the keeper is
-  clearing. Those are only tested.
+  distance to a door, how far a door is open, which side is opposite, whether the keeper is clearing,
+  and the figures 42,000 and 24. Those are only tested.
 - They end at rules/. They don't say that the page passes on what the student has set, or shows what
   the lab holds.
 
@@ -78,12 +106,12 @@ does.
   keeper won 373 of 400 trial runs.
 - That molecules move, bounce like elastic balls and follow the lure, and that their energies spread
   as a real gas's do.
-- That the engine turns, how fast, which molecule of each room a stroke uses, and how fast slots are
-  cleared.
+- How fast the engine turns, which molecule of each room a stroke uses, and how much heat it takes.
 - The logbook, and starting the next run.
 - The picture, the words and the controls. Tests open the page on a GPU that's drawn in software, and
   look for the molecules, the rooms' glow, the doors, the keeper, its lamps and rings, the piston, the
   weight, the bell, the flask, the sparks, the charts and the lure. It hasn't been run on a real GPU.
+- That no frame of the picture shows both doors open.
 
 ### Checked as it runs
 
@@ -93,16 +121,17 @@ only about ticks that don't.
 
 ## Where the brief was silent
 
-- An open door is only a gap, so a stowaway can follow an admitted molecule through. If it's left in
-  the chamber, the keeper has to measure it before opening a door for it.
+- If a stowaway is left in the chamber, the keeper has to measure it before opening a door for it.
 - Clearing costs Landauer's kT ln 2 at the flask's temperature, which starts at 2 K. That cold flask
-  is the only reason that the keeper makes a profit. The student's own eyes, and her lure, cost
-  nothing. The lure turns molecules without changing their speed.
-- The weight starts with 280 of the 42,000, so that the keeper can afford its first clearings.
+  is the only reason that the keeper makes a profit.
+- The lure turns molecules without changing their speed.
 - The C key does just what the Clear memory button does, so nothing while that's disabled. During a
   pause, clearing waits for the run to go on.
+- P goes on from a pause at the pace that she last chose. Holding a key does no more than pressing it,
+  except to steer the lure.
+- The lure belongs to the finger that lit it, so another can work the doors.
 - If the flask fills in the same tick that would have rung the bell, the run is lost.
-- A new run resets the whole apparatus, with the same total. The logbook lasts until a reload.
+- A new run resets the whole apparatus, with the same total.
 
 ## The code
 
