@@ -192,7 +192,7 @@ test "touching a door in the picture works it, and holding elsewhere lights the 
     point_at(tab, x, 0.0)
     tab.pointer_down()
     tab.pointer_up()
-    expect tab.texts(css("[aria-pressed=true]")) == ["By hand", door, "Normal"]
+    expect pressed_buttons(tab) == ["By hand", door, "Normal"]
   }
 
   point_at(tab, -30.0, -10.0)
@@ -328,7 +328,7 @@ test "the keys work the doors, the keeper, the memory and the pause" {
     ("s", "By hand, Normal"),
   ] {
     tab.press(key)
-    expect tab.texts(css("[aria-pressed=true]")).join(", ") == pressed
+    expect pressed_buttons(tab).join(", ") == pressed
   }
 
   expect not tab.is_visible("Memory 0 of 24")
