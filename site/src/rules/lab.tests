@@ -9,11 +9,10 @@ fn Lab.run(edit self, seconds: Int, controls: Controls) {
   }
 }
 
-// Over seeds 1 to 400, it rings within four minutes in 92% of runs.
 test "left to itself, the keeper heats the right room, cools the left, and usually rings the bell" {
-  set_time_limit(120s)
+  set_time_limit(10m)
   var wins = 0
-  for seed in 1..=20 {
+  for seed in 1..=100 {
     var lab = Lab(seed)
     lab.run(240, Controls {})
     if lab.outcome() == Outcome.rang_the_bell { wins += 1 }
@@ -21,7 +20,7 @@ test "left to itself, the keeper heats the right room, cools the left, and usual
     expect lab.ledger.waste > 300
   }
 
-  expect wins >= 17
+  expect wins >= 87
 }
 
 test "a keeper who refuses nearly everything wastes more than it earns" {
