@@ -1,3 +1,5 @@
+import ./staging { rooms_at }
+
 // A new gas has its even molecules on the left. This leaves one room at 447 K, and one at 149 K.
 fn with_hot_room(room: Side) -> Ledger {
   var ledger = Ledger()
@@ -58,6 +60,20 @@ test "the crank's speed follows the throttle" {
 test "the engine stands still with its throttle shut" {
   var ledger = with_hot_room(:right)
   expect first_stroke(Gas(1), edit ledger, 0) is none
+}
+
+test "the engine stands still between 300 K and 256 K, and turns between 300 K and 255 K" {
+  (cold, throttle) = (each(256, 255), each(0, 1, 50, 100))
+  (gas, start) = if each(Side.left, Side.right) == :left {
+    rooms_at(300, cold)
+  } else {
+    rooms_at(cold, 300)
+  }
+
+  var engine = Engine(), ledger = copy start
+  for _ in 0..600 { _ = engine.turn(gas, edit ledger, throttle) }
+  expect (engine.crank > 0) == (cold == 255 and throttle > 0)
+  expect (ledger.weight > 280) == (cold == 255 and throttle >= 50)
 }
 
 test "an empty room can't take the engine's heat" {

@@ -110,6 +110,13 @@ test "the student can ferry molecules across by hand, with no measurements" {
   expect lab.keeper.memory.measured == 0
 }
 
+test "holding a door open for ten minutes lifts nothing" {
+  set_time_limit(120s)
+  var lab = Lab(7)
+  lab.run(600, Controls { operator: :student(Side.left), throttle: 100 })
+  expect (lab.ledger.weight, lab.ledger.waste) == (280, 0)
+}
+
 test "the lure draws molecules in through an open door" {
   open = Controls { operator: :student(Side.left) }
   var lured = Lab(1), alone = Lab(1)
