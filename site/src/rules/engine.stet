@@ -24,10 +24,9 @@ pub fn Engine.new() -> Engine { Engine {} }
 
 // Runs for a tick. It works whichever room is the hot one, and goes faster the more they differ.
 pub fn Engine.turn(edit self, gas: Gas, edit ledger: Ledger, throttle: Throttle) -> Stroke? {
-  // No work comes from two rooms at one temperature.
-  claim if gas.kelvin(:left, old ledger) == gas.kelvin(:right, old ledger) {
-    identical(ledger, old ledger)
-  }
+  // No work comes from two rooms at nearly one temperature.
+  spec kelvins = (gas.kelvin(:left, old ledger), gas.kelvin(:right, old ledger))
+  claim if not is_wide_gap(kelvins.0, kelvins.1) { identical(ledger, old ledger) }
 
   claim ledger.weight >= old ledger.weight and ledger.waste == old ledger.waste
 
@@ -40,8 +39,6 @@ pub fn Engine.turn(edit self, gas: Gas, edit ledger: Ledger, throttle: Throttle)
   }
 
   claim if result is some(stroke) { obeys_carnot(stroke, zones, ledger) }
-
-  spec kelvins = (gas.kelvin(:left, old ledger), gas.kelvin(:right, old ledger))
   claim has_turned(old self, self, result, throttle, kelvins.0, kelvins.1)
 
   (left, right) = (gas.kelvin(:left, ledger), gas.kelvin(:right, ledger))
@@ -69,8 +66,13 @@ pub fn Engine.turn(edit self, gas: Gas, edit ledger: Ledger, throttle: Throttle)
   stroke
 }
 
-// With its throttle shut, the engine stands still. Otherwise, between two unequal temperatures, it
-// either makes a stroke or gets nearer to its next one.
+// The colder room is above 0 K, and at least 15% below the hotter.
+pub spec fn is_wide_gap(left: Int, right: Int) -> Bool {
+  0 < 100 * min(left, right) <= 85 * max(left, right)
+}
+
+// With its throttle shut, or without a wide gap, the engine stands still. Otherwise it either makes
+// a stroke or gets nearer to its next one.
 pub spec fn has_turned(
   before: Engine,
   after: Engine,
@@ -79,8 +81,11 @@ pub spec fn has_turned(
   left: Int,
   right: Int,
 ) -> Bool {
-  if throttle == 0 { return latest is none and after.crank == before.crank }
-  if latest is not none or not (0 < min(left, right) < max(left, right)) { return true }
+  if throttle == 0 or not is_wide_gap(left, right) {
+    return latest is none and after.crank == before.crank
+  }
+
+  if latest is not none { return true }
 
   after.crank > before.crank
     and after.crank / notches_per_stroke == before.crank / notches_per_stroke

@@ -105,6 +105,7 @@ pub fn Lab.tick(edit self, controls: Controls) {
   claim laws.clears_when_told(old self, self, controls)
   claim laws.pays_its_way(old self, self)
   claim laws.runs_the_engine(old self, self, controls)
+  claim laws.lifts_only_across_a_wide_gap(old self, self)
 
   // Once a run is over, its result stands.
   claim if (old self).outcome() is not none {

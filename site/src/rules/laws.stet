@@ -1,8 +1,8 @@
 // The longer of the claims on `Lab.tick`. Each compares the lab before a tick with the lab after
 // it, and none is ever run.
 import ./airlock { Side }
-import ./engine { energy_before, heat_before, has_turned }
-import ./heat { heat_in }
+import ./engine { energy_before, heat_before, has_turned, is_wide_gap }
+import ./heat { count_in, heat_in }
 import ./keeper { can_measure, is_newcomer, is_true_reading }
 import ./lab { Controls, Lab }
 import ./memory { Reading, capacity }
@@ -71,8 +71,21 @@ pub spec fn pays_its_way(before: Lab, after: Lab) -> Bool {
 pub spec fn runs_the_engine(before: Lab, after: Lab, controls: Controls) -> Bool {
   if after.stroke is none and after.outcome() is not none { return true }
 
-  (left, right) = (after.kelvin(:left), after.kelvin(:right))
+  (left, right) = (kelvin_found(after, :left), kelvin_found(after, :right))
   has_turned(before.engine, after.engine, after.stroke, controls.throttle, left, right)
+}
+
+// The weight never rises on a difference of less than 15%.
+pub spec fn lifts_only_across_a_wide_gap(before: Lab, after: Lab) -> Bool {
+  if after.ledger.weight > before.ledger.weight {
+    is_wide_gap(kelvin_found(after, :left), kelvin_found(after, :right))
+  }
+}
+
+// A room's temperature as the engine found it in the latest tick, before any stroke.
+spec fn kelvin_found(lab: Lab, room: Side) -> Int {
+  zones = lab.gas.zones()
+  heat_before(lab.stroke, :room(room), zones, lab.ledger) / max(count_in(:room(room), zones), 1)
 }
 
 spec fn is_on_duty(lab: Lab, controls: Controls) -> Bool {
