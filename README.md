@@ -86,8 +86,10 @@ does.
 - **Only a stroke of the engine lifts the weight.** A stroke takes heat from the hotter room, and gives
   the colder all that isn't work. The work never beats Carnot's limit for the rooms' exact, unrounded
   temperatures, and is within a unit of it unless the weight reaches the bell.
-  - With its throttle shut, the engine stands still. Otherwise, while the run lasts and the rooms show
-    different temperatures above 0, each tick makes a stroke or brings the next one nearer.
+- **The weight never rises on a difference of less than 15%** of the hotter room's temperature, going
+  by the whole kelvins that the rooms show just before the stroke.
+  - Below that, or with its throttle shut, the engine stands still. Otherwise, while the run lasts and
+    both rooms are above 0 K, each tick makes a stroke or brings the next one nearer.
 - The bell never rings once the flask is full, and a run's result stands.
 
 ### Where the proofs stop

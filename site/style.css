@@ -44,8 +44,8 @@ main { display: grid; grid-template: 100dvh / 1fr 320px; }
 .balance dd { width: 4.6rem; text-align: right; border-left: 3px double #c4695c99; }
 .balance .total { font-weight: bold; border-top: 1px solid; border-bottom: 3px double; }
 
-/* It has room for three lines, so that the controls below it stay still. */
-.advice { min-height: 3lh; flex: none; align-content: center; font-style: italic; line-height: 1.25; }
+/* It has room for four lines, so that the controls below it stay still. */
+.advice { min-height: 4lh; flex: none; align-content: center; font-style: italic; line-height: 1.25; }
 
 .book section { display: grid; gap: 0.5rem; padding-top: 0.7rem; border-top: 1px solid #2d241833; }
 .book .segmented { display: flex; width: 100%; background: #ddcfab; }

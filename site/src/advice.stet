@@ -1,9 +1,6 @@
 // The note in the ledger's margin, which says what's going on and what to try.
-import ./rules/engine { efficiency_percent }
+import ./rules/engine { Throttle, efficiency_percent, least_gap_percent }
 import ./rules/lab { Controls, Lab }
-
-// Below this, the engine hardly turns.
-const useful_efficiency = 15
 
 // From about this price up, measuring costs as much as sorting earns.
 const ruinous_price = 7
@@ -12,7 +9,13 @@ pub fn advice(lab: Lab, controls: Controls) -> Text {
   match lab.outcome() {
     some(:rang_the_bell) => "The bell! That weight was lifted by heat alone."
     some(:filled_the_flask) => "The flask is full. Forgetting cost too much, and this run is lost."
-    none => trouble(lab, controls) else progress(lab)
+    none => match (trouble(lab, controls), why_still(lab, controls.throttle)) {
+      (some(note), some(reason)) => "{note} {reason}"
+      (some(note), none) => note
+      (none, some(reason)) =>
+        "The keeper is letting fast molecules go right, and slow ones go left. {reason}"
+      (none, none) => "The rooms have drawn apart, and the engine turns {efficiency(lab)}% of the heat it takes into work."
+    }
   }
 }
 
@@ -20,8 +23,6 @@ fn trouble(lab: Lab, controls: Controls) -> Text? {
   if controls.operator != :keeper {
     return "Your turn. Ferry orange molecules to the right, and blue ones to the left."
   }
-
-  if controls.throttle == 0 { return "The throttle is shut, so the weight can't rise." }
 
   price = lab.ledger.clearing_price()
   if lab.keeper.memory.is_full() and lab.ledger.weight < price {
@@ -39,20 +40,38 @@ fn trouble(lab: Lab, controls: Controls) -> Text? {
   none
 }
 
-fn progress(lab: Lab) -> Text {
-  efficiency = efficiency_percent(lab.kelvin(:left), lab.kelvin(:right))
-  if efficiency < useful_efficiency {
-    return "The keeper is letting fast molecules go right, and slow ones go left."
+// Why the engine is standing still, if it is.
+fn why_still(lab: Lab, throttle: Throttle) -> Text? {
+  if throttle == 0 { return "The throttle is shut, so the weight can't rise." }
+  if efficiency(lab) < least_gap_percent {
+    return "The engine is waiting for a {least_gap_percent}% difference."
   }
 
-  "The rooms have drawn apart, and the engine turns {efficiency}% of the heat it takes into work."
+  none
 }
+
+fn efficiency(lab: Lab) -> Int { efficiency_percent(lab.kelvin(:left), lab.kelvin(:right)) }
 
 test "the advice follows a keeper who runs out of work to spend" {
   var lab = Lab(1)
   idle = Controls { throttle: 0 }
-  expect advice(lab, idle).starts_with("The throttle is shut")
+  expect advice(lab, idle).ends_with("The throttle is shut, so the weight can't rise.")
 
   for _ in 0..90 * 60 { lab.tick(idle) }
   expect advice(lab, Controls {}).starts_with("The weight can't pay")
+}
+
+test "the advice says when the engine is waiting for a difference, whoever works the doors" {
+  var lab = Lab(1), waits = 0
+  for _ in 0..30 * 60 {
+    lab.tick(Controls {})
+    (left, right) = (lab.kelvin(:left), lab.kelvin(:right))
+    is_waiting = 100 * (left - right).abs() < 15 * max(left, right)
+    if is_waiting { waits += 1 }
+    for controls in [Controls {}, Controls { operator: :student(none) }] {
+      expect advice(lab, controls).contains("waiting for a 15% difference") == is_waiting
+    }
+  }
+
+  expect 0 < waits < 30 * 60
 }

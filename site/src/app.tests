@@ -49,7 +49,7 @@ test "the rooms start alike, and then the left glows blue and the right red" {
   set_time_limit(10m)
   tab = open_with_gpu()
   expect (warmth(tab, 180.0) - warmth(tab, 580.0)).abs() < 10
-  play(tab, 40s)
+  play(tab, 100s)
   expect warmth(tab, 180.0) < -30 and warmth(tab, 580.0) > 30
 }
 
@@ -77,7 +77,7 @@ test "the piston moves, the weight climbs its ruler, and the bell rings" {
 
   tab.set_gpu_drawing(false)
   tab.click("Fast")
-  expect becomes_true(32s, () => tab.has_text(css(".advice"), "The bell!"))
+  expect becomes_true(41s, () => tab.has_text(css(".advice"), "The bell!"))
   play(tab, 2s)
   expect hue_at(tab, 90.0, 44.5) == :dark and hue_at(tab, 90.0, -34.5) == :gold
   expect hue_at(tab, 100.0, -31.0) == :gold
@@ -148,11 +148,11 @@ test "the charts show the left room slowing down and the right one speeding up" 
   set_time_limit(10m)
   tab = open_with_gpu()
   expect hue_at(tab, -39.9, 29.0) == :orange and hue_at(tab, 36.8, 29.0) == :blue
-  play(tab, 60s)
+  play(tab, 120s)
 
-  // At 50 seconds, the rooms were at 203 K and 375 K.
-  expect hue_at(tab, -54.5, -33.5) == :blue and hue_at(tab, -54.5, -45.0) == :orange
-  expect hue_at(tab, -54.5, -31.0) == :gold and hue_at(tab, -40.0, -31.0) == :pale
+  // At 110 seconds, the rooms were at 228 K and 366 K.
+  expect hue_at(tab, -38.9, -35.2) == :blue and hue_at(tab, -38.9, -44.4) == :orange
+  expect hue_at(tab, -38.9, -31.0) == :gold and hue_at(tab, -31.0, -31.0) == :pale
 
   // These are each room's bars for 225 and 725 meters a second.
   expect bar_height(tab, -52.2) > bar_height(tab, 30.8) > 0
@@ -338,6 +338,10 @@ test "the keys work the doors, the keeper, the memory and the pause" {
 
   tab.click("Help")
   expect tab.has_text(css("dialog"), "one of 24 lamps") and tab.is_visible("Wake the keeper")
+  expect tab.has_text(
+    css("dialog"),
+    "differ by chance, so the engine stands still until they differ by 15%",
+  )
 }
 
 test "the L key lights the lure in the airlock, and puts it out again" {
@@ -468,11 +472,11 @@ test "the labels give the rooms' temperatures, the memory in use, the waste and 
 
   wait(60s)
   expect tab.texts(css(".memory, .flask, .weight, .room")) == [
-    "Memory 7 of 24",
+    "Memory 10 of 24",
     "Waste heat 379 3 to clear a slot",
-    "1,014",
-    "215 K 70 molecules",
-    "364 K 70 molecules",
+    "358",
+    "257 K 74 molecules",
+    "344 K 63 molecules",
   ]
 }
 
@@ -500,6 +504,7 @@ test "the ledger shows where the energy is, and its column always adds up" {
     "All the energy 42,000",
   ]
   expect tab.has_text(css(".advice"), "The keeper is letting fast molecules go right")
+  expect tab.has_text(css(".advice"), "The engine is waiting for a 15% difference.")
 
   for _ in 0..20 {
     wait(3s)
@@ -508,8 +513,8 @@ test "the ledger shows where the energy is, and its column always adds up" {
   }
 
   [left, _, right, weight, waste, _] = amounts(tab) else panic("a line is missing")
-  expect (left / 70, right / 70, weight, waste) == (215, 364, 1_014, 379)
-  expect tab.has_text(css(".advice"), "turns 40% of the heat")
+  expect (left / 74, right / 63, weight, waste) == (257, 344, 358, 379)
+  expect tab.has_text(css(".advice"), "turns 25% of the heat")
 }
 
 fn amounts(tab: BrowserTab) -> List<Int> {
@@ -523,17 +528,17 @@ test "a run that ends goes in the logbook, and the next one starts afresh" {
   expect tab.is_visible("No run has ended yet.")
   tab.click("Close")
 
-  wait(130s)
-  expect tab.has_text(css(".toast"), "Rang the bell in 126 seconds, with 1,028 wasted.")
+  wait(166s)
+  expect tab.has_text(css(".toast"), "Rang the bell in 163 seconds, with 1,388 wasted.")
   expect tab.has_text(css(".advice"), "The bell!")
-  expect amounts(tab)[3..] == [3_000, 1_028, 42_000]
+  expect amounts(tab)[3..] == [3_000, 1_388, 42_000]
 
   wait(7s)
   expect amounts(tab)[3..] == [280, 0, 42_000]
   tab.click("New run")
   tab.click("Logbook")
   cells = tab.texts(css("tbody :is(td, th)"))
-  expect cells[..8] == ["1", "Rang the bell", "126", "375", "1028", "2", "Gave up", "2"]
+  expect cells[..8] == ["1", "Rang the bell", "163", "446", "1388", "2", "Gave up", "2"]
 }
 
 test "a lost run is logged once, even if she starts the next while it's on show" {

@@ -1,5 +1,6 @@
 import widgets/shortcuts
 import ./keys
+import ./rules/engine { least_gap_percent }
 import ./rules/ledger { total_energy }
 import ./rules/memory
 
@@ -14,7 +15,9 @@ pub view Help() {
   <p>
     <b>"Lifting. "</b>
     "The engine lets heat flow back from the hot room to the cold, and turns a share of it into "
-    "work. The wider the difference, the larger the share, so a full throttle can be wasteful."
+    "work. The wider the difference, the larger the share, so a full throttle can be wasteful. "
+    "Rooms this small differ by chance, so the engine stands still until they differ by "
+    "{least_gap_percent}% of the hotter one’s temperature."
   </p>
   <p>
     <b>"Forgetting. "</b>

@@ -12,6 +12,10 @@ pub const plate_y = 14_000
 // The crank turns this many notches for each stroke, and makes two strokes in a turn.
 pub const notches_per_stroke = 100_000
 
+// Rooms this small differ by chance, so the engine waits until they differ by this share of the
+// hotter one's temperature.
+pub const least_gap_percent = 15
+
 pub type Throttle = Int where 0 <= it <= 100
 
 // The giver lost `heat`. The weight gained `work` of that, and the taker the rest.
@@ -43,7 +47,7 @@ pub fn Engine.turn(edit self, gas: Gas, edit ledger: Ledger, throttle: Throttle)
 
   (left, right) = (gas.kelvin(:left, ledger), gas.kelvin(:right, ledger))
   (hot, cold) = (max(left, right), min(left, right))
-  if not (0 < cold < hot) { return none }
+  if cold <= 0 or efficiency_percent(hot, cold) < least_gap_percent { return none }
 
   strokes_before = @crank / notches_per_stroke
   @crank += crank_speed(hot, cold, throttle)
