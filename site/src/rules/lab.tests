@@ -115,6 +115,31 @@ test "holding a door open for ten minutes lifts nothing" {
   var lab = Lab(7)
   lab.run(600, Controls { operator: :student(Side.left), throttle: 100 })
   expect (lab.ledger.weight, lab.ledger.waste) == (280, 0)
+  expect (lab.keeper.memory.measured, lab.keeper.memory.cleared) == (1, 0)
+}
+
+test "the 24th door that she opens fills the memory, and the 25th waits for it to be cleared" {
+  var lab = Lab(7), controls = Controls { throttle: 0, policy: Policy { clears_when_full: false } }
+  for turn in 0..24 {
+    door = Side.all[turn % 2]
+    controls.operator = :student(door)
+    lab.run(1, controls)
+    expect lab.keeper.memory.measured == turn + 1 and lab.airlock.opening(door) == 4
+  }
+
+  controls.operator = :student(Side.left)
+  lab.run(61, controls)
+  expect lab.keeper.memory.is_full() and lab.airlock == Airlock() and lab.outcome() is none
+
+  lab.clear_memory()
+  while lab.keeper.is_clearing() {
+    expect lab.airlock == Airlock()
+    lab.tick(controls)
+  }
+
+  lab.run(1, controls)
+  expect lab.airlock.opening(:left) == 4 and (lab.ledger.weight, lab.ledger.waste) == (232, 48)
+  expect (lab.keeper.memory.measured, lab.keeper.memory.cleared) == (25, 24)
 }
 
 test "the lure draws molecules in through an open door" {
