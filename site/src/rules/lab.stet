@@ -82,6 +82,8 @@ pub fn Lab.tick(edit self, controls: Controls) {
     }
   }
 
+  claim laws.measures_each_opening_by_hand(old self, self, controls)
+
   // The doors obey whoever is working them, and nobody else.
   claim every door: Side {
     has_slid(door, old @airlock, @airlock, match controls.operator {

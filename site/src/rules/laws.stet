@@ -17,6 +17,19 @@ pub spec fn keeps_heat_behind_shut_doors(before: Lab, after: Lab) -> Bool {
   }
 }
 
+// By hand, a tick has one measurement if a shut door starts to open during a run, and otherwise
+// none.
+pub spec fn measures_each_opening_by_hand(before: Lab, after: Lab, controls: Controls) -> Bool {
+  if controls.operator == :keeper { return true }
+
+  has_opened = any door: Side {
+    before.airlock.opening(door) == 0 and after.airlock.opening(door) > 0
+  }
+
+  due = if has_opened and before.outcome() is none { 1 } else { 0 }
+  after.keeper.memory.measured == before.keeper.memory.measured + due
+}
+
 // On duty, the keeper takes one true reading whenever it can, and otherwise nothing is measured.
 // Each of the `earlier` readings stays, unless it's the oldest and has been cleared.
 pub spec fn remembers_truly(
