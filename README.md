@@ -42,7 +42,8 @@ The brief doesn't settle these. Each says what's built, and then the alternative
 - Watch. Left alone, the keeper usually rings the bell in two or three minutes.
 - Set the speeds that it admits, the engine's throttle, and whether it clears its own memory. A fussy
   keeper wastes more than it earns. The logbook compares your runs.
-- Touch a door, or press A or D, to work the airlock yourself. The slow pace helps.
+- Touch a door, or press A or D, to work the airlock yourself. Each opening lights a green lamp. The
+  slow pace helps.
 - Hold the pointer anywhere else to lure molecules toward it. Or press L to light the lure, and steer
   it with Shift and the arrows.
 
@@ -58,7 +59,7 @@ does.
   the energy of its molecules, and its temperature is their mean, rounded down, or 0 if it's empty.
 - **The two doors are never open together,** even by a crack.
   - A door that's wanted opens as soon as the other has shut, and one that isn't closes. By hand,
-    only the door that's held is wanted.
+    only the door that's held is wanted, and not while it's waiting for a slot.
   - No molecule enters or leaves a room while its door is shut, or gets from one room to the other
     in a single tick. Only the engine changes the heat behind a shut door.
 - **The keeper acts only on molecules that it has measured.**
@@ -69,18 +70,26 @@ does.
 - **It admits by speed and direction.** From the left room it admits just the fast molecules that are
   going right, and from the right room the slow ones going left. From the chamber, fast ones go
   right, slow ones left, and the rest the way that they're heading.
+- **During a run, no shut door starts to open without a measurement that filled a slot,** whoever
+  works the doors.
+  - Each time that a door she holds starts to open from fully shut, that fills one slot. Keeping it
+    open, shutting it, or catching it before it has shut fills none.
+  - While the memory is full or being cleared, her shut door stays shut. It opens once a slot can be
+    filled, if she's still holding it. Once a run has ended, she opens doors freely.
+  - Her slots count as measured, and are cleared and paid for like any others. The keeper never opens
+    a door because of one.
 - **Every measurement fills a slot,** of which there are 24.
-  - In each tick, the keeper measures one molecule in the passage that has no current reading, if
-    there is one. The reading has the speed for that molecule's energy at that moment.
-  - Nothing is measured by hand, after a run has ended, or while the memory is full or being cleared.
+  - In each tick on duty, the keeper measures one molecule in the passage that has no current
+    reading, if there is one. The reading has the speed for that molecule's energy at that moment.
+  - Nothing is measured after a run has ended, or while the memory is full or being cleared.
   - A reading stops being current, for good, just when its molecule leaves the passage, or gets into
     the chamber after being refused. No molecule has two current readings.
-  - Each reading stays until it's cleared, and the oldest goes first.
+  - Each slot stays full until it's cleared, and the oldest goes first.
 - **Clearing a slot moves its price from the weight to the waste.** That's kT ln 2, rounded up, in a
   flask that starts at 2 K and gains a whole kelvin for each 250. Nothing else lowers the weight or
   changes the waste.
-  - Clearing starts only when it's asked for, or when a keeper with orders to clear has a full
-    memory. During a run, it clears a slot at least every third tick, whoever is working the doors.
+  - Clearing starts only when it's asked for, or when the memory is full and "Clear when full" is
+    on. During a run, it clears a slot at least every third tick. Both go for whoever works the doors.
     It stops at the first turn that finds the memory empty or the weight unable to pay.
   - Asking changes nothing if the memory is empty, the weight can't pay or the run has ended.
 - **Only a stroke of the engine lifts the weight.** A stroke takes heat from the hotter room, and gives

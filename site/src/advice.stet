@@ -1,5 +1,6 @@
 // The note in the ledger's margin, which says what's going on and what to try.
 import ./rules/engine { Throttle, efficiency_percent, least_gap_percent }
+import ./rules/keeper { Keeper }
 import ./rules/lab { Controls, Lab }
 
 // From about this price up, measuring costs as much as sorting earns.
@@ -20,9 +21,7 @@ pub fn advice(lab: Lab, controls: Controls) -> Text {
 }
 
 fn trouble(lab: Lab, controls: Controls) -> Text? {
-  if controls.operator != :keeper {
-    return "Your turn. Ferry orange molecules to the right, and blue ones to the left."
-  }
+  if controls.operator != :keeper { return by_hand(lab.keeper) }
 
   price = lab.ledger.clearing_price()
   if lab.keeper.memory.is_full() and lab.ledger.weight < price {
@@ -38,6 +37,18 @@ fn trouble(lab: Lab, controls: Controls) -> Text? {
   }
 
   none
+}
+
+fn by_hand(keeper: Keeper) -> Text {
+  if keeper.is_clearing() {
+    return "A shut door stays shut while the memory is being cleared."
+  }
+
+  if keeper.memory.is_full() {
+    return "The memory is full, so a shut door stays shut until you clear it."
+  }
+
+  "Your turn. Ferry orange molecules to the right, and blue ones to the left."
 }
 
 // Why the engine is standing still, if it is.

@@ -91,11 +91,13 @@ test "each measurement lights a lamp in the color of its verdict" {
   expect lamps(tab).count(hue => hue != :dark) == twin_after(2).keeper.memory.measured
 
   play(tab, 5s)
-  readings = twin_after(316).keeper.memory.readings
-  lit = readings.map(reading => match reading.verdict {
-    :admit(:left) => Hue.blue
-    :admit(:right) => Hue.orange
-    :refuse => Hue.pale
+  lit = twin_after(316).keeper.memory.slots.map(slot => {
+    :reading(reading) = slot else panic("nobody opened a door by hand")
+    match reading.verdict {
+      :admit(:left) => Hue.blue
+      :admit(:right) => Hue.orange
+      :refuse => Hue.pale
+    }
   })
 
   expect lit.has(:blue) and lit.has(:orange) and lit.has(:pale)
@@ -107,10 +109,20 @@ test "each measurement lights a lamp in the color of its verdict" {
   expect lamps(tab).find_where(hue => hue != :dark) == lit.size
 }
 
+test "a door that she opens lights a green lamp" {
+  set_time_limit(10m)
+  tab = open_with_gpu()
+  earlier = lamps(tab).count(hue => hue != :dark)
+  tab.press("a")
+  play(tab, 1s)
+  expect lamps(tab)[earlier..] == [Hue.green] + List.filled(23 - earlier, Hue.dark)
+}
+
 test "a measured molecule has a ring around it" {
   set_time_limit(10m)
   (tab, twin) = (open_with_gpu(), twin_after(1))
-  place = twin.gas.molecules[twin.keeper.memory.readings[0].molecule].place
+  reading = twin.keeper.memory.slots[0].current() else panic("nothing was measured")
+  place = twin.gas.molecules[reading.molecule].place
   (x, y) = (F64(place.x) / 1000.0, F64(place.y) / 1000.0)
   for hour in 0..12 {
     (across, down) = ((F64(hour) * pi / 6.0).cos(), (F64(hour) * pi / 6.0).sin())
@@ -305,6 +317,28 @@ test "the student can clear the memory herself, and the weight pays" {
   expect tab.is_disabled("Clear memory")
 }
 
+test "the door that she holds waits for a full memory to be cleared, and the advice says why" {
+  set_time_limit(5m)
+  tab = open_quickly()
+  tab.type("Engine throttle", "0")
+  tab.click("Clear when full")
+  for turn in 0..25 {
+    expect tab.is_visible("Memory {turn} of 24")
+    expect tab.has_text(css(".advice"), "a shut door stays shut") == (turn == 24)
+    tab.press(["a", "d"][turn % 2])
+    wait(1s)
+  }
+
+  wait(60s)
+  expect tab.has_text(css(".advice"), "The memory is full, so a shut door stays shut")
+  tab.click("Clear memory")
+  wait(500ms)
+  expect tab.has_text(css(".advice"), "stays shut while the memory is being cleared")
+  wait(1s)
+  expect tab.has_text(css(".advice"), "Your turn.")
+  expect tab.is_visible("Memory 1 of 24") and amounts(tab)[3..5] == [232, 48]
+}
+
 test "the keeper sorts by the speeds that she sets" {
   tab = open_quickly()
   tab.type("Slow below", "200")
@@ -338,10 +372,18 @@ test "the keys work the doors, the keeper, the memory and the pause" {
 
   tab.click("Help")
   expect tab.has_text(css("dialog"), "one of 24 lamps") and tab.is_visible("Wake the keeper")
-  expect tab.has_text(
-    css("dialog"),
+}
+
+test "Help explains the rules that stop work for nothing, and admits that the lure is free" {
+  tab = open_quickly()
+  tab.click("Help")
+  for words in [
     "differ by chance, so the engine stands still until they differ by 15%",
-  )
+    "each shut door that you open lights a lamp",
+    "the sorting that it does isn’t in the ledger",
+  ] {
+    expect tab.has_text(css("dialog"), words)
+  }
 }
 
 test "the L key lights the lure in the airlock, and puts it out again" {

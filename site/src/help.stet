@@ -27,6 +27,12 @@ pub view Help() {
     "warms, the price goes up."
   </p>
   <p>
+    <b>"By hand. "</b>
+    "Choosing when to open a door is a measurement too, so each shut door that you open lights a "
+    "lamp. While the memory is full or being cleared, a shut door stays shut. The lure is free, "
+    "which is a cheat: the sorting that it does isn’t in the ledger."
+  </p>
+  <p>
     <b>"The ledger. "</b>
     "Whatever you do, the molecules, the weight and the flask hold {total_energy.with_commas()} "
     "between them. Can you ring the bell sooner than the keeper does alone, or with less waste?"

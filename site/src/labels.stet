@@ -9,7 +9,7 @@ import ./rules/memory
 import ./session
 
 pub view Labels() {
-  live slots_used = session.run.keeper.memory.readings.size
+  live slots_used = session.run.keeper.memory.slots.size
 
   <div class="labels">
     <Label at={vec2(0, -53.5)} class="memory">

@@ -1,5 +1,5 @@
-// The picture's palette. Blue always means slow or cold, orange fast or hot, gold is work, and
-// violet is waste.
+// The picture's palette. Blue always means slow or cold, orange fast or hot, gold is work,
+// violet is waste, and bright green is the student's doing.
 import shading { Rgb, saturate, smoothstep, srgb }
 
 pub const cold = srgb(0x2f9bff)
@@ -7,7 +7,7 @@ pub const mild = srgb(0xd9e2da)
 pub const hot = srgb(0xff6420)
 pub const work = srgb(0xffcf4a)
 pub const waste = srgb(0xb55cff)
-pub const lure = srgb(0x5cffa8)
+pub const student = srgb(0x5cffa8)
 
 pub const brass = srgb(0xc2974a)
 pub const copper = srgb(0xc06e45)

@@ -52,10 +52,10 @@ pub fn draw(edit art: Drawing, trails: Trails, ledger: Ledger, progress: F32) {
 
 // Rings close in on the lure, from the edge of its reach.
 pub fn draw_lure(edit art: Drawing, center: Vec2, seconds: F32) {
-  art.glow(disc(center, 0.8), colors.lure, 5)
+  art.glow(disc(center, 0.8), colors.student, 5)
   for ring in 0..3 {
     age = fract(seconds * 0.6 + F32(ring) / 3)
     radius = layout.units(lure_reach) * (1 - age)
-    art.glow(disc(center, radius).outlined(0.04), colors.lure * (0.05 + age * 0.3), 0.9)
+    art.glow(disc(center, radius).outlined(0.04), colors.student * (0.05 + age * 0.3), 0.9)
   }
 }

@@ -40,14 +40,14 @@ pub fn Pose.of(lab: Lab, operator: Operator) -> Pose {
     waste: share(lab.ledger.waste, full_flask),
     gaze: gaze_of(lab),
     wakefulness: level(operator == :keeper),
-    worry: share(lab.keeper.memory.readings.size, memory.capacity).powi(4),
+    worry: share(lab.keeper.memory.slots.size, memory.capacity).powi(4),
     forgetting: level(lab.keeper.is_clearing() and lab.outcome() is none),
   }
 }
 
 // The keeper looks at the latest molecule that it has measured, while that's in the passage.
 fn gaze_of(lab: Lab) -> F32 {
-  reading = lab.keeper.memory.readings.last_where(reading => reading.is_current) else return 0
+  reading = lab.keeper.memory.slots.filter_map(slot => slot.current()).last() else return 0
   share(lab.gas.molecules[reading.molecule].place.x, vessel.door_x).clamp(-1, 1)
 }
 

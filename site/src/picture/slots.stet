@@ -1,7 +1,7 @@
 // The keeper's memory, as an arch of lamps over its head.
 import math { pi }
 import shading { Rgb, Vec2, direction, vec2, white }
-import ../rules/memory { Memory, Verdict, capacity }
+import ../rules/memory { Memory, Slot, capacity }
 import ./colors { brass }
 import ./drawing { Drawing }
 import ./forms { disc, rod }
@@ -27,8 +27,8 @@ pub fn draw(edit art: Drawing, memory: Memory) {
     art.clay(disc(center, 1.15), colors.iron * 0.25)
   }
 
-  for position, reading in memory.readings {
-    (center, tint) = (slot_center(memory.cleared + position), tint_of(reading.verdict))
+  for position, slot in memory.slots {
+    (center, tint) = (slot_center(memory.cleared + position), tint_of(slot))
     art.glow(disc(center, 1), tint * 0.4, 3.5)
     art.paint(disc(center, 1.15), tint)
     art.glow(disc(center - 0.35, 0.05), white * 0.6, 0.9)
@@ -37,18 +37,18 @@ pub fn draw(edit art: Drawing, memory: Memory) {
 
 // Rings each molecule that the keeper has its eye on, and ties it to its slot by a thread.
 pub fn draw_threads(edit art: Drawing, memory: Memory, trails: Trails, progress: F32) {
-  for position, reading in memory.readings {
-    if not reading.is_current { continue }
-
-    (molecule, tint) = (trails.point(reading.molecule, progress), tint_of(reading.verdict))
-    slot = slot_center(memory.cleared + position)
-    art.glow(rod(slot, molecule + (slot - molecule).normalize_or_zero() * 2, 0.03), tint * 0.4, 0.6)
+  for position, slot in memory.slots {
+    reading = slot.current() else continue
+    (molecule, tint) = (trails.point(reading.molecule, progress), tint_of(slot))
+    lamp = slot_center(memory.cleared + position)
+    art.glow(rod(lamp, molecule + (lamp - molecule).normalize_or_zero() * 2, 0.03), tint * 0.4, 0.6)
     art.paint(disc(molecule, 2).outlined(0.2), tint)
   }
 }
 
-fn tint_of(verdict: Verdict) -> Rgb {
-  match verdict {
+fn tint_of(slot: Slot) -> Rgb {
+  :reading(reading) = slot else return colors.student
+  match reading.verdict {
     :admit(:left) => colors.cold
     :admit(:right) => colors.hot
     :refuse => colors.mild * 0.4

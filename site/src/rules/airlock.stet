@@ -32,6 +32,8 @@ pub fn Airlock.opening(self, door: Side) -> Opening {
   }
 }
 
+pub fn Airlock.is_shut(self) -> Bool { @left == 0 and @right == 0 }
+
 pub fn Airlock.is_passable(self, door: Side) -> Bool { @opening(door) >= passable }
 
 // Slides a door by one tick. The wanted one waits until the other has shut.

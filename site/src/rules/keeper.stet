@@ -3,7 +3,7 @@
 import ./airlock { Side }
 import ./gas { Gas, Molecule, is_speed_for, speed_of }
 import ./ledger { Ledger, MoleculeId, molecule_count }
-import ./memory { Memory, Reading, Verdict, capacity }
+import ./memory { Memory, Reading, Slot, Verdict, capacity }
 import ./vessel { Zone, door_x }
 
 const ticks_to_clear_a_slot = 3
@@ -31,31 +31,39 @@ pub fn Keeper.watch(edit self, gas: Gas, ledger: Ledger, policy: Policy) {
   claim @memory.cleared == old @memory.cleared
 
   // It measures whenever it can, and the memory gains nothing but that true reading.
-  claim if not (old self).is_clearing() and can_measure(old @memory.readings, gas) {
-    @memory.readings.last() is some(new)
-      and @memory.readings == old @memory.readings + [new]
-      and is_newcomer(new.molecule, old @memory.readings, gas)
+  claim if not (old self).is_clearing() and can_measure(old @memory.slots, gas) {
+    @memory.slots.last() is some(:reading(new))
+      and @memory.slots == old @memory.slots + [:reading(new)]
+      and is_newcomer(new.molecule, old @memory.slots, gas)
       and is_true_reading(new, gas, ledger.molecules[new.molecule], policy)
   } else {
     identical(self, old self)
   }
 
-  if @memory.is_full() or @is_clearing() { return }
+  if not @can_fill_slot() { return }
   id = @newcomer(gas) else return
   molecule = gas.molecules[id]
   speed = speed_of(ledger.molecules[id])
   verdict = judge(molecule.place.zone(), speed, molecule.direction(), policy)
-  @memory.record(Reading { molecule: id, speed, verdict })
+  @memory.record(:reading(Reading { molecule: id, speed, verdict }))
 }
 
-pub spec fn can_measure(readings: [Reading], gas: Gas) -> Bool {
-  readings.size < capacity and any id in 0..molecule_count { is_newcomer(id, readings, gas) }
+// Fills a slot for a door that the student opens, if there's one to fill.
+pub fn Keeper.note_opening(edit self) {
+  if @can_fill_slot() { @memory.record(:opening) }
+}
+
+pub fn Keeper.can_fill_slot(self) -> Bool { not @memory.is_full() and not @is_clearing() }
+
+pub spec fn can_measure(slots: [Slot], gas: Gas) -> Bool {
+  slots.size < capacity and any id in 0..molecule_count { is_newcomer(id, slots, gas) }
 }
 
 // It's in the passage, and has no current reading.
-pub spec fn is_newcomer(id: MoleculeId, readings: [Reading], gas: Gas) -> Bool {
-  gas.molecules[id].place.is_in_passage()
-    and every reading in readings { reading.molecule != id or not reading.is_current }
+pub spec fn is_newcomer(id: MoleculeId, slots: [Slot], gas: Gas) -> Bool {
+  gas.molecules[id].place.is_in_passage() and every slot in slots {
+    if slot is :reading(reading) { reading.molecule != id or not reading.is_current }
+  }
 }
 
 // `energy` is what the molecule had as it was measured.
@@ -103,21 +111,23 @@ fn judge(zone: Zone, speed: Int, direction: Side, policy: Policy) -> Verdict {
 
 // A reading expires when its molecule leaves the passage, or gets in after being refused.
 pub fn Keeper.expire_readings(edit self, gas: Gas) {
-  claim @memory.readings == aged(old @memory.readings, gas)
+  claim @memory.slots == aged(old @memory.slots, gas)
   claim @memory.measured == old @memory.measured and @memory.cleared == old @memory.cleared
 
-  for position in 0..@memory.readings.size {
-    reading = @memory.readings[position]
+  for position in 0..@memory.slots.size {
+    reading = @memory.slots[position].current() else continue
     place = gas.molecules[reading.molecule].place
     has_slipped_in = reading.verdict == :refuse and place.zone() == :chamber
     if has_slipped_in or not place.is_in_passage() { @memory.expire(position) }
   }
 }
 
-// The same readings, of which only those that still apply are current. None comes back to life.
-pub spec fn aged(readings: [Reading], gas: Gas) -> [Reading] {
-  readings.map(reading => {
-    Reading { ..reading, is_current: reading.is_current and still_applies(reading, gas) }
+// The same slots, in which only the readings that still apply are current. None comes back to life.
+pub spec fn aged(slots: [Slot], gas: Gas) -> [Slot] {
+  slots.map(slot => match slot {
+    :reading(reading) if not still_applies(reading, gas) =>
+      Slot.reading(Reading { ..reading, is_current: false })
+    else => slot
   })
 }
 
@@ -135,28 +145,31 @@ pub fn Keeper.call(self, gas: Gas) -> Call? {
   claim if result is some(call) { is_next_door(call.door, gas.molecules[call.molecule]) }
   claim every door: Side { (result?.door == door) == is_due(door, @memory, gas) }
 
-  reading = try @memory.readings.first_where(reading => door_for(reading, gas) is not none)
-  Call { door: try door_for(reading, gas), molecule: reading.molecule }
+  call_for(try @memory.slots.first_where(slot => call_for(slot, gas) is not none), gas)
 }
 
 pub spec fn has_admitted(memory: Memory, molecule: MoleculeId) -> Bool {
-  any reading in memory.readings {
-    reading.molecule == molecule and reading.is_current and reading.verdict != :refuse
+  any slot in memory.slots {
+    slot is :reading(reading)
+      and reading.molecule == molecule
+      and reading.is_current
+      and reading.verdict != :refuse
   }
 }
 
 // The oldest reading that needs a door needs this one.
 pub spec fn is_due(door: Side, memory: Memory, gas: Gas) -> Bool {
-  any position, reading in memory.readings {
-    needs(door, reading, gas) and every earlier in memory.readings[..position] {
+  any position, slot in memory.slots {
+    needs(door, slot, gas) and every earlier in memory.slots[..position] {
       not needs(:left, earlier, gas) and not needs(:right, earlier, gas)
     }
   }
 }
 
-// The reading is current, and its molecule is heading for the room that it was admitted to. At the
-// speed that was measured, it will soon hit this door.
-spec fn needs(door: Side, reading: Reading, gas: Gas) -> Bool {
+// The slot has a current reading, whose molecule is heading for the room that it was admitted to.
+// At the speed that was measured, it will soon hit this door.
+spec fn needs(door: Side, slot: Slot, gas: Gas) -> Bool {
+  :reading(reading) = slot else return false
   molecule = gas.molecules[reading.molecule]
   reading.is_current
     and reading.verdict == :admit(if molecule.heading.x < 0.0 { :left } else { :right })
@@ -185,10 +198,11 @@ pub proof fn ignores_the_unadmitted(keeper: Keeper, one: Gas, other: Gas) {
 }
 
 // The door that an admitted molecule is about to reach, on its way to its new room.
-fn door_for(reading: Reading, gas: Gas) -> Side? {
+fn call_for(slot: Slot, gas: Gas) -> Call? {
+  reading = try slot.current()
   :admit(destination) = reading.verdict else return none
   molecule = gas.molecules[reading.molecule]
-  if not reading.is_current or molecule.direction() != destination { return none }
+  if molecule.direction() != destination { return none }
 
   door = match molecule.place.zone() {
     :chamber => destination
@@ -197,7 +211,7 @@ fn door_for(reading: Reading, gas: Gas) -> Side? {
   }
 
   gap = molecule.place.distance_to(door) - vessel.door_reach
-  if gap / lead_ticks <= reading.speed { door } else { none }
+  if gap / lead_ticks <= reading.speed { Call { door, molecule: reading.molecule } } else { none }
 }
 
 // ## Forgetting
@@ -216,7 +230,7 @@ pub fn Keeper.go_on_clearing(edit self, edit ledger: Ledger) {
   claim ledger.weight + ledger.waste == old ledger.weight + old ledger.waste
 
   // It counts down to a slot's turn, and then clears that slot if it can.
-  spec can_clear = not old @memory.readings.is_empty() and old ledger.weight >= price
+  spec can_clear = not old @memory.slots.is_empty() and old ledger.weight >= price
   claim (@memory.cleared > old @memory.cleared) == (old @next_clearing == 0 and can_clear)
   claim if (old @next_clearing) is some(ticks) and ticks > 0 { @next_clearing == ticks - 1 }
 

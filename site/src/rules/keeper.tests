@@ -19,6 +19,13 @@ fn after_watching(gas: Gas, policy: Policy) -> Keeper {
   keeper
 }
 
+fn readings(keeper: Keeper) -> List<Reading> {
+  keeper.memory.slots.map(slot => match slot {
+    :reading(reading) => reading
+    :opening => panic("nobody opened a door by hand")
+  })
+}
+
 fn clear(edit keeper: Keeper, edit ledger: Ledger) {
   keeper.start_clearing()
   while keeper.is_clearing() { keeper.go_on_clearing(edit ledger) }
@@ -47,25 +54,25 @@ test "a stowaway is sorted if it can be, and otherwise sent on its way" {
 test "a molecule is measured once on each visit" {
   gas = arriving_at([-11_000])
   var keeper = after_watching(gas, lenient)
-  expect keeper.memory.readings == [Reading { molecule: 0, speed: 420, verdict: :admit(:right) }]
+  expect readings(keeper) == [Reading { molecule: 0, speed: 420, verdict: :admit(:right) }]
 
   keeper.expire_readings(arriving_at([-13_000]))
   keeper.watch(gas, Ledger(), lenient)
-  expect keeper.memory.readings.map(reading => reading.is_current) == [false, true]
+  expect readings(keeper).map(reading => reading.is_current) == [false, true]
 }
 
 test "a refused molecule that slips into the chamber is measured again" {
   var keeper = after_watching(arriving_at([-11_000]), Policy {})
   keeper.expire_readings(arriving_at([0]))
   keeper.watch(arriving_at([0]), Ledger(), Policy {})
-  expect keeper.memory.readings.map(reading => reading.verdict) == [:refuse, :admit(:right)]
+  expect readings(keeper).map(reading => reading.verdict) == [:refuse, :admit(:right)]
 }
 
 test "an admitted molecule's reading stays current all the way through the passage" {
   var keeper = after_watching(arriving_at([-11_000]), lenient), seen = List<Bool>()
   for x in [-8_000, 0, 12_000, 12_001, 11_000] {
     keeper.expire_readings(arriving_at([x]))
-    seen.push(keeper.memory.readings[0].is_current)
+    seen.push(readings(keeper)[0].is_current)
   }
 
   expect seen == [true, true, true, false, false]
@@ -110,6 +117,16 @@ test "no door opens for a molecule that's unmeasured, refused or forgotten" {
   expect keeper.call(gas) is none
 }
 
+test "the slots that she fills never call for a door, or stop a molecule from being measured" {
+  gas = arriving_at([-8_500])
+  var keeper = Keeper()
+  for _ in 0..23 { keeper.note_opening() }
+  expect keeper.call(gas) is none
+
+  keeper.watch(gas, Ledger(), lenient)
+  expect keeper.memory.is_full() and keeper.call(gas) == Call { door: :left, molecule: 0 }
+}
+
 test "a full memory takes no more measurements" {
   keeper = after_watching(arriving_at(List.filled(30, -11_000)), lenient)
   expect keeper.memory.measured == 24
@@ -132,6 +149,6 @@ test "clearing goes from the oldest slot, and stops when the weight can't pay" {
   while ledger.pay_for_clearing() {}
   ledger.lift(99, 10)
   clear(edit keeper, edit ledger)
-  expect keeper.memory.readings.map(reading => Int(reading.molecule)) == [3, 4]
+  expect readings(keeper).map(reading => Int(reading.molecule)) == [3, 4]
   expect (ledger.weight, ledger.waste) == (1, 280 + 9)
 }

@@ -41,8 +41,8 @@ pub type Lab {
   // The bell never rings once the flask is full.
   claim @ledger.weight < full_lift or @ledger.waste < full_flask
   // A current reading is always of a molecule that's still in the passage.
-  claim every reading in @keeper.memory.readings {
-    if reading.is_current { still_applies(reading, @gas) }
+  claim every slot in @keeper.memory.slots {
+    if slot is :reading(reading) and reading.is_current { still_applies(reading, @gas) }
   }
 
 pub fn Lab.new(seed: Int) -> Lab {
@@ -88,7 +88,7 @@ pub fn Lab.tick(edit self, controls: Controls) {
   claim every door: Side {
     has_slid(door, old @airlock, @airlock, match controls.operator {
       :keeper => is_due(door, @keeper.memory, @gas)
-      :student(holding) => holding == door
+      :student(holding) => holding == door and not laws.is_locked(door, old self)
     })
   }
 
@@ -103,7 +103,7 @@ pub fn Lab.tick(edit self, controls: Controls) {
 
   claim laws.keeps_heat_behind_shut_doors(old self, self)
   claim if @stroke is some(stroke) { obeys_carnot(stroke, @gas.zones(), @ledger) }
-  claim laws.remembers_truly(old self, self, controls, aged(old @keeper.memory.readings, @gas))
+  claim laws.remembers_truly(old self, self, controls, aged(old @keeper.memory.slots, @gas))
   claim laws.clears_when_told(old self, self, controls)
   claim laws.pays_its_way(old self, self)
   claim laws.runs_the_engine(old self, self, controls)
@@ -114,13 +114,22 @@ pub fn Lab.tick(edit self, controls: Controls) {
     @ledger.weight == old @ledger.weight and @ledger.waste == old @ledger.waste
   }
 
+  // This is settled first, since the slot that her door fills may be the last.
+  held = @door_held(controls.operator)
   @move_molecules(controls.lure)
   @stroke = none
   if @outcome() is none { @work(controls) }
   @airlock.slide_toward(match controls.operator {
     :keeper => @keeper.call(@gas)?.door
-    :student(holding) => holding
+    :student(_) => held
   })
+}
+
+// The door that the student holds, unless it's shut and has to wait for a slot.
+fn Lab.door_held(self, operator: Operator) -> Side? {
+  :student(some(door)) = operator else return none
+  needs_slot = @airlock.opening(door) == 0 and @outcome() is none
+  if needs_slot and not @keeper.can_fill_slot() { none } else { door }
 }
 
 // The two stages of a tick repeat their shares of its claims, which keeps its proof quick.
@@ -133,7 +142,7 @@ fn Lab.move_molecules(edit self, lure: Vector?) {
     }
   }
 
-  claim @keeper.memory.readings == aged(old @keeper.memory.readings, @gas)
+  claim @keeper.memory.slots == aged(old @keeper.memory.slots, @gas)
 
   if lure is some(point) { @gas.lure(point) }
   @gas.drift(@ledger, @airlock)
@@ -151,16 +160,17 @@ fn Lab.work(edit self, controls: Controls) {
   }
 
   claim every id, energy in old @ledger.molecules { energy_before(@stroke, id, @ledger) == energy }
-  claim laws.remembers_truly(old self, self, controls, old @keeper.memory.readings)
+  claim laws.remembers_truly(old self, self, controls, old @keeper.memory.slots)
   claim laws.clears_when_told(old self, self, controls) and laws.pays_its_way(old self, self)
   claim laws.runs_the_engine(old self, self, controls)
 
   @ticks += 1
-  if controls.operator == :keeper {
-    @keeper.watch(@gas, @ledger, controls.policy)
-    if controls.policy.clears_when_full and @keeper.memory.is_full() { @keeper.start_clearing() }
+  match controls.operator {
+    :keeper => @keeper.watch(@gas, @ledger, controls.policy)
+    :student(holding) => if holding is not none and @airlock.is_shut() { @keeper.note_opening() }
   }
 
+  if controls.policy.clears_when_full and @keeper.memory.is_full() { @keeper.start_clearing() }
   @keeper.go_on_clearing(edit @ledger)
 
   // That clearing may have filled the flask, and then it's too late to ring the bell.
@@ -171,13 +181,13 @@ fn Lab.work(edit self, controls: Controls) {
 
 pub fn Lab.can_clear_memory(self) -> Bool {
   can_pay = @ledger.weight >= @ledger.clearing_price()
-  can_pay and @outcome() is none and not @keeper.memory.readings.is_empty()
+  can_pay and @outcome() is none and not @keeper.memory.slots.is_empty()
 }
 
 // Asks for clearing, which the ticks that follow carry out.
 pub fn Lab.clear_memory(edit self) {
   // The keeper can't measure while it clears, so a request that can't be met changes nothing.
-  spec is_pointless = old @keeper.memory.readings.is_empty()
+  spec is_pointless = old @keeper.memory.slots.is_empty()
     or old @ledger.weight < old @ledger.clearing_price()
     or (old self).outcome() is not none
   claim if is_pointless { identical(self, old self) } else { @keeper.is_clearing() }

@@ -1,3 +1,5 @@
+import ./memory { Slot }
+
 const by_hand = Controls { operator: :student(none) }
 
 type Speed = Int where 0 <= it <= 1_000
@@ -90,14 +92,14 @@ test "asking to clear does nothing once the weight can't pay, or the run has end
   (throttle, seconds, weight) = each((0, 60, 0), (50, 240, 3_000))
   var lab = Lab(1)
   lab.run(seconds, Controls { throttle })
-  expect lab.ledger.weight == weight and not lab.keeper.memory.readings.is_empty()
+  expect lab.ledger.weight == weight and not lab.keeper.memory.slots.is_empty()
   expect not lab.can_clear_memory()
 
   lab.clear_memory()
   expect not lab.keeper.is_clearing()
 }
 
-test "the student can ferry molecules across by hand, with no measurements" {
+test "the student can ferry molecules across by hand, for a slot each time that a door opens" {
   var lab = Lab(1)
   lab.run(5, by_hand)
   expect lab.gas.inside(:right).all(id => id % 2 == 1)
@@ -107,7 +109,7 @@ test "the student can ferry molecules across by hand, with no measurements" {
   }
 
   expect lab.gas.inside(:right).any(id => id % 2 == 0)
-  expect lab.keeper.memory.measured == 0
+  expect lab.keeper.memory.slots == List.filled(16, Slot.opening)
 }
 
 test "holding a door open for ten minutes lifts nothing" {
@@ -140,6 +142,42 @@ test "the 24th door that she opens fills the memory, and the 25th waits for it t
   lab.run(1, controls)
   expect lab.airlock.opening(:left) == 4 and (lab.ledger.weight, lab.ledger.waste) == (232, 48)
   expect (lab.keeper.memory.measured, lab.keeper.memory.cleared) == (25, 24)
+}
+
+test "catching a door before it has shut fills no slot, even if there's none to fill" {
+  var lab = Lab(1)
+  (holding, letting_go) = (Controls { operator: :student(Side.left) }, by_hand)
+  lab.run(1, holding)
+  if each("idle", "clearing") == "clearing" { lab.clear_memory() }
+  for _ in 0..3 { lab.tick(letting_go) }
+  lab.tick(holding)
+  expect (lab.airlock.opening(:left), lab.keeper.memory.measured) == (2, 1)
+}
+
+test "\"Clear when full\" works by hand, and the door that filled the memory still opens" {
+  var lab = Lab(1)
+  for turn in 0..24 {
+    lab.run(1, Controls { operator: :student(Side.all[turn % 2]), throttle: 0 })
+  }
+
+  expect lab.airlock.opening(:right) == 4 and lab.keeper.is_clearing()
+
+  lab.run(1, Controls { ..by_hand, throttle: 0 })
+  expect lab.keeper.memory.slots.is_empty() and (lab.ledger.weight, lab.ledger.waste) == (232, 48)
+}
+
+test "once a run has ended, she opens doors freely" {
+  var lab = neck_and_neck()
+  lab.tick(by_hand)
+  memory = lab.keeper.memory
+  for turn in 0..30 {
+    door = Side.all[turn % 2]
+    for _ in 0..8 { lab.tick(Controls { operator: :student(door) }) }
+    expect lab.airlock.opening(door) == 4
+  }
+
+  expect (lab.keeper.memory.measured, lab.keeper.memory.cleared)
+    == (memory.measured, memory.cleared)
 }
 
 test "the lure draws molecules in through an open door" {

@@ -5,7 +5,7 @@ import ./engine { energy_before, heat_before, has_turned, is_wide_gap }
 import ./heat { count_in, heat_in }
 import ./keeper { can_measure, is_newcomer, is_true_reading }
 import ./lab { Controls, Lab }
-import ./memory { Reading, capacity }
+import ./memory { Slot, capacity }
 
 // While a room's door is shut, only the engine's stroke changes the heat in it.
 pub spec fn keeps_heat_behind_shut_doors(before: Lab, after: Lab) -> Bool {
@@ -30,33 +30,41 @@ pub spec fn measures_each_opening_by_hand(before: Lab, after: Lab, controls: Con
   after.keeper.memory.measured == before.keeper.memory.measured + due
 }
 
-// On duty, the keeper takes one true reading whenever it can, and otherwise nothing is measured.
-// Each of the `earlier` readings stays, unless it's the oldest and has been cleared.
-pub spec fn remembers_truly(
-  before: Lab,
-  after: Lab,
-  controls: Controls,
-  earlier: [Reading],
-) -> Bool {
+// During a run, a shut door won't open by hand while the memory is full or being cleared.
+pub spec fn is_locked(door: Side, lab: Lab) -> Bool {
+  has_no_slot = lab.keeper.memory.slots.size == capacity or lab.keeper.is_clearing()
+  has_no_slot and lab.airlock.opening(door) == 0 and lab.outcome() is none
+}
+
+// On duty, the keeper takes one true reading whenever it can. A door that's about to open by hand
+// fills a slot that has no reading, and nothing else is measured. Each of the `earlier` slots
+// stays, unless it's the oldest and has been cleared.
+pub spec fn remembers_truly(before: Lab, after: Lab, controls: Controls, earlier: [Slot]) -> Bool {
   cleared = slots_cleared(before, after)
   if not (0 <= cleared <= min(earlier.size, 1)) { return false }
 
-  readings = after.keeper.memory.readings
-  is_watching = is_on_duty(before, controls) and not before.keeper.is_clearing()
-  if not (is_watching and can_measure(earlier, after.gas)) { return readings == earlier[cleared..] }
+  (slots, kept) = (after.keeper.memory.slots, earlier[cleared..])
+  if before.outcome() is not none or before.keeper.is_clearing() { return slots == kept }
+  if controls.operator is :student(holding) {
+    are_shut = every door: Side { before.airlock.opening(door) == 0 }
+    opens = holding is not none and are_shut and earlier.size < capacity
+    return if opens { slots == kept + [:opening] } else { slots == kept }
+  }
 
-  new = readings.last() else return false
+  if not can_measure(earlier, after.gas) { return slots == kept }
+
+  some(:reading(new)) = slots.last() else return false
   energy = energy_before(after.stroke, new.molecule, after.ledger)
-  readings == earlier[cleared..] + [new]
+  slots == kept + [:reading(new)]
     and is_newcomer(new.molecule, earlier, after.gas)
     and is_true_reading(new, after.gas, energy, controls.policy)
 }
 
-// Clearing only starts by itself if the keeper has orders to clear a full memory. During a run,
+// Clearing only starts by itself if there are orders to clear a full memory. During a run,
 // it counts down to each slot's turn, and then clears that slot. It stops there just if the memory
 // is empty or the weight can't pay.
 pub spec fn clears_when_told(before: Lab, after: Lab, controls: Controls) -> Bool {
-  (readings, cleared) = (after.keeper.memory.readings, slots_cleared(before, after))
+  (slots, cleared) = (after.keeper.memory.slots, slots_cleared(before, after))
   can_pay = before.ledger.weight >= before.ledger.clearing_price()
   if before.keeper.next_clearing is some(wait) {
     if before.outcome() is not none { return cleared == 0 and after.keeper.is_clearing() }
@@ -64,12 +72,12 @@ pub spec fn clears_when_told(before: Lab, after: Lab, controls: Controls) -> Boo
       return cleared == 0 and after.keeper.next_clearing == wait - 1
     }
 
-    goes_on = can_pay and not before.keeper.memory.readings.is_empty()
+    goes_on = can_pay and not before.keeper.memory.slots.is_empty()
     return after.keeper.is_clearing() == goes_on and (cleared == 1) == goes_on
   }
 
-  has_orders = is_on_duty(before, controls) and controls.policy.clears_when_full
-  starts = has_orders and readings.size + cleared == capacity and can_pay
+  has_orders = before.outcome() is none and controls.policy.clears_when_full
+  starts = has_orders and slots.size + cleared == capacity and can_pay
   after.keeper.is_clearing() == starts and (cleared == 1) == starts
 }
 
@@ -99,10 +107,6 @@ pub spec fn lifts_only_across_a_wide_gap(before: Lab, after: Lab) -> Bool {
 spec fn kelvin_found(lab: Lab, room: Side) -> Int {
   zones = lab.gas.zones()
   heat_before(lab.stroke, :room(room), zones, lab.ledger) / max(count_in(:room(room), zones), 1)
-}
-
-spec fn is_on_duty(lab: Lab, controls: Controls) -> Bool {
-  controls.operator == :keeper and lab.outcome() is none
 }
 
 spec fn slots_cleared(before: Lab, after: Lab) -> Int {

@@ -12,60 +12,73 @@ pub type Verdict = admit(to: Side) | refuse
 // slot.
 pub data Reading { molecule: MoleculeId, speed: Size, verdict: Verdict, is_current: Bool = true }
 
-// The oldest reading comes first. `measured` and `cleared` count all that there have ever been.
+// A slot holds the keeper's reading of a molecule, or the student's choice to open a door.
+pub type Slot = reading(Reading) | opening
+
+// The slot's reading, if it has one that's still current.
+pub fn Slot.current(self) -> Reading? {
+  if self is :reading(reading) and reading.is_current { reading } else { none }
+}
+
+// The oldest slot comes first. `measured` and `cleared` count all that there have ever been.
 pub type Memory {
-  pub readonly readings: List<Reading> = [],
+  pub readonly slots: List<Slot> = [],
   pub readonly measured: Int = 0,
   pub readonly cleared: Int = 0,
 }
-  claim @readings.size <= capacity
+  claim @slots.size <= capacity
   // Every measurement is still here, or has been cleared.
-  claim @measured == @readings.size + @cleared
+  claim @measured == @slots.size + @cleared
   // No molecule has two current readings, which might disagree.
-  claim every i, one in @readings {
-    every j, other in @readings {
-      if one.is_current and other.is_current and one.molecule == other.molecule { i == j }
+  claim every i, one in @slots {
+    every j, other in @slots {
+      if one.current() is some(reading) and other.current()?.molecule == reading.molecule { i == j }
     }
   }
 
 pub fn Memory.new() -> Memory { Memory {} }
 
-pub fn Memory.is_full(self) -> Bool { @readings.size == capacity }
+pub fn Memory.is_full(self) -> Bool { @slots.size == capacity }
 
 pub fn Memory.knows(self, molecule: MoleculeId) -> Bool {
-  @readings.any(reading => reading.is_current and reading.molecule == molecule)
+  @slots.any(slot => slot.current()?.molecule == molecule)
 }
 
-pub fn Memory.record(edit self, reading: Reading) {
-  proved require not @is_full() and not @knows(reading.molecule)
-  claim @readings == old @readings + [reading] and @cleared == old @cleared
+pub fn Memory.record(edit self, slot: Slot) {
+  proved require not @is_full()
+  proved require if slot is :reading(reading) { not @knows(reading.molecule) }
+  claim @slots == old @slots + [slot] and @cleared == old @cleared
 
-  @readings.push(reading)
+  @slots.push(slot)
   @measured += 1
 }
 
 pub fn Memory.expire(edit self, position: Size) {
-  require position < @readings.size
+  require position < @slots.size
   claim @measured == old @measured and @cleared == old @cleared
-  claim every at, reading in old @readings {
-    @readings[at]
-      == (if at == position { Reading { ..reading, is_current: false } } else { reading })
+  claim every at, slot in old @slots {
+    @slots[at]
+      == (if at == position and slot is :reading(reading) {
+        Slot.reading(Reading { ..reading, is_current: false })
+      } else {
+        slot
+      })
   }
 
-  @readings[position].is_current = false
+  if edit @slots[position] is :reading(reading) { reading.is_current = false }
 }
 
 // Returns false if there's nothing to clear, or the weight can't pay.
 pub fn Memory.clear_oldest(edit self, edit ledger: Ledger) -> Bool {
   spec price = old ledger.clearing_price()
-  claim result == (old @readings.size > 0 and old ledger.weight >= price)
-  claim if result { @readings == (old @readings)[1..] }
+  claim result == (old @slots.size > 0 and old ledger.weight >= price)
+  claim if result { @slots == (old @slots)[1..] }
   claim if result { ledger.weight == old ledger.weight - price }
   claim if result { ledger.waste == old ledger.waste + price }
   claim if not result { identical(self, old self) and identical(ledger, old ledger) }
 
-  if @readings.is_empty() or not ledger.pay_for_clearing() { return false }
-  _ = @readings.remove(0)
+  if @slots.is_empty() or not ledger.pay_for_clearing() { return false }
+  _ = @slots.remove(0)
   @cleared += 1
   true
 }
