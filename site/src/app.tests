@@ -600,6 +600,24 @@ test "a lost run is logged once, even if she starts the next while it's on show"
   expect cells.size == 5 and cells[..2] == ["1", "Filled the flask"] and cells[4] == "3002"
 }
 
+test "a run that's stuck for 30 seconds goes bankrupt, and the next one follows" {
+  set_time_limit(10m)
+  tab = open_quickly()
+  tab.type("Engine throttle", "0")
+  wait(84s)
+  expect tab.is_visible("Memory 24 of 24") and amounts(tab)[3..5] == [0, 280]
+  expect tab.count(css(".toast")) == 0
+
+  wait(3s)
+  expect tab.has_text(css(".toast"), "Went bankrupt in 85 seconds, with 280 wasted.")
+  expect tab.has_text(css(".advice"), "this run is lost")
+
+  wait(7s)
+  expect amounts(tab)[3..5] == [280, 0]
+  tab.click("Logbook")
+  expect tab.texts(css("tbody :is(td, th)")) == ["1", "Went bankrupt", "85", "159", "280"]
+}
+
 test "a browser with no GPU is told so" {
   tab = open_tab("/")
   expect tab.is_visible("The picture needs WebGPU, which this browser doesn't offer.")

@@ -120,6 +120,16 @@ test "holding a door open for ten minutes lifts nothing" {
   expect (lab.keeper.memory.measured, lab.keeper.memory.cleared) == (1, 0)
 }
 
+test "swapping the doors blindly never rings the bell, and the run is lost within the hour" {
+  set_time_limit(5m)
+  var lab = Lab(each(7..=10))
+  for turn in 0..1_800 {
+    lab.run(2, Controls { operator: :student(Side.all[turn % 2]), throttle: 100 })
+  }
+
+  expect lab.outcome() is some(outcome) and outcome != :rang_the_bell
+}
+
 test "the 24th door that she opens fills the memory, and the 25th waits for it to be cleared" {
   var lab = Lab(7), controls = Controls { throttle: 0, policy: Policy { clears_when_full: false } }
   for turn in 0..24 {
