@@ -198,6 +198,42 @@ test "the lure draws molecules in through an open door" {
   expect lured.gas.inside(:left).size < alone.gas.inside(:left).size - 5
 }
 
+fn make(move: Move, edit lab: Lab, edit controls: Controls) {
+  match move {
+    :operate(operator) => controls.operator = operator
+    :admit(slow, fast) => controls.policy = Policy { slow_below: slow, fast_above: fast }
+    :throttle(throttle) => controls.throttle = throttle
+    :clear => lab.clear_memory()
+  }
+}
+
+const idle = Controls { throttle: 0 }
+
+// It's a few seconds from filling its memory with nothing left to pay for clearing.
+fn nearly_jammed() -> Lab {
+  var lab = Lab(7)
+  lab.run(52, idle)
+  lab
+}
+
+test "whatever she does, a run is lost just when it has been jammed for 30 unbroken seconds" (
+  moves: [Move; 4],
+) {
+  set_time_limit(5m)
+  var lab = nearly_jammed(), controls = idle, jammed_since: Int? = none
+  for move in moves {
+    make(move, edit lab, edit controls)
+    for _ in 0..12 * 60 {
+      lab.tick(controls)
+      is_jammed =
+        lab.keeper.memory.slots.size == 24 and lab.ledger.weight < lab.ledger.clearing_price()
+      jammed_since = if is_jammed { jammed_since else lab.ticks } else { none }
+      is_due = jammed_since is some(start) and lab.ticks - start == 30 * 60
+      expect (lab.outcome() is not none) == (is_due or lab.ledger.weight == 3_000)
+    }
+  }
+}
+
 test "whatever the student does, no molecule gets across without stopping in the chamber" (
   seed: u8,
   moves: [Move; 6],
@@ -205,13 +241,7 @@ test "whatever the student does, no molecule gets across without stopping in the
   set_time_limit(120s)
   var lab = Lab(seed), controls = Controls {}
   for move in moves {
-    match move {
-      :operate(operator) => controls.operator = operator
-      :admit(slow, fast) => controls.policy = Policy { slow_below: slow, fast_above: fast }
-      :throttle(throttle) => controls.throttle = throttle
-      :clear => lab.clear_memory()
-    }
-
+    make(move, edit lab, edit controls)
     for _ in 0..30 {
       before = lab.gas.molecules.map(molecule => molecule.place.zone())
       lab.tick(controls)
