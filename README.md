@@ -5,8 +5,8 @@ An imp measures the molecules that come up to its doors, and lets fast ones go r
 left. One room glows, the other frosts over, and an engine between them winds a weight toward a bell.
 
 Every measurement lights one of 24 lamps. Clearing a lamp lowers the weight, and the heat goes into a
-cold flask. As that warms, clearing costs more. A run is won if the weight rings the bell before the
-flask fills, and then the next begins.
+cold flask. As that warms, clearing costs more. A run is won if the weight rings the bell. It's lost
+if the flask fills first, or if it goes bankrupt. Then the next begins.
 
     stet run     # serves it at http://127.0.0.1:8080, for a browser that has WebGPU
     stet test
@@ -99,6 +99,8 @@ does.
   by the whole kelvins that the rooms show just before the stroke.
   - Below that, or with its throttle shut, the engine stands still. Otherwise, while the run lasts and
     both rooms are above 0 K, each tick makes a stroke or brings the next one nearer.
+- **A run goes bankrupt just when its memory has been full, with the weight unable to pay for one slot,
+  for 30 seconds** of the run's time without a break. A later jam has its full 30 seconds.
 - The bell never rings once the flask is full, and a run's result stands.
 
 ### Where the proofs stop

@@ -10,6 +10,7 @@ pub fn advice(lab: Lab, controls: Controls) -> Text {
   match lab.outcome() {
     some(:rang_the_bell) => "The bell! That weight was lifted by heat alone."
     some(:filled_the_flask) => "The flask is full. Forgetting cost too much, and this run is lost."
+    some(:went_bankrupt) => "Bankrupt. The weight couldn't pay for a slot, and this run is lost."
     none => match (trouble(lab, controls), why_still(lab, controls.throttle)) {
       (some(note), some(reason)) => "{note} {reason}"
       (some(note), none) => note
@@ -21,18 +22,18 @@ pub fn advice(lab: Lab, controls: Controls) -> Text {
 }
 
 fn trouble(lab: Lab, controls: Controls) -> Text? {
-  if controls.operator != :keeper { return by_hand(lab.keeper) }
-
-  price = lab.ledger.clearing_price()
-  if lab.keeper.memory.is_full() and lab.ledger.weight < price {
-    return "The weight can't pay to clear the memory. Sort by hand to earn more, or start anew."
+  if lab.seconds_left() is some(seconds) {
+    doors = if controls.operator == :keeper { "" } else { ", so a shut door stays shut" }
+    return "The weight can't pay to clear the memory{doors}. Bankrupt in {seconds.with_noun("second")}."
   }
+
+  if controls.operator != :keeper { return by_hand(lab.keeper) }
 
   if lab.keeper.memory.is_full() {
     return "The memory is full. Clear it, so the keeper can go on."
   }
 
-  if price >= ruinous_price {
+  if lab.ledger.clearing_price() >= ruinous_price {
     return "The flask has warmed up, and forgetting is getting dear."
   }
 
@@ -68,8 +69,16 @@ test "the advice follows a keeper who runs out of work to spend" {
   idle = Controls { throttle: 0 }
   expect advice(lab, idle).ends_with("The throttle is shut, so the weight can't rise.")
 
-  for _ in 0..90 * 60 { lab.tick(idle) }
-  expect advice(lab, Controls {}).starts_with("The weight can't pay")
+  while lab.seconds_left() is none { lab.tick(idle) }
+  expect advice(lab, Controls {})
+    == "The weight can't pay to clear the memory. Bankrupt in 30 seconds."
+
+  for _ in 0..30 * 60 - 1 { lab.tick(idle) }
+  expect advice(lab, Controls { operator: :student(none) })
+    == "The weight can't pay to clear the memory, so a shut door stays shut. Bankrupt in 1 second."
+
+  lab.tick(idle)
+  expect advice(lab, idle).ends_with("this run is lost.")
 }
 
 test "the advice says when the engine is waiting for a difference, whoever works the doors" {

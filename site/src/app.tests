@@ -600,6 +600,7 @@ test "a lost run is logged once, even if she starts the next while it's on show"
   expect cells.size == 5 and cells[..2] == ["1", "Filled the flask"] and cells[4] == "3002"
 }
 
+// The memory jams one tick short of 55 seconds, and the logbook rounds down.
 test "a run that's stuck for 30 seconds goes bankrupt, and the next one follows" {
   set_time_limit(10m)
   tab = open_quickly()
@@ -609,13 +610,31 @@ test "a run that's stuck for 30 seconds goes bankrupt, and the next one follows"
   expect tab.count(css(".toast")) == 0
 
   wait(3s)
-  expect tab.has_text(css(".toast"), "Went bankrupt in 85 seconds, with 280 wasted.")
+  expect tab.has_text(css(".toast"), "Went bankrupt in 84 seconds, with 280 wasted.")
   expect tab.has_text(css(".advice"), "this run is lost")
 
   wait(7s)
   expect amounts(tab)[3..5] == [280, 0]
   tab.click("Logbook")
-  expect tab.texts(css("tbody :is(td, th)")) == ["1", "Went bankrupt", "85", "159", "280"]
+  expect tab.texts(css("tbody :is(td, th)")) == ["1", "Went bankrupt", "84", "159", "280"]
+}
+
+test "the advice counts down to bankruptcy, except during a pause, until the weight can pay" {
+  set_time_limit(5m)
+  tab = open_quickly()
+  tab.type("Engine throttle", "0")
+  wait(65s)
+  expect tab.has_text(css(".advice"), "Bankrupt in 20 seconds. The throttle is shut")
+  tab.click("Pause")
+  wait(40s)
+  expect tab.has_text(css(".advice"), "Bankrupt in 20 seconds.")
+  tab.click("Normal")
+  wait(5s)
+  expect tab.has_text(css(".advice"), "Bankrupt in 15 seconds.")
+
+  tab.type("Engine throttle", "100")
+  wait(20s)
+  expect not tab.has_text(css(".advice"), "Bankrupt") and amounts(tab)[4] > 280
 }
 
 test "a browser with no GPU is told so" {

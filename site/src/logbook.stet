@@ -20,6 +20,7 @@ fn describe(outcome: Outcome?) -> Text {
   match outcome {
     some(:rang_the_bell) => "Rang the bell"
     some(:filled_the_flask) => "Filled the flask"
+    some(:went_bankrupt) => "Went bankrupt"
     none => "Gave up"
   }
 }

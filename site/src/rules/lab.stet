@@ -13,6 +13,10 @@ pub const ticks_per_second = 60
 // The molecules all start at one speed, and this is long enough for collisions to spread them out.
 const settling_ticks = 120
 
+// A run is lost once its memory has been jammed for this long without a break.
+pub const grace_seconds = 30
+const grace_ticks = grace_seconds * ticks_per_second
+
 // Who works the doors. The student can hold one of them open.
 pub type Operator = keeper | student(holding: Side?)
 
@@ -24,9 +28,10 @@ pub data Controls {
 }
 
 // A run is a race between the weight and the waste.
-pub type Outcome = rang_the_bell | filled_the_flask
+pub type Outcome = rang_the_bell | filled_the_flask | went_bankrupt
 
 // `stroke` is the one that the engine made in the latest tick, and `ticks` stops when the run ends.
+// `jammed_ticks` is how many of those have passed since the memory jammed, or 0 if it isn't jammed.
 pub type Lab {
   pub readonly ledger: Ledger,
   pub readonly gas: Gas,
@@ -35,7 +40,13 @@ pub type Lab {
   pub readonly engine: Engine,
   pub readonly stroke: Stroke? = none,
   pub readonly ticks: Int = 0,
+  pub readonly jammed_ticks: Size = 0,
 }
+  // Nobody is bankrupt, or on the way there, who has a free slot or can pay for one.
+  claim if @jammed_ticks > 0 {
+    @keeper.memory.is_jammed(@ledger) and @ledger.waste < full_flask
+  }
+  claim @jammed_ticks <= grace_ticks
   // Every slot that has been cleared in this run has left some heat in the flask.
   claim @ledger.waste >= @keeper.memory.cleared
   // The bell never rings once the flask is full.
@@ -58,9 +69,17 @@ pub fn Lab.new(seed: Int) -> Lab {
 pub fn Lab.outcome(self) -> Outcome? {
   claim (result == Outcome.rang_the_bell) == (@ledger.weight >= 3_000)
   claim (result == Outcome.filled_the_flask) == (@ledger.waste >= 3_000)
+  claim (result == Outcome.went_bankrupt) == (@jammed_ticks == 30 * 60)
 
   if @ledger.weight == full_lift { return :rang_the_bell }
-  if @ledger.waste >= full_flask { :filled_the_flask } else { none }
+  if @ledger.waste >= full_flask { return :filled_the_flask }
+  if @jammed_ticks == grace_ticks { :went_bankrupt } else { none }
+}
+
+// While the memory is jammed, this is how long the run has left, rounded up.
+pub fn Lab.seconds_left(self) -> Int? {
+  if not @keeper.memory.is_jammed(@ledger) { return none }
+  grace_seconds - @jammed_ticks / ticks_per_second
 }
 
 pub fn Lab.kelvin(self, room: Side) -> Int {
@@ -108,10 +127,13 @@ pub fn Lab.tick(edit self, controls: Controls) {
   claim laws.pays_its_way(old self, self)
   claim laws.runs_the_engine(old self, self, controls)
   claim laws.lifts_only_across_a_wide_gap(old self, self)
+  claim laws.times_the_jam(old self, self)
 
   // Once a run is over, its result stands.
   claim if (old self).outcome() is not none {
-    @ledger.weight == old @ledger.weight and @ledger.waste == old @ledger.waste
+    @outcome() == (old self).outcome()
+      and @ledger.weight == old @ledger.weight
+      and @ledger.waste == old @ledger.waste
   }
 
   // This is settled first, since the slot that her door fills may be the last.
@@ -162,8 +184,9 @@ fn Lab.work(edit self, controls: Controls) {
   claim every id, energy in old @ledger.molecules { energy_before(@stroke, id, @ledger) == energy }
   claim laws.remembers_truly(old self, self, controls, old @keeper.memory.slots)
   claim laws.clears_when_told(old self, self, controls) and laws.pays_its_way(old self, self)
-  claim laws.runs_the_engine(old self, self, controls)
+  claim laws.runs_the_engine(old self, self, controls) and laws.times_the_jam(old self, self)
 
+  was_jammed = @keeper.memory.is_jammed(@ledger)
   @ticks += 1
   match controls.operator {
     :keeper => @keeper.watch(@gas, @ledger, controls.policy)
@@ -176,6 +199,12 @@ fn Lab.work(edit self, controls: Controls) {
   // That clearing may have filled the flask, and then it's too late to ring the bell.
   if @outcome() is none {
     @stroke = @engine.turn(@gas, edit @ledger, controls.throttle)
+  }
+
+  @jammed_ticks = if was_jammed and @keeper.memory.is_jammed(@ledger) {
+    @jammed_ticks + 1
+  } else {
+    0
   }
 }
 

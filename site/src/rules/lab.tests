@@ -216,6 +216,32 @@ fn nearly_jammed() -> Lab {
   lab
 }
 
+test "paying for a slot ends the countdown, and a later jam has its full 30 seconds" {
+  var lab = nearly_jammed()
+  lab.run(23, idle)
+  expect (lab.ledger.weight, lab.seconds_left()) == (0, 10)
+
+  while lab.ledger.weight == 0 { lab.tick(Controls { throttle: 100 }) }
+  expect lab.seconds_left() is none
+
+  while lab.seconds_left() is none { lab.tick(idle) }
+  for _ in 0..30 * 60 - 1 { lab.tick(idle) }
+  expect lab.outcome() is none
+  lab.tick(idle)
+  expect lab.outcome() == Outcome.went_bankrupt
+
+  // It's too late for the throttle now.
+  weight = lab.ledger.weight
+  for _ in 0..600 { lab.tick(Controls { throttle: 100 }) }
+  expect lab.outcome() == Outcome.went_bankrupt and lab.ledger.weight == weight
+}
+
+test "with the speeds at 100 and 900, the first run goes bankrupt" {
+  var lab = Lab(7)
+  lab.run(240, Controls { policy: Policy { slow_below: 100, fast_above: 900 } })
+  expect lab.outcome() == Outcome.went_bankrupt
+}
+
 test "whatever she does, a run is lost just when it has been jammed for 30 unbroken seconds" (
   moves: [Move; 4],
 ) {

@@ -90,7 +90,8 @@ pub spec fn pays_its_way(before: Lab, after: Lab) -> Bool {
 
 // The engine follows the throttle for as long as the run lasts, whoever is working the doors.
 pub spec fn runs_the_engine(before: Lab, after: Lab, controls: Controls) -> Bool {
-  if after.stroke is none and after.outcome() is not none { return true }
+  if before.outcome() is not none { return after.stroke is none }
+  if after.ledger.waste >= 3_000 { return after.stroke is none }
 
   (left, right) = (kelvin_found(after, :left), kelvin_found(after, :right))
   has_turned(before.engine, after.engine, after.stroke, controls.throttle, left, right)
@@ -107,6 +108,19 @@ pub spec fn lifts_only_across_a_wide_gap(before: Lab, after: Lab) -> Bool {
 spec fn kelvin_found(lab: Lab, room: Side) -> Int {
   zones = lab.gas.zones()
   heat_before(lab.stroke, :room(room), zones, lab.ledger) / max(count_in(:room(room), zones), 1)
+}
+
+// A jam's clock keeps the run's time, and any break puts it back to 0.
+pub spec fn times_the_jam(before: Lab, after: Lab) -> Bool {
+  if before.outcome() is not none {
+    return after.ticks == before.ticks and after.jammed_ticks == before.jammed_ticks
+  }
+
+  is_unbroken = before.keeper.memory.is_jammed(before.ledger)
+    and after.keeper.memory.is_jammed(after.ledger)
+    and slots_cleared(before, after) == 0
+  after.ticks == before.ticks + 1
+    and after.jammed_ticks == (if is_unbroken { before.jammed_ticks + 1 } else { 0 })
 }
 
 spec fn slots_cleared(before: Lab, after: Lab) -> Int {

@@ -40,6 +40,13 @@ pub fn Memory.new() -> Memory { Memory {} }
 
 pub fn Memory.is_full(self) -> Bool { @slots.size == capacity }
 
+// It's full, and the weight can't pay to clear a slot.
+pub fn Memory.is_jammed(self, ledger: Ledger) -> Bool {
+  claim result == (@slots.size == 24 and ledger.weight < ledger.clearing_price())
+
+  @is_full() and ledger.weight < ledger.clearing_price()
+}
+
 pub fn Memory.knows(self, molecule: MoleculeId) -> Bool {
   @slots.any(slot => slot.current()?.molecule == molecule)
 }
