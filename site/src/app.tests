@@ -171,6 +171,23 @@ test "the charts show the left room slowing down and the right one speeding up" 
   expect bar_height(tab, -32.7) < bar_height(tab, 50.3)
 }
 
+test "at throttle 5, the wall chart's pens are where its figures put the rooms' temperatures" {
+  set_time_limit(10m)
+  tab = open_with_gpu()
+  tab.type("Engine throttle", "5")
+  play(tab, 247s)
+  expect tab.texts(css(".room strong")) == ["148 K", "476 K"]
+  expect hue_at(tab, -28.5, chart_y(tab, 148)) == :blue
+  expect hue_at(tab, -28.5, chart_y(tab, 476)) == :orange
+}
+
+// Reads the wall chart's figures as a student would, to find the height of a temperature.
+fn chart_y(tab: BrowserTab, kelvin: Int) -> F64 {
+  figures = tab.texts(css(".kelvins")).filter_map(text => text.strip_suffix(" K")?.to_float())
+  heights = tab.bounding_boxes(css(".kelvins")).map(box => (box.y + box.height / 2.0) / 5.0 - 60.0)
+  heights[0] + (heights[1] - heights[0]) * (F64(kelvin) - figures[0]) / (figures[1] - figures[0])
+}
+
 fn bar_height(tab: BrowserTab, x: F64) -> Int {
   List
     .filled_by(30, row => brightness_at(tab, x, 43.0 - F64(row) / 2.0))
