@@ -1,9 +1,11 @@
 // A pen recorder on the wall, which traces both temperatures and the height of the weight.
 import shading { Rgb, Vec2, saturate, srgb, vec2 }
+import ../rules/airlock { Side }
+import ../rules/lab { Lab }
+import ../rules/ledger { full_lift }
 import ./colors { brass, ink, paper }
 import ./drawing { Drawing }
 import ./forms { disc, rod, slab }
-import ./pose { Pose }
 
 pub const center = vec2(-48, -40)
 
@@ -13,26 +15,63 @@ const blue_ink = srgb(0x1660b0)
 const red_ink = srgb(0xc03410)
 const gold_ink = srgb(0xd09a10)
 
-// It keeps a pose for each second, and once the paper is full, it winds the oldest off.
-pub type Recorder { poses: List<Pose> } where poses.size >= 1
+// The rooms' temperatures, as their labels showed them, and the weight's energy.
+data Sample { left: Size, right: Size, weight: Size }
 
-pub fn Recorder.new(first: Pose) -> Recorder { Recorder { poses: [first] } }
+fn Sample.of(lab: Lab) -> Sample {
+  Sample { left: lab.kelvin(:left), right: lab.kelvin(:right), weight: lab.ledger.weight }
+}
 
-pub fn Recorder.add(edit self, pose: Pose) {
-  if @poses.size > seconds_shown { _ = @poses.remove(0) }
-  @poses.push(pose)
+fn Sample.kelvin(self, room: Side) -> Size {
+  if room == :left { @left } else { @right }
+}
+
+// The temperatures at the bottom and the top of the paper.
+data Scale { low: Int, high: Int }
+
+fn Scale.fitting(kelvins: [Size]) -> Scale {
+  // No pen runs off the paper.
+  claim every kelvin in kelvins { result.low <= kelvin <= result.high }
+
+  Scale { low: 150, high: 450 }
+}
+
+fn Scale.height(self, kelvin: Int) -> F32 { F32(kelvin - @low) / F32(@high - @low) }
+
+// It keeps a sample for each second, and once the paper is full, it winds the oldest off.
+pub type Recorder { samples: List<Sample> } where samples.size >= 1
+
+pub fn Recorder.new(lab: Lab) -> Recorder { Recorder { samples: [Sample.of(lab)] } }
+
+pub fn Recorder.add(edit self, lab: Lab) {
+  if @samples.size > seconds_shown { _ = @samples.remove(0) }
+  @samples.push(Sample.of(lab))
+}
+
+fn Recorder.scale(self) -> Scale {
+  Scale.fitting(@samples.flat_map(sample => [sample.left, sample.right]))
+}
+
+// Where a room's pen was at each second.
+fn Recorder.trace(self, room: Side) -> List<Vec2> {
+  scale = @scale()
+  List.filled_by(
+    @samples.size,
+    second => plotted(second, scale.height(@samples[second].kelvin(room))),
+  )
 }
 
 pub fn Recorder.draw(self, edit art: Drawing) {
   draw_paper(edit art)
-  for second, pose in @poses {
-    art.paint(rod(plotted(second, 0), plotted(second, pose.lift), 0.2), gold_ink, 0.4)
+  for second, sample in @samples {
+    top = plotted(second, F32(sample.weight) / F32(full_lift))
+    art.paint(rod(plotted(second, 0), top, 0.2), gold_ink, 0.4)
   }
 
-  now = @poses.size - 1
+  now = @samples.size - 1
   art.metal(rod(plotted(now, 0) + vec2(0, 2), plotted(now, 1) - vec2(0, 2), 0.22), colors.iron)
-  draw_trace(edit art, @poses.map(pose => pose.left_kelvin), blue_ink)
-  draw_trace(edit art, @poses.map(pose => pose.right_kelvin), red_ink)
+  draw_trace(edit art, @trace(:left), blue_ink)
+  draw_trace(edit art, @trace(:right), red_ink)
 }
 
 fn draw_paper(edit art: Drawing) {
@@ -52,9 +91,7 @@ fn draw_paper(edit art: Drawing) {
   }
 }
 
-// The paper's height covers 150 K to 450 K.
-fn draw_trace(edit art: Drawing, kelvins: [F32], color: Rgb) {
-  points = List.filled_by(kelvins.size, second => plotted(second, (kelvins[second] - 150) / 300))
+fn draw_trace(edit art: Drawing, points: [Vec2], color: Rgb) {
   for second in 1..points.size {
     art.paint(rod(points[second - 1], points[second], 0.3), color)
   }

@@ -40,7 +40,7 @@ pub fn Scene.new(lab: Lab) -> Scene {
     trails: Trails(lab.gas),
     sparks: Sparks(),
     histograms: Side.all.map(room => Histogram(lab, room)),
-    recorder: Recorder(pose),
+    recorder: Recorder(lab),
     earlier_pose: pose,
     pose,
   }
@@ -59,7 +59,7 @@ pub fn Scene.follow(edit self, lab: Lab, controls: Controls) {
   @trails.follow(lab.gas)
   (@earlier_pose, @pose) = (@pose, @pose.following(Pose.of(lab, controls.operator)))
   for edit chart in @histograms { chart.follow(lab) }
-  if @ticks % ticks_per_second == 0 { @recorder.add(@pose) }
+  if @ticks % ticks_per_second == 0 { @recorder.add(lab) }
 
   @sparks.tick()
   if lab.stroke is some(stroke) { @show_stroke(stroke) }
