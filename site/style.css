@@ -21,6 +21,7 @@ main { display: grid; grid-template: 100dvh / 1fr 320px; }
 .labels p { position: absolute; margin: 0; translate: -50% -50%; text-align: center; white-space: nowrap; }
 .labels strong { display: block; font-size: 1.65em; }
 .labels small { font-size: 0.85em; color: #c5c2b2; }
+.labels .kelvins { font-size: 0.9em; color: #2d2418; }
 
 .cold { color: var(--cold); }
 .hot { color: var(--hot); }

@@ -163,8 +163,9 @@ test "the charts show the left room slowing down and the right one speeding up" 
   play(tab, 120s)
 
   // At 110 seconds, the rooms were at 228 K and 366 K.
-  expect hue_at(tab, -38.9, -35.2) == :blue and hue_at(tab, -38.9, -44.4) == :orange
-  expect hue_at(tab, -38.9, -31.0) == :gold and hue_at(tab, -31.0, -31.0) == :pale
+  expect tab.texts(css(".kelvins")) == ["150 K", "250 K", "350 K", "450 K"]
+  expect hue_at(tab, -36.8, -35.2) == :blue and hue_at(tab, -36.8, -44.4) == :orange
+  expect hue_at(tab, -36.8, -31.0) == :gold and hue_at(tab, -31.0, -31.0) == :pale
 
   // These are each room's bars for 225 and 725 meters a second.
   expect bar_height(tab, -52.2) > bar_height(tab, 30.8) > 0

@@ -31,6 +31,9 @@ pub view Labels() {
         <span class="work">"weight"</span>
       </small>
     </Label>
+    for step, figure in session.chart_figures key step {
+      <Label at={figure.at} class="kelvins">"{figure.kelvin} K"</Label>
+    }
     <Label at={vec2(14, 56.4)}>
       <small>"Touch a door to work it yourself. Hold anywhere else to lure the molecules."</small>
     </Label>

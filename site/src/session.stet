@@ -22,6 +22,7 @@ pub var past_runs: List<Entry> = []
 var ticks_since_end = 0
 
 pub live weight_center = @picture.weight_center()
+pub live chart_figures = @picture.chart_figures()
 
 // The part of a tick that has passed, but hasn't been played yet.
 var unspent_ticks = 0.0

@@ -1,5 +1,5 @@
 // A pen recorder on the wall, which traces both temperatures and the height of the weight.
-import shading { Rgb, Vec2, saturate, srgb, vec2 }
+import shading { Rgb, Vec2, srgb, vec2 }
 import ../rules/airlock { Side }
 import ../rules/lab { Lab }
 import ../rules/ledger { full_lift }
@@ -9,7 +9,9 @@ import ./forms { disc, rod, slab }
 
 pub const center = vec2(-48, -40)
 
-const half_size = vec2(19.5, 10)
+// The pens leave a margin on the left of the paper, for the scale's figures.
+const plot_center = center + vec2(4, 0)
+const plot_half_size = vec2(15.5, 10)
 const seconds_shown = 150
 const blue_ink = srgb(0x1660b0)
 const red_ink = srgb(0xc03410)
@@ -29,11 +31,17 @@ fn Sample.kelvin(self, room: Side) -> Size {
 // The temperatures at the bottom and the top of the paper.
 data Scale { low: Int, high: Int }
 
+const usual_scale = Scale { low: 150, high: 450 }
+
 fn Scale.fitting(kelvins: [Size]) -> Scale {
   // No pen runs off the paper.
   claim every kelvin in kelvins { result.low <= kelvin <= result.high }
 
-  Scale { low: 150, high: 450 }
+  if kelvins.all(kelvin => usual_scale.low <= kelvin <= usual_scale.high) { return usual_scale }
+
+  // A multiple of 300 gives round figures.
+  hottest = kelvins.max() else panic("some temperature is off the usual scale")
+  Scale { low: 0, high: max(hottest, usual_scale.high).ceil_div(300) * 300 }
 }
 
 fn Scale.height(self, kelvin: Int) -> F32 { F32(kelvin - @low) / F32(@high - @low) }
@@ -50,6 +58,18 @@ pub fn Recorder.add(edit self, lab: Lab) {
 
 fn Recorder.scale(self) -> Scale {
   Scale.fitting(@samples.flat_map(sample => [sample.left, sample.right]))
+}
+
+// One of the scale's figures, and the point that it's centered on.
+pub data Figure { kelvin: Int, at: Vec2 }
+
+// Every other line has a figure, from the bottom up.
+pub fn Recorder.figures(self) -> List<Figure> {
+  scale = @scale()
+  List.filled_by(4, step => {
+    kelvin = scale.low + (scale.high - scale.low) * step / 3
+    Figure { kelvin, at: plotted(0, scale.height(kelvin)) - vec2(4.8, 0) }
+  })
 }
 
 // Where a room's pen was at each second.
@@ -75,7 +95,7 @@ pub fn Recorder.draw(self, edit art: Drawing) {
 }
 
 fn draw_paper(edit art: Drawing) {
-  sheet = slab(center, half_size + vec2(2.5, 1.5))
+  sheet = slab(center, vec2(22, 11.5))
   art.shadow(sheet)
   art.paint(sheet, paper * 0.7)
   for line in 0..=6 {
@@ -100,5 +120,5 @@ fn draw_trace(edit art: Drawing, points: [Vec2], color: Rgb) {
 }
 
 fn plotted(second: Int, height: F32) -> Vec2 {
-  center + half_size * vec2(F32(second) / F32(seconds_shown) * 2 - 1, 1 - saturate(height) * 2)
+  plot_center + plot_half_size * vec2(F32(second) / F32(seconds_shown) * 2 - 1, 1 - height * 2)
 }

@@ -17,7 +17,7 @@ import ./layout
 import ./molecules { Trails }
 import ./piston
 import ./pose { Pose }
-import ./recorder { Recorder }
+import ./recorder { Figure, Recorder }
 import ./rooms
 import ./slots
 import ./sparks { Sparks }
@@ -78,6 +78,8 @@ fn Scene.show_stroke(edit self, stroke: Stroke) {
 }
 
 pub fn Scene.weight_center(self) -> Vec2 { hoist.weight_center(@pose.lift) }
+
+pub fn Scene.chart_figures(self) -> List<Figure> { @recorder.figures() }
 
 // `progress` is how far the frame is from the last tick but one to the last, from 0 to 1.
 pub fn Scene.draw(self, canvas: HTMLCanvasElement, lab: Lab, controls: Controls, progress: F32) {
