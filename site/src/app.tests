@@ -540,6 +540,34 @@ test "the labels give the rooms' temperatures, the memory in use, the waste and 
   ]
 }
 
+// With these settings, the fourth run's left room is empty from its 197th second to its end.
+fn empty_the_left_room(tab: BrowserTab) {
+  tab.click("Pause")
+  tab.type("Slow below", "100")
+  tab.type("Fast above", "100")
+  tab.type("Engine throttle", "100")
+  for _ in 0..3 { tab.click("New run") }
+  play(tab, 210s)
+}
+
+test "an empty room has no temperature, no trace, no frost and no efficiency" {
+  set_time_limit(10m)
+  tab = open_with_gpu()
+  empty_the_left_room(tab)
+  expect tab.texts(css(".room"))[0] == "empty 0 molecules"
+  expect amounts(tab)[0] == 0 and amounts(tab)[..5].sum() == 42_000 and amounts(tab)[5] == 42_000
+  expect tab.has_text(css(".advice"), "The left room is empty, so the engine stands still.")
+  expect not tab.has_text(css(".advice"), "%")
+  expect warmth(tab, 180.0).abs() < 20
+
+  expect chart_column(tab, -29.7).has(:orange) and not chart_column(tab, -29.7).has(:blue)
+  expect chart_column(tab, -50.0).has(:blue)
+}
+
+fn chart_column(tab: BrowserTab, x: F64) -> List<Hue> {
+  List.filled_by(53, row => hue_at(tab, x, -50.4 + F64(row) * 0.4))
+}
+
 test "each label lies over the thing that it describes" {
   set_time_limit(5m)
   tab = open_quickly()
