@@ -221,13 +221,12 @@ pub fn Gas.census(self, room: Side, ledger: Ledger) -> Census {
   Census { count, energy }
 }
 
-// A room's temperature is the mean energy of its molecules, rounded down. An empty room counts
-// as 0.
-pub fn Gas.kelvin(self, room: Side, ledger: Ledger) -> Int {
-  spec zones = @zones()
-  claim result == heat_in(:room(room), zones, ledger) / max(count_in(:room(room), zones), 1)
-  claim if count_in(:room(room), zones) == 0 { result == 0 }
+// A room's temperature is the mean energy of its molecules, rounded down. An empty room has none.
+pub fn Gas.kelvin(self, room: Side, ledger: Ledger) -> Size? {
+  spec count = count_in(:room(room), @zones())
+  claim (result is none) == (count == 0)
+  claim if result is some(kelvin) { kelvin == heat_in(:room(room), @zones(), ledger) / count }
 
   census = @census(room, ledger)
-  census.energy / max(census.count, 1)
+  if census.count == 0 { none } else { census.energy / census.count }
 }

@@ -82,9 +82,10 @@ pub fn Lab.seconds_left(self) -> Int? {
   grace_seconds - @jammed_ticks / ticks_per_second
 }
 
-pub fn Lab.kelvin(self, room: Side) -> Int {
-  spec zones = @gas.zones()
-  claim result == heat_in(:room(room), zones, @ledger) / max(count_in(:room(room), zones), 1)
+pub fn Lab.kelvin(self, room: Side) -> Size? {
+  spec count = count_in(:room(room), @gas.zones())
+  claim (result is none) == (count == 0)
+  claim if result is some(kelvin) { kelvin == heat_in(:room(room), @gas.zones(), @ledger) / count }
 
   @gas.kelvin(room, @ledger)
 }
