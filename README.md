@@ -56,7 +56,7 @@ does.
 
 - **The energy in the molecules, the weight and the waste heat always adds up to 42,000.** So do the
   five accounts that are worked out for the ledger's page, and their total says so. A room's account is
-  the energy of its molecules, and its temperature is their mean, rounded down, or 0 if it's empty.
+  the energy of its molecules, and its temperature is their mean, rounded down. An empty room has none.
 - **The two doors are never open together,** even by a crack.
   - A door that's wanted opens as soon as the other has shut, and one that isn't closes. By hand,
     only the door that's held is wanted, and not while it's waiting for a slot.
@@ -98,7 +98,8 @@ does.
 - **The weight never rises on a difference of less than 15%** of the hotter room's temperature, going
   by the whole kelvins that the rooms show just before the stroke.
   - Below that, or with its throttle shut, the engine stands still. Otherwise, while the run lasts and
-    both rooms are above 0 K, each tick makes a stroke or brings the next one nearer.
+    both rooms are above 0 K, each tick makes a stroke or brings the next one nearer. With a room empty,
+    it stands still.
 - **A run goes bankrupt just when its memory has been full, with the weight unable to pay for one slot,
   for 30 seconds** of the run's time without a break. A later jam has its full 30 seconds.
 - The bell never rings once the flask is full, and a run's result stands.

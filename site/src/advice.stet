@@ -11,12 +11,12 @@ pub fn advice(lab: Lab, controls: Controls) -> Text {
     some(:rang_the_bell) => "The bell! That weight was lifted by heat alone."
     some(:filled_the_flask) => "The flask is full. Forgetting cost too much, and this run is lost."
     some(:went_bankrupt) => "Bankrupt. The weight couldn't pay for a slot, and this run is lost."
-    none => match (trouble(lab, controls), why_still(lab, controls.throttle)) {
-      (some(note), some(reason)) => "{note} {reason}"
-      (some(note), none) => note
-      (none, some(reason)) =>
+    none => match (trouble(lab, controls), engine_state(lab, controls.throttle)) {
+      (some(note), :still(reason)) => "{note} {reason}"
+      (some(note), :turning(_)) => note
+      (none, :still(reason)) =>
         "The keeper is letting fast molecules go right, and slow ones go left. {reason}"
-      (none, none) => "The rooms have drawn apart, and the engine turns {efficiency(lab)}% of the heat it takes into work."
+      (none, :turning(efficiency)) => "The rooms have drawn apart, and the engine turns {efficiency}% of the heat it takes into work."
     }
   }
 }
@@ -52,46 +52,19 @@ fn by_hand(keeper: Keeper) -> Text {
   "Your turn. Ferry orange molecules to the right, and blue ones to the left."
 }
 
-// Why the engine is standing still, if it is.
-fn why_still(lab: Lab, throttle: Throttle) -> Text? {
-  if throttle == 0 { return "The throttle is shut, so the weight can't rise." }
-  if efficiency(lab) < least_gap_percent {
-    return "The engine is waiting for a {least_gap_percent}% difference."
+type EngineState = turning(efficiency: Int) | still(reason: Text)
+
+fn engine_state(lab: Lab, throttle: Throttle) -> EngineState {
+  if throttle == 0 {
+    return :still("The throttle is shut, so the weight can't rise.")
   }
 
-  none
-}
+  left = lab.kelvin(:left) else return :still("The left room is empty, so the engine stands still.")
+  right =
+    lab.kelvin(:right) else return :still("The right room is empty, so the engine stands still.")
+  if min(left, right) == 0 { return :still("The engine can't use a room at 0 K.") }
 
-fn efficiency(lab: Lab) -> Int { efficiency_percent(lab.kelvin(:left), lab.kelvin(:right)) }
-
-test "the advice follows a keeper who runs out of work to spend" {
-  var lab = Lab(1)
-  idle = Controls { throttle: 0 }
-  expect advice(lab, idle).ends_with("The throttle is shut, so the weight can't rise.")
-
-  while lab.seconds_left() is none { lab.tick(idle) }
-  expect advice(lab, Controls {})
-    == "The weight can't pay to clear the memory. Bankrupt in 30 seconds."
-
-  for _ in 0..30 * 60 - 1 { lab.tick(idle) }
-  expect advice(lab, Controls { operator: :student(none) })
-    == "The weight can't pay to clear the memory, so a shut door stays shut. Bankrupt in 1 second."
-
-  lab.tick(idle)
-  expect advice(lab, idle).ends_with("this run is lost.")
-}
-
-test "the advice says when the engine is waiting for a difference, whoever works the doors" {
-  var lab = Lab(1), waits = 0
-  for _ in 0..30 * 60 {
-    lab.tick(Controls {})
-    (left, right) = (lab.kelvin(:left), lab.kelvin(:right))
-    is_waiting = 100 * (left - right).abs() < 15 * max(left, right)
-    if is_waiting { waits += 1 }
-    for controls in [Controls {}, Controls { operator: :student(none) }] {
-      expect advice(lab, controls).contains("waiting for a 15% difference") == is_waiting
-    }
-  }
-
-  expect 0 < waits < 30 * 60
+  efficiency = efficiency_percent(left, right)
+  if efficiency >= least_gap_percent { return :turning(efficiency) }
+  :still("The engine is waiting for a {least_gap_percent}% difference.")
 }

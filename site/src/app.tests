@@ -296,7 +296,11 @@ test "the pace changes how fast the run goes, and a pause stops it" {
   tab.click("Pause")
   wait(20s)
   twin = twin_after(if pace == "Fast" { 2_400 } else { 600 })
-  expect tab.texts(css(".room strong")) == ["{twin.kelvin(:left)} K", "{twin.kelvin(:right)} K"]
+  expect tab.texts(css(".room strong")) == temperatures(twin)
+}
+
+fn temperatures(lab: Lab) -> List<Text> {
+  [lab.kelvin(:left), lab.kelvin(:right)].map(kelvin => "{kelvin else panic("a room is empty")} K")
 }
 
 test "a slow run is still slow after a pause" {
@@ -365,7 +369,7 @@ test "the keeper sorts by the speeds that she sets" {
   wait(20s)
   twin =
     twin_after(1_200, controls: Controls { policy: Policy { slow_below: 200, fast_above: 700 } })
-  expect tab.texts(css(".room strong")) == ["{twin.kelvin(:left)} K", "{twin.kelvin(:right)} K"]
+  expect tab.texts(css(".room strong")) == temperatures(twin)
 }
 
 test "the keys work the doors, the keeper, the memory and the pause" {

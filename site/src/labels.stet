@@ -45,7 +45,9 @@ view RoomLabels(room: Side) {
   live count = session.run.gas.inside(room).size
 
   <Label at={histogram.center(room) + vec2(11.2, -5)} class="room">
-    <strong>"{session.run.kelvin(room)} K"</strong>
+    <strong>
+      if session.run.kelvin(room) is some(kelvin) { "{kelvin} K" } else { "empty" }
+    </strong>
     <small>" {@count.with_noun("molecule")}"</small>
   </Label>
   for (speed, words) in [(50, "slow"), (500, "500 m/s"), (955, "fast")] key speed {

@@ -3,7 +3,7 @@
 import ../rules/airlock { Side, wide_open }
 import ../rules/engine { notches_per_stroke }
 import ../rules/lab { Lab, Operator, Outcome }
-import ../rules/ledger { full_flask, full_lift }
+import ../rules/ledger { full_flask, full_lift, starting_kelvin }
 import ../rules/memory
 import ../rules/vessel
 
@@ -32,8 +32,8 @@ const easing: F32 = 0.07
 pub fn Pose.of(lab: Lab, operator: Operator) -> Pose {
   Pose {
     doors: share(lab.airlock.opening(:right) - lab.airlock.opening(:left), wide_open),
-    left_kelvin: F32(lab.kelvin(:left)),
-    right_kelvin: F32(lab.kelvin(:right)),
+    left_kelvin: kelvin_drawn(lab, :left),
+    right_kelvin: kelvin_drawn(lab, :right),
     strokes: share(lab.engine.crank, notches_per_stroke),
     lift: share(lab.ledger.weight, full_lift),
     ringing: level(lab.outcome() == Outcome.rang_the_bell),
@@ -44,6 +44,9 @@ pub fn Pose.of(lab: Lab, operator: Operator) -> Pose {
     forgetting: level(lab.keeper.is_clearing() and lab.outcome() is none),
   }
 }
+
+// An empty room is drawn as the rooms are at the start, with neither glow nor frost.
+fn kelvin_drawn(lab: Lab, room: Side) -> F32 { F32(lab.kelvin(room) else starting_kelvin) }
 
 // The keeper looks at the latest molecule that it has measured, while that's in the passage.
 fn gaze_of(lab: Lab) -> F32 {

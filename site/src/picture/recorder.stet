@@ -18,13 +18,13 @@ const red_ink = srgb(0xc03410)
 const gold_ink = srgb(0xd09a10)
 
 // The rooms' temperatures, as their labels showed them, and the weight's energy.
-data Sample { left: Size, right: Size, weight: Size }
+data Sample { left: Size?, right: Size?, weight: Size }
 
 fn Sample.of(lab: Lab) -> Sample {
   Sample { left: lab.kelvin(:left), right: lab.kelvin(:right), weight: lab.ledger.weight }
 }
 
-fn Sample.kelvin(self, room: Side) -> Size {
+fn Sample.kelvin(self, room: Side) -> Size? {
   if room == :left { @left } else { @right }
 }
 
@@ -57,7 +57,7 @@ pub fn Recorder.add(edit self, lab: Lab) {
 }
 
 fn Recorder.scale(self) -> Scale {
-  Scale.fitting(@samples.flat_map(sample => [sample.left, sample.right]))
+  Scale.fitting(@samples.flat_map(sample => Side.all.filter_map(room => sample.kelvin(room))))
 }
 
 // One of the scale's figures, and the point that it's centered on.
@@ -72,13 +72,12 @@ pub fn Recorder.figures(self) -> List<Figure> {
   })
 }
 
-// Where a room's pen was at each second.
-fn Recorder.trace(self, room: Side) -> List<Vec2> {
+// Where a room's pen was at each second. It's off the paper while the room is empty.
+fn Recorder.trace(self, room: Side) -> List<Vec2?> {
   scale = @scale()
-  List.filled_by(
-    @samples.size,
-    second => plotted(second, scale.height(@samples[second].kelvin(room))),
-  )
+  List.filled_by(@samples.size, second => {
+    @samples[second].kelvin(room).map(kelvin => plotted(second, scale.height(kelvin)))
+  })
 }
 
 pub fn Recorder.draw(self, edit art: Drawing) {
@@ -111,12 +110,14 @@ fn draw_paper(edit art: Drawing) {
   }
 }
 
-fn draw_trace(edit art: Drawing, points: [Vec2], color: Rgb) {
-  for second in 1..points.size {
-    art.paint(rod(points[second - 1], points[second], 0.3), color)
+fn draw_trace(edit art: Drawing, points: [Vec2?], color: Rgb) {
+  var pen: Vec2? = none
+  for point in points {
+    if point is some(to) { art.paint(rod(pen else to, to, 0.3), color) }
+    pen = point
   }
 
-  if points.last() is some(pen) { art.clay(disc(pen, 0.75), color) }
+  if pen is some(tip) { art.clay(disc(tip, 0.75), color) }
 }
 
 fn plotted(second: Int, height: F32) -> Vec2 {

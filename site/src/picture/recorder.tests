@@ -1,14 +1,16 @@
 type Kelvin = Int where 0 <= it <= 42_000
 
-fn recording(temperatures: [(Kelvin, Kelvin)]) -> Recorder {
+fn recording(temperatures: [(Kelvin?, Kelvin?)]) -> Recorder {
   Recorder { samples: temperatures.map(((left, right)) => Sample { left, right, weight: 0 }) }
 }
 
 fn figures_of(recorder: Recorder) -> List<Int> { recorder.figures().map(figure => figure.kelvin) }
 
 // The point is on the paper, and the figures beside it give this temperature to within a 1,000th of
-// the scale.
-fn reads_as(recorder: Recorder, point: Vec2, kelvin: Int) -> Bool {
+// the scale. An empty room has no point.
+fn reads_as(recorder: Recorder, drawn: Vec2?, temperature: Kelvin?) -> Bool {
+  kelvin = temperature else return drawn is none
+  point = drawn else return false
   [bottom, _, _, top] = recorder.figures() else return false
   span = F32(top.kelvin - bottom.kelvin)
   reading = F32(bottom.kelvin) + span * (point.y - bottom.at.y) / (top.at.y - bottom.at.y)
@@ -22,7 +24,7 @@ test "rooms at 140 K and 490 K are drawn inside the chart, where its figures put
   expect reads_as(recorder, recorder.trace(:right)[1], 490)
 }
 
-test "both traces always fit, and agree with the figures" (temperatures: [(Kelvin, Kelvin); 3]) {
+test "both traces always fit, and agree with the figures" (temperatures: [(Kelvin?, Kelvin?); 3]) {
   recorder = recording(temperatures)
   for second, (left, right) in temperatures {
     expect reads_as(recorder, recorder.trace(:left)[second], left)

@@ -45,7 +45,7 @@ pub fn Engine.turn(edit self, gas: Gas, edit ledger: Ledger, throttle: Throttle)
   claim if result is some(stroke) { obeys_carnot(stroke, zones, ledger) }
   claim has_turned(old self, self, result, throttle, kelvins.0, kelvins.1)
 
-  (left, right) = (gas.kelvin(:left, ledger), gas.kelvin(:right, ledger))
+  (left, right) = (try gas.kelvin(:left, ledger), try gas.kelvin(:right, ledger))
   (hot, cold) = (max(left, right), min(left, right))
   if cold <= 0 or efficiency_percent(hot, cold) < least_gap_percent { return none }
 
@@ -70,9 +70,9 @@ pub fn Engine.turn(edit self, gas: Gas, edit ledger: Ledger, throttle: Throttle)
   stroke
 }
 
-// The colder room is above 0 K, and at least 15% below the hotter.
-pub spec fn is_wide_gap(left: Int, right: Int) -> Bool {
-  0 < 100 * min(left, right) <= 85 * max(left, right)
+// Neither room is empty. The colder is above 0 K, and at least 15% below the hotter.
+pub spec fn is_wide_gap(left: Int?, right: Int?) -> Bool {
+  left is some(one) and right is some(other) and 0 < 100 * min(one, other) <= 85 * max(one, other)
 }
 
 // With its throttle shut, or without a wide gap, the engine stands still. Otherwise it either makes
@@ -82,8 +82,8 @@ pub spec fn has_turned(
   after: Engine,
   latest: Stroke?,
   throttle: Throttle,
-  left: Int,
-  right: Int,
+  left: Int?,
+  right: Int?,
 ) -> Bool {
   if throttle == 0 or not is_wide_gap(left, right) {
     return latest is none and after.crank == before.crank

@@ -85,7 +85,9 @@ pub fn Lab.seconds_left(self) -> Int? {
 pub fn Lab.kelvin(self, room: Side) -> Size? {
   spec count = count_in(:room(room), @gas.zones())
   claim (result is none) == (count == 0)
-  claim if result is some(kelvin) { kelvin == heat_in(:room(room), @gas.zones(), @ledger) / count }
+  claim if result is some(kelvin) {
+    kelvin == heat_in(:room(room), @gas.zones(), @ledger) / count
+  }
 
   @gas.kelvin(room, @ledger)
 }

@@ -1,4 +1,5 @@
 import ./memory { Slot }
+import ./staging { rooms_at }
 
 const by_hand = Controls { operator: :student(none) }
 
@@ -18,7 +19,8 @@ test "left to itself, the keeper heats the right room, cools the left, and usual
     var lab = Lab(seed)
     lab.run(240, Controls {})
     if lab.outcome() == Outcome.rang_the_bell { wins += 1 }
-    expect lab.kelvin(:left) < 250 and lab.kelvin(:right) > 300
+    expect lab.kelvin(:left) is some(left) and left < 250
+    expect lab.kelvin(:right) is some(right) and right > 300
     expect lab.ledger.waste > 300
   }
 
@@ -276,4 +278,10 @@ test "whatever the student does, no molecule gets across without stopping in the
       }
     }
   }
+}
+
+// A run that's staged as `staging.rooms_at` says.
+pub fn lab_with_rooms(left: Size?, right: Size?) -> Lab {
+  (gas, ledger) = rooms_at(left, right)
+  Lab { ..Lab(1), gas, ledger }
 }

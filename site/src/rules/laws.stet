@@ -105,9 +105,11 @@ pub spec fn lifts_only_across_a_wide_gap(before: Lab, after: Lab) -> Bool {
 }
 
 // A room's temperature as the engine found it in the latest tick, before any stroke.
-spec fn kelvin_found(lab: Lab, room: Side) -> Int {
+spec fn kelvin_found(lab: Lab, room: Side) -> Int? {
   zones = lab.gas.zones()
-  heat_before(lab.stroke, :room(room), zones, lab.ledger) / max(count_in(:room(room), zones), 1)
+  count = count_in(:room(room), zones)
+  if count == 0 { return none }
+  heat_before(lab.stroke, :room(room), zones, lab.ledger) / count
 }
 
 // A jam's clock keeps the run's time, and any break puts it back to 0.
