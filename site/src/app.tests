@@ -521,6 +521,28 @@ test "on a phone, the picture is above the ledger and nothing spills over" {
   expect tab.bounding_box(css(".book")).y == 260.0
 }
 
+test "on a phone, the picture shows the price of clearing a slot" {
+  set_time_limit(5m)
+  tab = open_quickly()
+  tab.resize(390, 664)
+  expect tab.texts(css(".flask")) == ["Waste heat 0 2 to clear a slot"]
+  expect becomes_true(60s, () => amounts(tab)[4] >= 250)
+  expect tab.texts(css(".flask small")) == ["3 to clear a slot"]
+
+  price = tab.bounding_box(css(".flask small"))
+  expect 0.0 < price.x and price.x + price.width < 390.0
+  expect 0.0 < price.y and price.y + price.height < 260.0
+}
+
+test "on a phone, Shift and Tab don't take the focus under the picture" {
+  set_time_limit(5m)
+  tab = open_quickly()
+  tab.resize(390, 540)
+  tab.focus("Help")
+  while not tab.is_focused("Keeper") { tab.press("shift+tab") }
+  expect tab.bounding_box("Keeper").y >= 260.0
+}
+
 test "random clicks and keys never make the page panic" {
   set_time_limit(10m)
   open_quickly().run_random_steps(40)
