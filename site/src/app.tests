@@ -543,6 +543,33 @@ test "on a phone, Shift and Tab don't take the focus under the picture" {
   expect tab.bounding_box("Keeper").y >= 260.0
 }
 
+test "in any upright window, each control is in full view when Tab or Shift and Tab reaches it" {
+  set_time_limit(10m)
+  (width, height) = each((390, 664), (320, 480), (390, 540), (600, 664), (768, 800))
+  tab = open_quickly()
+  tab.resize(width, height)
+  wait(1s)
+  tab.click(each("Keeper", "By hand"))
+  tab.focus("Keeper")
+  for (key, last) in [("tab", "Help"), ("shift+tab", "Keeper")] {
+    while not tab.is_focused(last) {
+      tab.press(key)
+      (control, picture) = (tab.bounding_box(css(":focus")), tab.bounding_box(css(".stage")))
+      expect control.y >= picture.y + picture.height and control.y + control.height <= F64(height)
+    }
+  }
+}
+
+test "an upright window shows the figures that a run depends on, just as a wide one does" {
+  set_time_limit(5m)
+  tab = open_quickly()
+  wait(10s)
+  figures = css(".memory, .flask, .weight, .kelvins, .room strong, .balance, .advice, .setting")
+  wide = tab.texts(figures)
+  tab.resize(390, 664)
+  expect tab.texts(figures) == wide
+}
+
 test "random clicks and keys never make the page panic" {
   set_time_limit(10m)
   open_quickly().run_random_steps(40)
