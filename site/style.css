@@ -69,9 +69,12 @@ dialog footer button { background: #ddcfab; }
 .toasts { --toasts-inset: 0.5rem 0.8rem auto auto; width: 290px; }
 
 @media (orientation: portrait) {
+  /* The picture sticks to the top, so a control that gets the focus has to scroll to below it. */
+  html { scroll-padding-block: calc(100vw * 2 / 3 + 0.5rem) 0.5rem; }
   main { grid-template: auto 1fr / minmax(0, 1fr); min-height: 100dvh; }
   .stage { position: sticky; top: 0; z-index: 2; aspect-ratio: 3 / 2; }
   .labels { font-size: 2cqw; }
   .labels small { display: none; }
+  .labels .flask small { display: block; width: 4.5em; font-size: 1.3em; white-space: normal; }
   .toasts { --toasts-inset: 68vw auto auto 1rem; }
 }
