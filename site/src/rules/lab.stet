@@ -78,6 +78,9 @@ pub fn Lab.outcome(self) -> Outcome? {
 
 // While the memory is jammed, this is how long the run has left, rounded up.
 pub fn Lab.seconds_left(self) -> Int? {
+  claim (result is not none) == @keeper.memory.is_jammed(@ledger)
+  claim if result is some(seconds) { (seconds - 1) * 60 < 30 * 60 - @jammed_ticks <= seconds * 60 }
+
   if not @keeper.memory.is_jammed(@ledger) { return none }
   grace_seconds - @jammed_ticks / ticks_per_second
 }
