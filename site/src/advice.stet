@@ -16,7 +16,8 @@ pub fn advice(lab: Lab, controls: Controls) -> Text {
       (some(note), :turning(_)) => note
       (none, :still(reason)) =>
         "The keeper is letting fast molecules go right, and slow ones go left. {reason}"
-      (none, :turning(efficiency)) => "The rooms have drawn apart, and the engine turns {efficiency}% of the heat it takes into work."
+      (none, :turning(share)) =>
+        "The rooms have drawn apart, and the engine turns {share}% of the heat it takes into work."
     }
   }
 }
@@ -24,7 +25,8 @@ pub fn advice(lab: Lab, controls: Controls) -> Text {
 fn trouble(lab: Lab, controls: Controls) -> Text? {
   if lab.seconds_left() is some(seconds) {
     doors = if controls.operator == :keeper { "" } else { ", so a shut door stays shut" }
-    return "The weight can't pay to clear the memory{doors}. Bankrupt in {seconds.with_noun("second")}."
+    time = seconds.with_noun("second")
+    return "The weight can't pay to clear the memory{doors}. Bankrupt in {time}."
   }
 
   if controls.operator != :keeper { return by_hand(lab.keeper) }

@@ -25,8 +25,8 @@ pub view Help() {
     "Every measurement lights one of {memory.capacity} lamps, even if the molecule is refused. "
     "To clear a lamp, the weight sinks a little, and that work ends up as heat in the flask. The "
     "flask starts very cold, which is the only reason that the keeper makes a profit. As it "
-    "warms, the price goes up. If the memory is full and the weight can’t pay for {grace_seconds} seconds on end, "
-    "the run goes bankrupt."
+    "warms, the price goes up. If the memory is full and the weight can’t pay for "
+    "{grace_seconds} seconds on end, the run goes bankrupt."
   </p>
   <p>
     <b>"By hand. "</b>

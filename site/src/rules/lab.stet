@@ -27,7 +27,7 @@ pub data Controls {
   lure: Vector? = none,
 }
 
-// A run is a race between the weight and the waste.
+// A run is a race between the weight and the waste, unless its memory jams first.
 pub type Outcome = rang_the_bell | filled_the_flask | went_bankrupt
 
 // `stroke` is the one that the engine made in the latest tick, and `ticks` stops when the run ends.
@@ -107,6 +107,7 @@ pub fn Lab.tick(edit self, controls: Controls) {
     }
   }
 
+  // Nor does a shut door open by hand without a measurement.
   claim laws.measures_each_opening_by_hand(old self, self, controls)
 
   // The doors obey whoever is working them, and nobody else.

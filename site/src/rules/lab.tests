@@ -158,10 +158,10 @@ test "the 24th door that she opens fills the memory, and the 25th waits for it t
 
 test "catching a door before it has shut fills no slot, even if there's none to fill" {
   var lab = Lab(1)
-  (holding, letting_go) = (Controls { operator: :student(Side.left) }, by_hand)
+  holding = Controls { operator: :student(Side.left) }
   lab.run(1, holding)
   if each("idle", "clearing") == "clearing" { lab.clear_memory() }
-  for _ in 0..3 { lab.tick(letting_go) }
+  for _ in 0..3 { lab.tick(by_hand) }
   lab.tick(holding)
   expect (lab.airlock.opening(:left), lab.keeper.memory.measured) == (2, 1)
 }
