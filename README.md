@@ -12,35 +12,10 @@ if the flask fills first, or if it goes bankrupt. Then the next begins.
     stet test
     stet prove
 
-## Questions for the owner
-
-The brief doesn't settle these. Each says what's built, and then the alternative.
-
-1. **Should the weight be able to rise with no measuring at all?** It can. Swapping the doors blindly
-   every two seconds, at full throttle, rang the bell in 10 runs of 10, in 15 to 30 minutes and with no
-   waste. Rooms this small drift apart by chance, and the engine finds the hotter one for free. Energy
-   is kept, but a student may conclude that the second law isn't. The engine's look at the rooms could
-   fill a slot too.
-2. **Should sorting by hand, and the lure, be free?** They are, so "with less waste" is easily won.
-   Each door that she opens could fill a slot.
-3. **May a stowaway use a door that was opened for another molecule?** It may, since an open door is
-   only a gap. In 40 runs, 7% of passes through a doorway were by a molecule that was refused or had no
-   current reading. A door could instead pass only the molecule that it was opened for.
-4. **Is one slot enough for a whole visit?** Once it has admitted a molecule, the keeper follows its
-   place and heading for free, and keeps its verdict even if a collision changes its speed. It could
-   have to measure again at the second door.
-5. **Should the keeper get 280 units that nobody earned?** The weight starts with them, to pay for the
-   first clearings. It could start at 0, though the keeper then got stuck in 8 runs of 40.
-6. **Should a run that can't go on count as lost?** With a full memory, a weight that can't pay and
-   rooms at one temperature, it waits for her to sort by hand or start anew. Only changed settings led
-   there in our trials. It could end by itself.
-7. **Should the logbook outlast a reload?** It doesn't. It could be saved in the browser, but would then
-   need a way to empty it, since a page that's left open adds a run every few minutes.
-
 ## What you can do
 
 - Watch. Left alone, the keeper usually rings the bell in two or three minutes.
-- Set the speeds that it admits, the engine's throttle, and whether it clears its own memory. A fussy
+- Set the speeds that it admits, the engine's throttle, and whether a full memory clears itself. A fussy
   keeper wastes more than it earns. The logbook compares your runs.
 - Touch a door, or press A or D, to work the airlock yourself. Each opening lights a green lamp. The
   slow pace helps.
@@ -97,12 +72,42 @@ does.
   temperatures, and is within a unit of it unless the weight reaches the bell.
 - **The weight never rises on a difference of less than 15%** of the hotter room's temperature, going
   by the whole kelvins that the rooms show just before the stroke.
-  - Below that, or with its throttle shut, the engine stands still. Otherwise, while the run lasts and
-    both rooms are above 0 K, each tick makes a stroke or brings the next one nearer. With a room empty,
-    it stands still.
+  - The engine stands still below that, with its throttle shut, or with a room that's empty or at 0 K.
+    Otherwise, while the run lasts, each tick makes a stroke or brings the next one nearer.
 - **A run goes bankrupt just when its memory has been full, with the weight unable to pay for one slot,
   for 30 seconds** of the run's time without a break. A later jam has its full 30 seconds.
 - The bell never rings once the flask is full, and a run's result stands.
+- The wall chart's scale takes in every temperature that it's given. Giving it the traces, and drawing
+  them and its figures, is only tested.
+
+### What the owner has settled
+
+- **An open door is only a gap.** A stowaway may use one that was opened for another molecule. In
+  trials, about 7% of passes through a doorway were by a molecule that was refused or had no current
+  reading.
+- **One slot is enough for a whole visit.** Once it has admitted a molecule, the keeper follows it
+  through both doors for free, and keeps its verdict even if a collision changes its speed.
+- **The weight starts with 280 that nobody earned,** to pay for the first clearings.
+- **The lure is free.** It turns molecules without changing their speed, and fills no slot, so its
+  sorting isn't in the ledger.
+- **The logbook doesn't outlast a reload.**
+- **Only the bell, the flask and bankruptcy end a run.** One with a free slot, or a weight that can pay
+  to clear one, waits for her for as long as she likes.
+
+### What chance and the lure can still gain
+
+The 15% rule and the price of her doors stop the quick ways to get work for nothing, but not every
+way. Rooms this small still drift 15% apart now and then, the engine looks at them for free, and the
+flask is so cold that a slot costs very little. These trials were on seeds 7 to 16, by hand, at full
+throttle, for up to an hour. The weight starts at 280, and the bell is at 3,000.
+
+| What she does | Without the lure | With the lure left in the airlock |
+|-|-|-|
+| Holds one door open | The weight stayed at 280 | It reached 300 to 384, with no waste |
+| Swaps the doors blindly every 2 seconds | All 10 runs were lost | All 10 were lost |
+| Every 5 seconds | 1 run rang the bell, and 9 were lost | Not tried |
+| Every 10 seconds | It reached 801 to 2,680, with 1,028 wasted | 9 runs rang, in 28 to 46 minutes |
+| Every 30 seconds | It reached 633 to 1,933, with 240 wasted | Not tried |
 
 ### Where the proofs stop
 
@@ -110,14 +115,15 @@ does.
   stroke moved no heat.
 - The claims share a few small definitions with the code: where the zones and the passage end, the
   distance to a door, how far a door is open, which side is opposite, whether the keeper is clearing,
-  and the figures 42,000 and 24. Those are only tested.
-- They end at rules/. They don't say that the page passes on what the student has set, or shows what
-  the lab holds.
+  and the figures 42,000 and 24. A second is taken to be 60 ticks. Those are only tested.
+- Apart from the chart's scale, they end at rules/. They don't say that the page passes on what the
+  student has set, or shows what the lab holds.
 
 ### Only tested
 
 - That sorting really heats one room and cools the other, and usually rings the bell. Left alone, the
-  keeper won 373 of 400 trial runs.
+  keeper has to ring it within four minutes on at least 87 of the gases of seeds 1 to 100, and does on
+  92.
 - That molecules move, bounce like elastic balls and follow the lure, and that their energies spread
   as a real gas's do.
 - How fast the engine turns, which molecule of each room a stroke uses, and how much heat it takes.
@@ -125,6 +131,12 @@ does.
 - The picture, the words and the controls. Tests open the page on a GPU that's drawn in software, and
   look for the molecules, the rooms' glow, the doors, the keeper, its lamps and rings, the piston, the
   weight, the bell, the flask, the sparks, the charts and the lure. It hasn't been run on a real GPU.
+- That the advice says why the engine or her door is waiting, and counts down to bankruptcy.
+- That the wall chart runs from 150 K to 450 K while both traces fit that, and otherwise from 0 K to a
+  multiple of 300.
+- That an empty room's label says "empty", its pen draws nothing, it has no frost, and the advice gives
+  no percentage.
+- That an upright window shows the price of a slot, and never has the focused control under the picture.
 - That no frame of the picture shows both doors open.
 
 ### Checked as it runs
@@ -138,12 +150,12 @@ only about ticks that don't.
 - If a stowaway is left in the chamber, the keeper has to measure it before opening a door for it.
 - Clearing costs Landauer's kT ln 2 at the flask's temperature, which starts at 2 K. That cold flask
   is the only reason that the keeper makes a profit.
-- The lure turns molecules without changing their speed.
 - The C key does just what the Clear memory button does, so nothing while that's disabled. During a
   pause, clearing waits for the run to go on.
 - P goes on from a pause at the pace that she last chose. Holding a key does no more than pressing it,
   except to steer the lure.
 - The lure belongs to the finger that lit it, so another can work the doors.
+- A stroke that lets the weight pay in the last tick of the 30 seconds is in time.
 - If the flask fills in the same tick that would have rung the bell, the run is lost.
 - A new run resets the whole apparatus, with the same total.
 
