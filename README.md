@@ -21,8 +21,33 @@ if the flask fills first, or if it goes bankrupt. Then the next begins.
   slow pace helps.
 - Hold the pointer anywhere else to lure molecules toward it. Or press L to light the lure, and steer
   it with Shift and the arrows.
+- Choose the next run's gas and flask, repeat a run from the logbook, or try your settings on twenty
+  gases in a trial.
 
 ## The rules
+
+### Fair experiments
+
+- **A run's setup** is its gas, its flask's starting temperature, and the two speeds and the throttle at
+  its first tick. A run with no marks depends on its setup alone.
+- **Gases** are numbered from 1 to 9,999. A visit opens on gas 7, with the usual settings. Each new run
+  takes the next number, and 1 after 9,999, unless she has chosen another.
+- **The flask** starts at the whole number of kelvins that she chose before the run, from 2 to 300. Any
+  other gas or temperature is refused with a reason, and changes nothing.
+- **Marks** say that she had a hand in a run. Pauses, the pace and anything after its end leave none.
+  - "By hand": the keeper was off duty in some tick.
+  - "Lure": that was lit in some tick.
+  - "Adjusted": she started a clearing, or some tick had "Clear when full" off, or other speeds or
+    throttle than the setup's.
+- **Repeat** starts a run with an entry's setup, the keeper on duty, "Clear when full" on and the lure
+  out, and sets the controls to match. A run under way is logged as "Gave up".
+- **The logbook** outlasts a reload, with its latest 100 runs and 20 trials, and its numbering goes on.
+  It leaves out a run that never had a tick, and whatever a reload cut short. She can erase it, after
+  confirming. If the browser can't keep or read it, the page says so and carries on.
+- **A trial** plays her speeds, throttle and chosen flask on gases 1 to 20, unseen and with no marks.
+  One goes at a time, beside the run on show, and one that's cancelled isn't logged. A run of a trial
+  that's still going after 600 seconds is "Out of time". The medians are of the runs that rang, and of
+  two middle figures they take the lower.
 
 ### Proved
 
@@ -61,8 +86,8 @@ does.
     the chamber after being refused. No molecule has two current readings.
   - Each slot stays full until it's cleared, and the oldest goes first.
 - **Clearing a slot moves its price from the weight to the waste.** That's kT ln 2, rounded up, in a
-  flask that starts at 2 K and gains a whole kelvin for each 250. Nothing else lowers the weight or
-  changes the waste.
+  flask that starts at its chosen temperature and gains a whole kelvin for each 250. Nothing else
+  lowers the weight or changes the waste.
   - Clearing starts only when it's asked for, or when the memory is full and "Clear when full" is
     on. During a run, it clears a slot at least every third tick. Both go for whoever works the doors.
     It stops at the first turn that finds the memory empty or the weight unable to pay.
@@ -90,9 +115,8 @@ does.
 - **The weight starts with 280 that nobody earned,** to pay for the first clearings.
 - **The lure is free.** It turns molecules without changing their speed, and fills no slot, so its
   sorting isn't in the ledger.
-- **The logbook doesn't outlast a reload.**
-- **Only the bell, the flask and bankruptcy end a run.** One with a free slot, or a weight that can pay
-  to clear one, waits for her for as long as she likes.
+- **Only the bell, the flask and bankruptcy end a run on show.** One with a free slot, or a weight that
+  can pay to clear one, waits for her for as long as she likes.
 
 ### What chance and the lure can still gain
 
@@ -148,8 +172,8 @@ only about ticks that don't.
 ## Where the brief was silent
 
 - If a stowaway is left in the chamber, the keeper has to measure it before opening a door for it.
-- Clearing costs Landauer's kT ln 2 at the flask's temperature, which starts at 2 K. That cold flask
-  is the only reason that the keeper makes a profit.
+- Clearing costs Landauer's kT ln 2 at the flask's temperature, which usually starts at 2 K. That cold
+  flask is the only reason that the keeper makes a profit.
 - The C key does just what the Clear memory button does, so nothing while that's disabled. During a
   pause, clearing waits for the run to go on.
 - P goes on from a pause at the pace that she last chose. Holding a key does no more than pressing it,
