@@ -3,8 +3,9 @@ import ./rules/engine { Throttle, efficiency_percent, least_gap_percent }
 import ./rules/keeper { Keeper }
 import ./rules/lab { Controls, Lab }
 
-// From about this price up, measuring costs as much as sorting earns.
-const ruinous_price = 7
+// From about this temperature of the flask up, measuring costs as much as sorting earns. A slot
+// then costs 7.
+const ruinous_kelvin = 9
 
 pub fn advice(lab: Lab, controls: Controls) -> Text {
   match lab.outcome() {
@@ -35,11 +36,12 @@ fn trouble(lab: Lab, controls: Controls) -> Text? {
     return "The memory is full. Clear it, so the keeper can go on."
   }
 
-  if lab.ledger.clearing_price() >= ruinous_price {
-    return "The flask has warmed up, and forgetting is getting dear."
+  if lab.ledger.flask_kelvin() < ruinous_kelvin { return none }
+  if lab.ledger.empty_flask_kelvin >= ruinous_kelvin {
+    return "The flask was warm from the start, so forgetting is dear."
   }
 
-  none
+  "The flask has warmed up, and forgetting is getting dear."
 }
 
 fn by_hand(keeper: Keeper) -> Text {

@@ -43,3 +43,17 @@ test "the advice gives no percentage if a room is empty or at 0 K" {
   note = advice(lab_with_rooms(left, right), controls)
   expect note.contains(reason) and not note.contains("%")
 }
+
+test "the advice only says that the flask has warmed up if that's what made forgetting dear" {
+  set_time_limit(120s)
+  (kelvin, is_dear_at_first) = each((2, false), (8, false), (9, true), (300, true))
+  var lab = Lab(6, flask_kelvin: kelvin)
+  while lab.ledger.clearing_price() < 7 or lab.keeper.memory.is_full() {
+    expect not advice(lab, Controls {}).contains("dear")
+    lab.tick(Controls {})
+  }
+
+  note = advice(lab, Controls {})
+  expect note.starts_with("The flask was warm from the start") == is_dear_at_first
+  expect note.starts_with("The flask has warmed up") == not is_dear_at_first
+}

@@ -5,7 +5,7 @@ import ./gas { Gas, Vector, respects_doors }
 import ./heat { count_in, heat_ignores_outsiders, heat_in }
 import ./keeper { Keeper, Policy, aged, has_admitted, is_due, is_next_door, still_applies }
 import ./laws
-import ./ledger { Ledger, full_flask, full_lift }
+import ./ledger { FlaskKelvin, Ledger, full_flask, full_lift, usual_flask_kelvin }
 import ./vessel { Zone }
 
 pub const ticks_per_second = 60
@@ -56,8 +56,8 @@ pub type Lab {
     if slot is :reading(reading) and reading.is_current { still_applies(reading, @gas) }
   }
 
-pub fn Lab.new(seed: Int) -> Lab {
-  var gas = Gas(seed), ledger = Ledger()
+pub fn Lab.new(seed: Int, flask_kelvin: FlaskKelvin = usual_flask_kelvin) -> Lab {
+  var gas = Gas(seed), ledger = Ledger(flask_kelvin: flask_kelvin)
   for _ in 0..settling_ticks {
     gas.drift(ledger, Airlock())
     gas.collide(edit ledger)

@@ -27,6 +27,34 @@ test "left to itself, the keeper heats the right room, cools the left, and usual
   expect wins >= 87
 }
 
+// These figures were taken from the program as it was before the flask could be chosen.
+test "with the flask at 2 K, a run ends just as it always has" {
+  set_time_limit(120s)
+  (seed, ticks, measured, waste) = each(
+    (1, 9_675, 449, 1_388),
+    (5, 4_181, 179, 379),
+    (6, 14_865, 672, 3_002),
+    (7, 9_781, 446, 1_388),
+    (9, 12_216, 546, 1_972),
+  )
+  var lab = Lab(seed, flask_kelvin: 2)
+  lab.run(250, Controls {})
+  expect (lab.ticks, lab.keeper.memory.measured, lab.ledger.waste) == (ticks, measured, waste)
+}
+
+test "a warmer flask loses the run that a cold one wins" {
+  set_time_limit(120s)
+  (kelvin, outcome, seconds, measured, waste) = each(
+    (4, Outcome.filled_the_flask, 184, 504, 3_009),
+    (298, Outcome.went_bankrupt, 37, 25, 207),
+  )
+  var lab = Lab(7, flask_kelvin: kelvin)
+  expect (lab.ledger.flask_kelvin(), lab.ledger.waste) == (kelvin, 0)
+  lab.run(240, Controls {})
+  expect lab.outcome() == outcome and lab.ticks / 60 == seconds
+  expect (lab.keeper.memory.measured, lab.ledger.waste) == (measured, waste)
+}
+
 test "a keeper who refuses nearly everything wastes more than it earns" {
   set_time_limit(120s)
   var lab = Lab(1)

@@ -15,8 +15,9 @@ pub const starting_lift = 280
 // The weight holds this much when it touches the bell, and can go no higher.
 pub const full_lift = 3_000
 
-// Waste heat goes into a flask that starts very cold, and warms as it fills.
-const empty_flask_kelvin = 2
+// Waste heat goes into a flask that usually starts very cold, and warms as it fills.
+pub type FlaskKelvin = Int where 2 <= it <= 300
+pub const usual_flask_kelvin = 2
 const waste_per_kelvin = 250
 pub const full_flask = 3_000
 
@@ -26,12 +27,16 @@ pub type Ledger {
   pub readonly molecules: List<Size>,
   pub readonly weight: Size = starting_lift,
   pub readonly waste: Size = 0,
+  pub readonly empty_flask_kelvin: FlaskKelvin,
 } where molecules.size == molecule_count
   claim @molecules.sum() + @weight + @waste == total_energy
   claim @weight <= full_lift
 
-pub fn Ledger.new() -> Ledger {
-  Ledger { molecules: List.filled(molecule_count, starting_kelvin) }
+pub fn Ledger.new(flask_kelvin: FlaskKelvin = usual_flask_kelvin) -> Ledger {
+  Ledger {
+    molecules: List.filled(molecule_count, starting_kelvin),
+    empty_flask_kelvin: flask_kelvin,
+  }
 }
 
 // Moves energy from one molecule to another, or as much of it as the giver has.
@@ -57,7 +62,7 @@ pub fn Ledger.lift(edit self, giver: MoleculeId, work: Size) {
   @weight += moved
 }
 
-pub fn Ledger.flask_kelvin(self) -> Int { empty_flask_kelvin + @waste / waste_per_kelvin }
+pub fn Ledger.flask_kelvin(self) -> Int { @empty_flask_kelvin + @waste / waste_per_kelvin }
 
 // What it costs to clear one slot of memory. This is Landauer's limit, kT ln 2, at the temperature
 // of the flask that takes the heat, rounded up.
@@ -65,13 +70,11 @@ pub fn Ledger.clearing_price(self) -> Size {
   // Forgetting is never free.
   claim result >= 1
 
-  // For as long as a run lasts, three digits of ln 2 give the price that all of them would.
-  spec kelvin = 2 + @waste / 250
-  claim if @waste < full_flask {
-    (result - 1) * 1_000_000 < kelvin * 693_147 and kelvin * 693_148 <= result * 1_000_000
-  }
+  // However warm the flask gets, six digits of ln 2 give the price that all of them would.
+  spec kelvin = @empty_flask_kelvin + @waste / 250
+  claim (result - 1) * 1_000_000 < kelvin * 693_147 and kelvin * 693_148 <= result * 1_000_000
 
-  (@flask_kelvin() * 693).ceil_div(1000)
+  (@flask_kelvin() * 693_147).ceil_div(1_000_000)
 }
 
 // Lowers the weight to pay for clearing one slot. Returns false if the weight can't afford that.
