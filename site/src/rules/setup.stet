@@ -1,0 +1,48 @@
+// All that it takes to play a run again, if nobody had a hand in it.
+import ./engine { Throttle }
+import ./keeper { Policy }
+import ./lab { Controls }
+import ./ledger { FlaskKelvin, usual_flask_kelvin }
+
+// A gas's number is the seed that scatters its molecules.
+pub const last_gas = 9_999
+pub type GasNumber = Int where 1 <= it <= last_gas
+
+// The part of a setup that a student compares from one gas to another.
+pub data Settings {
+  flask_kelvin: FlaskKelvin,
+  slow_below: Int,
+  fast_above: Int,
+  throttle: Throttle,
+} where slow_below <= fast_above
+
+pub data Setup { gas: GasNumber, settings: Settings }
+
+pub const usual_settings = Settings.of(usual_flask_kelvin, Controls {})
+
+pub fn Settings.of(flask_kelvin: FlaskKelvin, controls: Controls) -> Settings {
+  require controls.policy.slow_below <= controls.policy.fast_above
+
+  Settings {
+    flask_kelvin,
+    slow_below: controls.policy.slow_below,
+    fast_above: controls.policy.fast_above,
+    throttle: controls.throttle,
+  }
+}
+
+// The controls that play these settings and leave no mark.
+pub fn Settings.controls(self) -> Controls {
+  Controls {
+    operator: :keeper,
+    policy: Policy { slow_below: @slow_below, fast_above: @fast_above, clears_when_full: true },
+    throttle: @throttle,
+    lure: none,
+  }
+}
+
+pub fn gas_after(gas: GasNumber) -> GasNumber {
+  claim result == (if gas == 9_999 { 1 } else { gas + 1 })
+
+  gas % last_gas + 1
+}
