@@ -61,6 +61,7 @@ main { display: grid; grid-template: 100dvh / 1fr 320px; }
 .book > footer { margin-top: auto; }
 
 dialog { width: min(42rem, 94vw); max-width: none; }
+dialog:has(table) { width: min(70rem, 94vw); }
 dialog h2 { outline: none; }
 dialog p { color: inherit; }
 dialog, .toast { background: #f8f1df; }

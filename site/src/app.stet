@@ -13,10 +13,10 @@ view Page() {
   <main class="light" on.keydown={keys.press(event)}>
     <Stage/>
     <Book>
-      <Desk can_clear={session.run.can_clear_memory()} on.clear={session.clear_memory()}/>
+      <Desk can_clear={session.run.lab.can_clear_memory()} on.clear={session.clear_memory()}/>
       <footer class="row">
         <button class="small" on.click={session.start_anew()}>"New run"</button>
-        <DialogButton title="Logbook"><Logbook entries={session.past_runs}/></DialogButton>
+        <DialogButton title="Logbook"><Logbook records={session.records}/></DialogButton>
         <DialogButton title="Help"><Help/></DialogButton>
       </footer>
     </Book>

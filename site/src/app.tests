@@ -2,8 +2,8 @@ import math { pi }
 import test_tabs { BrowserTab, becomes_true, css, open_tab, wait }
 import ./keys
 import ./looking {
-  Hue, brightness_at, color_at, hue_at, open_quickly, open_with_gpu, play, point_at, slide_to,
-  touch,
+  Hue, brightness_at, color_at, hue_at, open_quickly, open_with_gpu, play, point_at, rows,
+  slide_to, touch,
 }
 import ./rules/accounts { Accounts }
 import ./rules/gas { Vector }
@@ -16,7 +16,7 @@ with test_tabs
 // The page's first run is always the same, so a test can work out where things should be.
 // A new tab has played two ticks, and its picture is just past the first.
 fn twin_after(ticks: Int, controls: Controls = Controls {}) -> Lab {
-  var twin = Lab(session.first_seed)
+  var twin = Lab(session.first_gas)
   for _ in 0..ticks { twin.tick(controls) }
   twin
 }
@@ -678,8 +678,9 @@ test "a run that ends goes in the logbook, and the next one starts afresh" {
   expect amounts(tab)[3..] == [280, 0, 42_000]
   tab.click("New run")
   tab.click("Logbook")
-  cells = tab.texts(css("tbody :is(td, th)"))
-  expect cells[..8] == ["1", "Rang the bell", "163", "446", "1388", "2", "Gave up", "2"]
+  [first, second] = rows(tab) else panic("there should be two runs")
+  expect first == "1 7 2 K 380 540 50% None Rang the bell 163 446 1388"
+  expect second.starts_with("2 8 2 K 380 540 50% None Gave up 2 ")
 }
 
 test "a lost run is logged once, even if she starts the next while it's on show" {
@@ -695,8 +696,8 @@ test "a lost run is logged once, even if she starts the next while it's on show"
   tab.click("New run")
   expect amounts(tab) == [20_860, 0, 20_860, 280, 0, 42_000] and tab.is_visible("Memory 0 of 24")
   tab.click("Logbook")
-  cells = tab.texts(css("tbody :is(td, th)"))
-  expect cells.size == 5 and cells[..2] == ["1", "Filled the flask"] and cells[4] == "3002"
+  [row] = rows(tab) else panic("there should be one run")
+  expect row.starts_with("1 7 2 K 200 720 50% None Filled the flask ") and row.ends_with(" 3002")
 }
 
 // The memory jams one tick short of 55 seconds, and the logbook rounds down.
@@ -715,7 +716,7 @@ test "a run that's stuck for 30 seconds goes bankrupt, and the next one follows"
   wait(7s)
   expect amounts(tab)[3..5] == [280, 0]
   tab.click("Logbook")
-  expect tab.texts(css("tbody :is(td, th)")) == ["1", "Went bankrupt", "84", "159", "280"]
+  expect rows(tab) == ["1 7 2 K 380 540 0% None Went bankrupt 84 159 280"]
 }
 
 test "the advice counts down to bankruptcy, except during a pause, until the weight can pay" {

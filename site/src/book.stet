@@ -10,8 +10,8 @@ pub view Book(children: view()) {
       <h1>"The Doorkeeper’s Ledger"</h1>
       <p>"Lift the weight to the bell before the flask fills."</p>
     </hgroup>
-    <Balance accounts={Accounts.of(session.run)}/>
-    <p class="advice">{advice(session.run, desk.controls)}</p>
+    <Balance accounts={Accounts.of(session.run.lab)}/>
+    <p class="advice">{advice(session.run.lab, desk.controls)}</p>
     children()
   </aside>
 }

@@ -9,18 +9,18 @@ import ./rules/memory
 import ./session
 
 pub view Labels() {
-  live slots_used = session.run.keeper.memory.slots.size
+  live slots_used = session.run.lab.keeper.memory.slots.size
 
   <div class="labels">
     <Label at={vec2(0, -53.5)} class="memory">
       "Memory " <b>"{@slots_used} of {memory.capacity}"</b>
     </Label>
     <Label at={flask.mouth + vec2(22, 15)} class="flask">
-      "Waste heat " <strong class="waste">{session.run.ledger.waste.with_commas()}</strong>
-      <small>" {session.run.ledger.clearing_price()} to clear a slot"</small>
+      "Waste heat " <strong class="waste">{session.run.lab.ledger.waste.with_commas()}</strong>
+      <small>" {session.run.lab.ledger.clearing_price()} to clear a slot"</small>
     </Label>
     <Label at={session.weight_center + vec2(0, 0.4)} class="weight">
-      <b class="work">{session.run.ledger.weight.with_commas()}</b>
+      <b class="work">{session.run.lab.ledger.weight.with_commas()}</b>
     </Label>
     <Label at={recorder.center - vec2(0, 14)}>
       <small>
@@ -42,11 +42,11 @@ pub view Labels() {
 }
 
 view RoomLabels(room: Side) {
-  live count = session.run.gas.inside(room).size
+  live count = session.run.lab.gas.inside(room).size
 
   <Label at={histogram.center(room) + vec2(11.2, -5)} class="room">
     <strong>
-      if session.run.kelvin(room) is some(kelvin) { "{kelvin} K" } else { "empty" }
+      if session.run.lab.kelvin(room) is some(kelvin) { "{kelvin} K" } else { "empty" }
     </strong>
     <small>" {@count.with_noun("molecule")}"</small>
   </Label>

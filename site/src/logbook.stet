@@ -1,44 +1,74 @@
 // The record of the runs that have ended.
 import fields { Fields }
 import extra/data_table { Table, column }
-import ./rules/lab { Lab, Outcome, ticks_per_second }
+import ./rules/records { Entry, Records }
+import ./rules/run { Figures, Marks }
+import ./rules/setup { Setup }
 
-pub data Entry { run: Int, result: Text, seconds: Int, measured: Int, waste: Int }
-pub Entry is Fields
-
-pub fn Entry.of(run: Int, lab: Lab) -> Entry {
-  Entry {
-    run,
-    result: describe(lab.outcome()),
-    seconds: lab.ticks / ticks_per_second,
-    measured: lab.keeper.memory.measured,
-    waste: lab.ledger.waste,
-  }
+pub fn summary(figures: Figures) -> Text {
+  "{figures.ending.label} in {figures.seconds} seconds, with {figures.waste.with_commas()} wasted."
 }
 
-fn describe(outcome: Outcome?) -> Text {
-  match outcome {
-    some(:rang_the_bell) => "Rang the bell"
-    some(:filled_the_flask) => "Filled the flask"
-    some(:went_bankrupt) => "Went bankrupt"
-    none => "Gave up"
-  }
-}
-
-pub fn Entry.summary(self) -> Text {
-  "{@result} in {@seconds} seconds, with {@waste.with_commas()} wasted."
-}
-
-pub view Logbook(entries: List<Entry>) {
-  live columns = [
-    column("run", "Run", width: 70),
-    column("result", "Result"),
-    column("seconds", "Seconds", width: 115, numeric: true),
-    column("measured", "Measured", width: 115, numeric: true),
-    column("waste", "Waste", width: 115, numeric: true),
-  ]
-  live table = data_table.table(entries, entry => "{entry.run}", @columns, is_paged: false)
-
+pub view Logbook(records: Records) {
   <h2>"Logbook"</h2>
-  <Table table={@table} label="Past runs" empty="No run has ended yet."/>
+  <Runs entries={records.runs}/>
+}
+
+data RunRow {
+  number: Int,
+  setup: Setup,
+  marks: Text,
+  result: Text,
+  seconds: Int,
+  measured: Int,
+  waste: Int,
+}
+
+RunRow is Fields
+
+fn RunRow.of(entry: Entry) -> RunRow {
+  RunRow {
+    number: entry.number,
+    setup: entry.setup,
+    marks: describe(entry.marks),
+    result: entry.figures.ending.label,
+    seconds: entry.figures.seconds,
+    measured: entry.figures.measured,
+    waste: entry.figures.waste,
+  }
+}
+
+fn describe(marks: Marks) -> Text {
+  var names = List<Text>()
+  if marks.by_hand { names.push("By hand") }
+  if marks.lure { names.push("Lure") }
+  if marks.adjusted { names.push("Adjusted") }
+  if names.is_empty() { "None" } else { names.join(", ") }
+}
+
+view Runs(entries: List<Entry>) {
+  live columns = [
+    column("number", "Run"),
+    column("setup.gas", "Gas"),
+    column("setup.settings.flask_kelvin", "Flask"),
+    column("setup.settings.slow_below", "Slow"),
+    column("setup.settings.fast_above", "Fast"),
+    column("setup.settings.throttle", "Throttle"),
+    column("marks", "Marks"),
+    column("result", "Result"),
+    column("seconds", "Seconds"),
+    column("measured", "Measured"),
+    column("waste", "Waste"),
+  ]
+  live rows = entries.map(RunRow.of)
+  live table = data_table.table(@rows, row => "{row.number}", @columns, is_paged: false)
+
+  <Table table={@table} label="Past runs" empty="No run has ended yet." class="in-pane">
+    view cell(row, field) { "{@table.cell_text(row, field)}{unit_of(field)}" }
+  </Table>
+}
+
+fn unit_of(field: Str) -> Str {
+  if field.ends_with("flask_kelvin") { return " K" }
+  if field.ends_with("throttle") { "%" } else { "" }
 }

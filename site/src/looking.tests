@@ -68,3 +68,8 @@ pub fn hue_at(tab: BrowserTab, x: F64, y: F64) -> Hue {
 
   if (green - blue) * 2 > red - blue { :gold } else { :orange }
 }
+
+// The rows of the logbook's tables, each as one line, without its button.
+pub fn rows(tab: BrowserTab) -> List<Text> {
+  tab.texts(css("tbody tr"))
+}

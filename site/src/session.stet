@@ -3,9 +3,12 @@
 import browser
 import widgets/toasts
 import ./desk
-import ./logbook { Entry }
+import ./logbook
 import ./picture/scene { Scene }
-import ./rules/lab { Lab, ticks_per_second }
+import ./rules/lab { ticks_per_second }
+import ./rules/records { Records }
+import ./rules/run { Run }
+import ./rules/setup { Setup, gas_after, usual_settings }
 
 // A hidden tab gets no frames, so the time between two of them has to be limited.
 const longest_frame_seconds = 0.25
@@ -14,11 +17,11 @@ const longest_frame_seconds = 0.25
 const interval_ticks = 8 * ticks_per_second
 
 // Every visit opens on the same run, until the student changes something.
-pub const first_seed = 7
+pub const first_gas = 7
 
-pub var run = Lab(first_seed)
-var picture = Scene(@run)
-pub var past_runs: List<Entry> = []
+pub var run = Run(Setup { gas: first_gas, settings: usual_settings })
+var picture = Scene(@run.lab)
+pub var records = Records()
 var ticks_since_end = 0
 
 pub live weight_center = @picture.weight_center()
@@ -37,31 +40,29 @@ pub fn advance(seconds: F64) {
 
 fn tick() {
   @run.tick(desk.controls)
-  @picture.follow(@run, desk.controls)
-  if @run.outcome() is none { return }
+  @picture.follow(@run.lab, desk.controls)
+  if @run.lab.outcome() is none { return }
 
   @ticks_since_end += 1
-  if @ticks_since_end == 1 { toasts.show(log_run().summary(), duration: 8s) }
+  if @ticks_since_end == 1 {
+    @records.add_run(@run)
+    toasts.show(logbook.summary(@run.figures()), duration: 8s)
+  }
+
   if @ticks_since_end == interval_ticks { start_anew() }
 }
 
-fn log_run() -> Entry {
-  entry = Entry.of(@past_runs.size + 1, @run)
-  @past_runs.push(entry)
-  entry
-}
-
 pub fn start_anew() {
-  if @run.outcome() is none { _ = log_run() }
-  @run = Lab(first_seed + @past_runs.size)
+  if @run.lab.outcome() is none { @records.add_run(@run) }
+  @run = Run(Setup { ..@run.setup, gas: gas_after(@run.setup.gas) })
   @ticks_since_end = 0
 
   // A paused picture can't ease from the old run to the new one.
-  @picture = if desk.pace == :paused { Scene(@run) } else { @picture.restarted(@run) }
+  @picture = if desk.pace == :paused { Scene(@run.lab) } else { @picture.restarted(@run.lab) }
 }
 
 pub fn draw(canvas: HTMLCanvasElement) {
-  @picture.draw(canvas, @run, desk.controls, F32(@unspent_ticks))
+  @picture.draw(canvas, @run.lab, desk.controls, F32(@unspent_ticks))
 }
 
 pub fn clear_memory() { @run.clear_memory() }

@@ -1,4 +1,5 @@
 // All that it takes to play a run again, if nobody had a hand in it.
+import fields { Fields }
 import ./engine { Throttle }
 import ./keeper { Policy }
 import ./lab { Controls }
@@ -15,8 +16,10 @@ pub data Settings {
   fast_above: Int,
   throttle: Throttle,
 } where slow_below <= fast_above
+pub Settings is Fields
 
 pub data Setup { gas: GasNumber, settings: Settings }
+pub Setup is Fields
 
 pub const usual_settings = Settings.of(usual_flask_kelvin, Controls {})
 
