@@ -36,8 +36,11 @@ main { display: grid; grid-template: 100dvh / 1fr 320px; }
   --cold: #175d9f; --hot: #ae3a10; --work: #805b00; --waste: #7330b4;
 }
 .book h1 { font-size: 1.45rem; line-height: 1.2; }
-.advice, .setting { margin: 0; }
+.advice, .setting, .this-run, .refusal { margin: 0; }
 .book hgroup p { font-size: 0.87rem; }
+
+.this-run { display: grid; grid-template-columns: 1fr 1.2fr 0.8fr; white-space: nowrap; }
+.this-run > :last-child { text-align: right; }
 
 .balance { display: block; margin: 0; }
 .balance div { display: flex; justify-content: space-between; border-bottom: 1px solid #9db3bb80; }
@@ -58,6 +61,12 @@ main { display: grid; grid-template: 100dvh / 1fr 320px; }
 .book .row label { font-size: 0.9rem; }
 .setting { display: flex; justify-content: space-between; }
 .duty { min-height: 3.3rem; }
+.next-run { display: grid; grid-template-columns: minmax(0, 1fr) minmax(0, 1.2fr); column-gap: 0.7rem; }
+.next-run label { display: flex; align-items: center; gap: 0.35rem; font-size: 0.9rem; white-space: nowrap; }
+.next-run input { width: 100%; min-width: 0; min-height: 0; height: 1.9rem; padding: 0 0.4rem; background: #f8f1df; }
+
+/* It keeps its line while it's empty, so that a refusal can't move the button that she's pressing. */
+.refusal { grid-column: 1 / -1; min-height: 1lh; font-size: 0.78rem; color: var(--hot); }
 .book > footer { margin-top: auto; }
 
 dialog { width: min(42rem, 94vw); max-width: none; }

@@ -6,6 +6,7 @@ import ./desk { Desk }
 import ./help { Help }
 import ./keys
 import ./logbook { Logbook }
+import ./next_run { NextRun }
 import ./session
 import ./stage { Stage }
 
@@ -14,6 +15,7 @@ view Page() {
     <Stage/>
     <Book>
       <Desk can_clear={session.run.lab.can_clear_memory()} on.clear={session.clear_memory()}/>
+      <section><NextRun/></section>
       <footer class="row">
         <button class="small" on.click={session.start_anew()}>"New run"</button>
         <DialogButton title="Logbook"><Logbook records={session.records}/></DialogButton>

@@ -9,14 +9,14 @@ import ./rules/accounts { Accounts }
 import ./rules/gas { Vector }
 import ./rules/keeper { Policy }
 import ./rules/lab { Controls, Lab }
-import ./session
+import ./rules/setup { first_gas }
 
 with test_tabs
 
 // The page's first run is always the same, so a test can work out where things should be.
 // A new tab has played two ticks, and its picture is just past the first.
 fn twin_after(ticks: Int, controls: Controls = Controls {}) -> Lab {
-  var twin = Lab(session.first_gas)
+  var twin = Lab(first_gas)
   for _ in 0..ticks { twin.tick(controls) }
   twin
 }
@@ -408,6 +408,12 @@ test "Help explains the rules that stop work for nothing, and admits that the lu
   }
 }
 
+test "Help explains why a warm flask leaves no profit" {
+  tab = open_quickly()
+  tab.click("Help")
+  expect tab.has_text(css("dialog"), "only makes a profit if the flask is far colder than the rooms")
+}
+
 test "the L key lights the lure in the airlock, and puts it out again" {
   tab = open_quickly()
   tab.press("l")
@@ -564,7 +570,7 @@ test "an upright window shows the figures that a run depends on, just as a wide 
   set_time_limit(5m)
   tab = open_quickly()
   wait(10s)
-  figures = css(".memory, .flask, .weight, .kelvins, .room strong, .balance, .advice, .setting")
+  figures = css(".memory, .flask, .weight, .kelvins, .room strong, .balance, .advice, .setting, .this-run")
   wide = tab.texts(figures)
   tab.resize(390, 664)
   expect tab.texts(figures) == wide

@@ -2,6 +2,7 @@
 import ./advice { advice }
 import ./desk
 import ./rules/accounts { Accounts }
+import ./rules/run { Run }
 import ./session
 
 pub view Book(children: view()) {
@@ -10,10 +11,19 @@ pub view Book(children: view()) {
       <h1>"The Doorkeeper’s Ledger"</h1>
       <p>"Lift the weight to the bell before the flask fills."</p>
     </hgroup>
+    <Progress run={session.run}/>
     <Balance accounts={Accounts.of(session.run.lab)}/>
     <p class="advice">{advice(session.run.lab, desk.controls)}</p>
     children()
   </aside>
+}
+
+view Progress(run: Run) {
+  <p class="this-run">
+    <span>"Gas " <b>"{run.setup.gas}"</b></span> " "
+    <span>"Flask " <b>"{run.lab.ledger.flask_kelvin()} K"</b></span> " "
+    <span><b>"{run.figures().seconds}"</b> " s"</span>
+  </p>
 }
 
 view Balance(accounts: Accounts) {

@@ -2,7 +2,7 @@ import widgets/shortcuts
 import ./keys
 import ./rules/engine { least_gap_percent }
 import ./rules/lab { grace_seconds }
-import ./rules/ledger { total_energy }
+import ./rules/ledger { starting_kelvin, total_energy, usual_flask_kelvin }
 import ./rules/memory
 
 pub view Help() {
@@ -24,9 +24,16 @@ pub view Help() {
     <b>"Forgetting. "</b>
     "Every measurement lights one of {memory.capacity} lamps, even if the molecule is refused. "
     "To clear a lamp, the weight sinks a little, and that work ends up as heat in the flask. The "
-    "flask starts very cold, which is the only reason that the keeper makes a profit. As it "
-    "warms, the price goes up. If the memory is full and the weight can’t pay for "
-    "{grace_seconds} seconds on end, the run goes bankrupt."
+    "price is kT ln 2, where T is the flask’s temperature, so it goes up as the flask warms. If "
+    "the memory is full and the weight can’t pay for {grace_seconds} seconds on end, the run "
+    "goes bankrupt."
+  </p>
+  <p>
+    <b>"A warm flask. "</b>
+    "The keeper only makes a profit if the flask is far colder than the rooms, as it is at the "
+    "usual {usual_flask_kelvin} K. One measurement is worth at most kT ln 2 of work at the rooms’ "
+    "temperature, and this keeper wins only a little of that. With a flask as warm as the rooms, "
+    "forgetting costs all that even a perfect keeper could gain. Try one at {starting_kelvin} K."
   </p>
   <p>
     <b>"By hand. "</b>

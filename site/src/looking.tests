@@ -73,3 +73,12 @@ pub fn hue_at(tab: BrowserTab, x: F64, y: F64) -> Hue {
 pub fn rows(tab: BrowserTab) -> List<Text> {
   tab.texts(css("tbody tr"))
 }
+
+// Types in one of the next run's fields, and presses Enter.
+pub fn choose(tab: BrowserTab, field: Str, text: Str) {
+  tab.type(field, text)
+  tab.press("enter")
+}
+
+// The gas, the flask's temperature and the seconds of the run on show.
+pub fn this_run(tab: BrowserTab) -> Text { tab.texts(css(".this-run"))[0] }

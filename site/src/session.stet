@@ -4,20 +4,18 @@ import browser
 import widgets/toasts
 import ./desk
 import ./logbook
+import ./next_run
 import ./picture/scene { Scene }
 import ./rules/lab { ticks_per_second }
 import ./rules/records { Records }
 import ./rules/run { Run }
-import ./rules/setup { Setup, gas_after, usual_settings }
+import ./rules/setup { Settings, Setup, first_gas, usual_settings }
 
 // A hidden tab gets no frames, so the time between two of them has to be limited.
 const longest_frame_seconds = 0.25
 
 // A finished run stays on show for this long, and then the next one starts.
 const interval_ticks = 8 * ticks_per_second
-
-// Every visit opens on the same run, until the student changes something.
-pub const first_gas = 7
 
 pub var run = Run(Setup { gas: first_gas, settings: usual_settings })
 var picture = Scene(@run.lab)
@@ -54,7 +52,8 @@ fn tick() {
 
 pub fn start_anew() {
   if @run.lab.outcome() is none { @records.add_run(@run) }
-  @run = Run(Setup { ..@run.setup, gas: gas_after(@run.setup.gas) })
+  @run = Run(Setup { gas: next_run.gas, settings: Settings.of(next_run.flask_kelvin, desk.controls) })
+  next_run.follow(@run.setup)
   @ticks_since_end = 0
 
   // A paused picture can't ease from the old run to the new one.

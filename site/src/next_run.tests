@@ -1,0 +1,97 @@
+import test_tabs { BrowserTab, css, wait }
+import ./looking { choose, open_quickly, this_run }
+
+with test_tabs
+
+const gas_field = "Next gas"
+const flask_field = "Next flask (K)"
+
+fn choices(tab: BrowserTab) -> (Text, Text) { (tab.value(gas_field), tab.value(flask_field)) }
+
+test "a visit opens on gas 7, and each new run takes the next number unless she chooses another" {
+  tab = open_quickly()
+  expect this_run(tab) == "Gas 7 Flask 2 K 0 s" and choices(tab) == ("8", "2")
+  wait(3s)
+  expect this_run(tab) == "Gas 7 Flask 2 K 3 s"
+  tab.click("New run")
+  expect this_run(tab) == "Gas 8 Flask 2 K 0 s"
+
+  // Pressing the button is enough to enter what she has typed.
+  tab.type(gas_field, "500")
+  for expected in ["Gas 500 Flask 2 K 0 s", "Gas 501 Flask 2 K 0 s"] {
+    tab.click("New run")
+    expect this_run(tab) == expected
+  }
+}
+
+test "a flask at 298 K leaves this run alone, and bankrupts the next" {
+  set_time_limit(10m)
+  tab = open_quickly()
+  wait(1s)
+  choose(tab, flask_field, "298")
+  choose(tab, gas_field, "7")
+  wait(163s)
+  expect tab.has_text(css(".toast"), "Rang the bell in 163 seconds, with 1,388 wasted.")
+  expect this_run(tab) == "Gas 7 Flask 7 K 163 s"
+
+  wait(7500ms)
+  expect this_run(tab) == "Gas 7 Flask 298 K 0 s" and choices(tab) == ("8", "298")
+  expect tab.texts(css(".balance div"))[4..] == ["Waste heat 0", "All the energy 42,000"]
+  expect tab.texts(css(".flask small")) == ["207 to clear a slot"]
+
+  wait(40s)
+  expect tab.has_text(css(".toast"), "Went bankrupt in 37 seconds, with 207 wasted.")
+}
+
+test "any other gas or temperature is refused with a reason, and changes nothing" {
+  set_time_limit(5m)
+  tab = open_quickly()
+  choose(tab, gas_field, "12")
+  for (field, reason, wrong) in [
+    (gas_field, "whole numbers, 1 to 9,999", ["0", "10000", "10,000", "7.5", "-7", "seven"]),
+    (flask_field, "whole kelvins, 2 to 300", ["1", "301", "2.5", "0", "-4", ""]),
+  ] {
+    for typed in wrong {
+      choose(tab, flask_field, "40")
+      expect not tab.has_text(css(".next-run"), "Refused")
+      choose(tab, field, typed)
+      expect tab.has_text(css(".refusal"), reason) and choices(tab) == ("12", "40")
+    }
+  }
+
+  tab.click("New run")
+  expect this_run(tab) == "Gas 12 Flask 40 K 0 s"
+}
+
+test "gas 9,999 rings in 144 seconds, and gas 1 follows it" {
+  set_time_limit(10m)
+  tab = open_quickly()
+  choose(tab, gas_field, "9,999")
+  tab.click("New run")
+  wait(146s)
+  expect tab.has_text(css(".toast"), "Rang the bell in 144 seconds, with 1,028 wasted.")
+  wait(7s)
+  expect this_run(tab) == "Gas 1 Flask 2 K 0 s"
+  tab.click("Logbook")
+  expect looking.rows(tab) == ["1 9999 2 K 380 540 50% None Rang the bell 144 372 1028"]
+}
+
+test "a run that starts while she's typing doesn't take away what she has typed" {
+  set_time_limit(5m)
+  tab = open_quickly()
+  choose(tab, flask_field, "298")
+  choose(tab, gas_field, "7")
+  tab.click("New run")
+  tab.type(gas_field, "12")
+  wait(47s)
+  expect this_run(tab).starts_with("Gas 8 ")
+  tab.press("3")
+  tab.click("New run")
+  expect this_run(tab) == "Gas 123 Flask 298 K 0 s"
+}
+
+test "letters that she types in a field don't work the doors" {
+  tab = open_quickly()
+  tab.type(gas_field, "a p")
+  expect tab.texts(css("[aria-pressed=true]")) == ["Keeper", "Normal"]
+}
