@@ -75,7 +75,7 @@ dialog h2 { outline: none; }
 dialog p { color: inherit; }
 dialog, .toast { background: #f8f1df; }
 dialog tr { --row-background: #f8f1df; }
-dialog footer button { background: #ddcfab; }
+dialog :is(footer, td) button { background: #ddcfab; }
 .toasts { --toasts-inset: 0.5rem 0.8rem auto auto; width: 290px; }
 
 @media (orientation: portrait) {

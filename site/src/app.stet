@@ -7,10 +7,19 @@ import ./help { Help }
 import ./keys
 import ./logbook { Logbook }
 import ./next_run { NextRun }
+import ./rules/setup { Setup }
 import ./session
 import ./stage { Stage }
 
 view Page() {
+  var shows_logbook = false
+  var shows_help = false
+
+  fn repeat(setup: Setup) {
+    session.repeat(setup)
+    @shows_logbook = false
+  }
+
   <main class="light" on.keydown={keys.press(event)}>
     <Stage/>
     <Book>
@@ -18,8 +27,10 @@ view Page() {
       <section><NextRun/></section>
       <footer class="row">
         <button class="small" on.click={session.start_anew()}>"New run"</button>
-        <DialogButton title="Logbook"><Logbook records={session.records}/></DialogButton>
-        <DialogButton title="Help"><Help/></DialogButton>
+        <DialogButton title="Logbook" is_open={edit @shows_logbook}>
+          <Logbook records={session.records} on.repeat={repeat(value)}/>
+        </DialogButton>
+        <DialogButton title="Help" is_open={edit @shows_help}><Help/></DialogButton>
       </footer>
     </Book>
     <ToastList/>
@@ -27,9 +38,7 @@ view Page() {
 }
 
 // A button that shows its children in a dialog.
-view DialogButton(title: Str, children: view()) {
-  var is_open = false
-
+view DialogButton(title: Str, edit is_open: Bool, children: view()) {
   <button class="small" on.click={@is_open = true}>{title}</button>
   if @is_open {
     <Dialog aria-label={title} on.close={@is_open = false}>

@@ -40,6 +40,14 @@ pub live controls = Controls {
   lure: @lure,
 }
 
+pub fn set_controls(wanted: Controls) {
+  @operator = wanted.operator
+  @middling = Range { low: wanted.policy.slow_below, high: wanted.policy.fast_above }
+  @clears_when_full = wanted.policy.clears_when_full
+  @throttle = wanted.throttle
+  @lure = wanted.lure
+}
+
 pub fn hold_lure(point: Vector?) { @lure = point }
 
 pub fn toggle_lure() {

@@ -1,6 +1,6 @@
 // The record of the runs that have ended.
 import fields { Fields }
-import extra/data_table { Table, column }
+import extra/data_table { Table, actions_column, column }
 import ./rules/records { Entry, Records }
 import ./rules/run { Figures, Marks }
 import ./rules/setup { Setup }
@@ -9,9 +9,9 @@ pub fn summary(figures: Figures) -> Text {
   "{figures.ending.label} in {figures.seconds} seconds, with {figures.waste.with_commas()} wasted."
 }
 
-pub view Logbook(records: Records) {
+pub view Logbook(records: Records, on.repeat: Setup) {
   <h2>"Logbook"</h2>
-  <Runs entries={records.runs}/>
+  <Runs entries={records.runs} on.repeat={on.repeat(value)}/>
 }
 
 data RunRow {
@@ -46,7 +46,7 @@ fn describe(marks: Marks) -> Text {
   if names.is_empty() { "None" } else { names.join(", ") }
 }
 
-view Runs(entries: List<Entry>) {
+view Runs(entries: List<Entry>, on.repeat: Setup) {
   live columns = [
     column("number", "Run"),
     column("setup.gas", "Gas"),
@@ -59,12 +59,21 @@ view Runs(entries: List<Entry>) {
     column("seconds", "Seconds"),
     column("measured", "Measured"),
     column("waste", "Waste"),
+    actions_column("Repeat", width: 90),
   ]
   live rows = entries.map(RunRow.of)
   live table = data_table.table(@rows, row => "{row.number}", @columns, is_paged: false)
 
   <Table table={@table} label="Past runs" empty="No run has ended yet." class="in-pane">
-    view cell(row, field) { "{@table.cell_text(row, field)}{unit_of(field)}" }
+    view cell(row, field) {
+      if field == "actions" {
+        <button class="small" aria-label="Repeat run {row.number}" on.click={on.repeat(row.setup)}>
+          "Repeat"
+        </button>
+      } else {
+        "{@table.cell_text(row, field)}{unit_of(field)}"
+      }
+    }
   </Table>
 }
 

@@ -51,9 +51,18 @@ fn tick() {
 }
 
 pub fn start_anew() {
+  start(Setup { gas: next_run.gas, settings: Settings.of(next_run.flask_kelvin, desk.controls) })
+}
+
+pub fn repeat(setup: Setup) {
+  desk.set_controls(setup.settings.controls())
+  start(setup)
+}
+
+fn start(setup: Setup) {
   if @run.lab.outcome() is none { @records.add_run(@run) }
-  @run = Run(Setup { gas: next_run.gas, settings: Settings.of(next_run.flask_kelvin, desk.controls) })
-  next_run.follow(@run.setup)
+  @run = Run(setup)
+  next_run.follow(setup)
   @ticks_since_end = 0
 
   // A paused picture can't ease from the old run to the new one.
