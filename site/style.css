@@ -54,7 +54,7 @@ main { display: grid; grid-template: 100dvh / 1fr 320px; }
 .book section { display: grid; gap: 0.5rem; padding-top: 0.7rem; border-top: 1px solid #2d241833; }
 .book .segmented { display: flex; width: 100%; background: #ddcfab; }
 .book .segmented button, .book .row > button { flex: 1; }
-.book .row > button { background: #ddcfab; }
+.book :is(.row, .trial) > button { background: #ddcfab; }
 .book .segmented button { color: inherit; }
 .book button[aria-pressed=true] { color: #fff6e0; background: #6b4413; }
 .book input[type=range] { margin: 0; }
@@ -67,13 +67,17 @@ main { display: grid; grid-template: 100dvh / 1fr 320px; }
 
 /* It keeps its line while it's empty, so that a refusal can't move the button that she's pressing. */
 .refusal { grid-column: 1 / -1; min-height: 1lh; font-size: 0.78rem; color: var(--hot); }
+.trial { display: flex; align-items: center; gap: 0.5rem; font-size: 0.9rem; white-space: nowrap; outline: none; }
+.trial progress { flex: 1; min-width: 0; }
 .book > footer { margin-top: auto; }
 
 dialog { width: min(42rem, 94vw); max-width: none; }
-dialog:has(table) { width: min(70rem, 94vw); }
+dialog:has(table) { width: min(72rem, 94vw); }
+dialog.open-trial { width: min(42rem, 94vw); }
 dialog h2 { outline: none; }
 dialog p { color: inherit; }
 dialog, .toast { background: #f8f1df; }
+.records table { font-size: 0.9rem; }
 dialog tr { --row-background: #f8f1df; }
 dialog :is(footer, td) button { background: #ddcfab; }
 .toasts { --toasts-inset: 0.5rem 0.8rem auto auto; width: 290px; }

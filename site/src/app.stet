@@ -1,6 +1,7 @@
 // The Doorkeeper's Ledger. The rules are in rules/, and what the GPU draws is in picture/.
 import widgets/dialog { Dialog }
 import widgets/toasts { ToastList }
+import ./archive
 import ./book { Book }
 import ./desk { Desk }
 import ./help { Help }
@@ -10,6 +11,7 @@ import ./next_run { NextRun }
 import ./rules/setup { Setup }
 import ./session
 import ./stage { Stage }
+import ./trial_runner { TrialRunner }
 
 view Page() {
   var shows_logbook = false
@@ -24,11 +26,11 @@ view Page() {
     <Stage/>
     <Book>
       <Desk can_clear={session.run.lab.can_clear_memory()} on.clear={session.clear_memory()}/>
-      <section><NextRun/></section>
+      <section><NextRun/><TrialRunner/></section>
       <footer class="row">
         <button class="small" on.click={session.start_anew()}>"New run"</button>
         <DialogButton title="Logbook" is_open={edit @shows_logbook}>
-          <Logbook records={session.records} on.repeat={repeat(value)}/>
+          <Logbook records={archive.records} on.repeat={repeat(value)}/>
         </DialogButton>
         <DialogButton title="Help" is_open={edit @shows_help}><Help/></DialogButton>
       </footer>

@@ -2,8 +2,8 @@ import math { pi }
 import test_tabs { BrowserTab, becomes_true, css, open_tab, wait }
 import ./keys
 import ./looking {
-  Hue, brightness_at, color_at, hue_at, open_quickly, open_with_gpu, play, point_at, rows,
-  slide_to, touch,
+  Hue, brightness_at, color_at, hue_at, open_quickly, open_with_gpu, play, point_at, rows, slide_to,
+  touch,
 }
 import ./rules/accounts { Accounts }
 import ./rules/gas { Vector }
@@ -408,10 +408,14 @@ test "Help explains the rules that stop work for nothing, and admits that the lu
   }
 }
 
-test "Help explains why a warm flask leaves no profit" {
+test "Help explains fair comparison, and why a warm flask leaves no profit" {
   tab = open_quickly()
   tab.click("Help")
-  expect tab.has_text(css("dialog"), "only makes a profit if the flask is far colder than the rooms")
+  expect tab.has_text(css("dialog"), "one run can’t tell you which settings are better")
+  expect tab.has_text(
+    css("dialog"),
+    "only makes a profit if the flask is far colder than the rooms",
+  )
 }
 
 test "the L key lights the lure in the airlock, and puts it out again" {
@@ -570,7 +574,8 @@ test "an upright window shows the figures that a run depends on, just as a wide 
   set_time_limit(5m)
   tab = open_quickly()
   wait(10s)
-  figures = css(".memory, .flask, .weight, .kelvins, .room strong, .balance, .advice, .setting, .this-run")
+  figures =
+    css(".memory, .flask, .weight, .kelvins, .room strong, .balance, .advice, .setting, .this-run")
   wide = tab.texts(figures)
   tab.resize(390, 664)
   expect tab.texts(figures) == wide

@@ -4,6 +4,7 @@ import ./rules/engine { least_gap_percent }
 import ./rules/lab { grace_seconds }
 import ./rules/ledger { starting_kelvin, total_energy, usual_flask_kelvin }
 import ./rules/memory
+import ./rules/trial { gas_count, limit_seconds }
 
 pub view Help() {
   <h2 tabindex="-1" autofocus>"How it works"</h2>
@@ -40,6 +41,15 @@ pub view Help() {
     "Choosing when to open a door is a measurement too, so each shut door that you open lights a "
     "lamp. While the memory is full or being cleared, a shut door stays shut. The lure is free, "
     "which is a cheat: the sorting that it does isn’t in the ledger."
+  </p>
+  <p>
+    <b>"Fair comparison. "</b>
+    "Each numbered gas has its own luck, so one run can’t tell you which settings are better. "
+    "Change one thing at a time, and give each choice a trial, which plays it on the same "
+    "{gas_count} gases for up to {limit_seconds} seconds each. Compare how many rang first, since "
+    "the medians leave out the rest. A run with no marks ends the same way whenever you repeat "
+    "it. “By hand”, “Lure” and “Adjusted” mark the runs that you had a hand in, which aren’t a "
+    "fair test of their setup."
   </p>
   <p>
     <b>"The ledger. "</b>

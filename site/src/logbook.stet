@@ -1,18 +1,44 @@
-// The record of the runs that have ended.
+// The record of the runs and the trials that have ended.
 import fields { Fields }
-import extra/data_table { Table, actions_column, column }
-import ./rules/records { Entry, Records }
+import extra/data_table { column }
+import widgets/dialog { Dialog }
+import widgets/tabs { Panel, Tabs }
+import ./record_table { Numbered, RecordTable, settings_columns }
+import ./rules/records { Entry, Records, TrialEntry }
 import ./rules/run { Figures, Marks }
-import ./rules/setup { Setup }
+import ./rules/setup { Settings, Setup }
 
 pub fn summary(figures: Figures) -> Text {
   "{figures.ending.label} in {figures.seconds} seconds, with {figures.waste.with_commas()} wasted."
 }
 
-pub view Logbook(records: Records, on.repeat: Setup) {
-  <h2>"Logbook"</h2>
-  <Runs entries={records.runs} on.repeat={on.repeat(value)}/>
+table Part | label: Str {
+  runs     | "Runs"
+  trials   | "Trials"
 }
+
+pub view Logbook(records: Records, on.repeat: Setup) {
+  var part = Part.runs
+
+  <h2>"Logbook"</h2>
+  <Tabs
+    id="logbook"
+    aria-label="Logbook"
+    items={Part.all}
+    selected={@part}
+    on.select={@part = value}
+  >
+    view label(item) { {item.label} }
+  </Tabs>
+  <Panel id="logbook">
+    match @part {
+      :runs => <Runs entries={records.runs} on.repeat={on.repeat(value)}/>
+      :trials => <Trials entries={records.trials} on.repeat={on.repeat(value)}/>
+    }
+  </Panel>
+}
+
+// ## Runs
 
 data RunRow {
   number: Int,
@@ -25,6 +51,10 @@ data RunRow {
 }
 
 RunRow is Fields
+
+RunRow is Numbered {
+  fn entry_number(self) -> Int { @number }
+}
 
 fn RunRow.of(entry: Entry) -> RunRow {
   RunRow {
@@ -46,38 +76,98 @@ fn describe(marks: Marks) -> Text {
   if names.is_empty() { "None" } else { names.join(", ") }
 }
 
-view Runs(entries: List<Entry>, on.repeat: Setup) {
-  live columns = [
-    column("number", "Run"),
-    column("setup.gas", "Gas"),
-    column("setup.settings.flask_kelvin", "Flask"),
-    column("setup.settings.slow_below", "Slow"),
-    column("setup.settings.fast_above", "Fast"),
-    column("setup.settings.throttle", "Throttle"),
-    column("marks", "Marks"),
+// A trial's runs all have its settings and no marks, so those are left out.
+view Runs(entries: List<Entry>, is_trial: Bool = false, on.repeat: Setup) {
+  live setup_columns = if is_trial {
+    [column("number", "Gas")]
+  } else {
+    [column("number", "Run"), column("setup.gas", "Gas")]
+      + settings_columns("setup.settings")
+      + [column("marks", "Marks")]
+  }
+
+  live columns = @setup_columns + [
     column("result", "Result"),
     column("seconds", "Seconds"),
     column("measured", "Measured"),
     column("waste", "Waste"),
-    actions_column("Repeat", width: 90),
   ]
-  live rows = entries.map(RunRow.of)
-  live table = data_table.table(@rows, row => "{row.number}", @columns, is_paged: false)
 
-  <Table table={@table} label="Past runs" empty="No run has ended yet." class="in-pane">
-    view cell(row, field) {
-      if field == "actions" {
-        <button class="small" aria-label="Repeat run {row.number}" on.click={on.repeat(row.setup)}>
-          "Repeat"
-        </button>
-      } else {
-        "{@table.cell_text(row, field)}{unit_of(field)}"
-      }
-    }
-  </Table>
+  <RecordTable
+    rows={entries.map(RunRow.of)}
+    columns={@columns}
+    noun={if is_trial { "Gas" } else { "Run" }}
+    verb="Repeat"
+    on.choose={on.repeat(value.setup)}
+  />
 }
 
-fn unit_of(field: Str) -> Str {
-  if field.ends_with("flask_kelvin") { return " K" }
-  if field.ends_with("throttle") { "%" } else { "" }
+// ## Trials
+
+data TrialRow {
+  number: Int,
+  settings: Settings,
+  rang: Int,
+  filled: Int,
+  bankrupt: Int,
+  out_of_time: Int,
+  seconds: Int?,
+  waste: Int?,
+}
+
+TrialRow is Fields
+
+TrialRow is Numbered {
+  fn entry_number(self) -> Int { @number }
+}
+
+fn TrialRow.of(entry: TrialEntry) -> TrialRow {
+  TrialRow {
+    number: entry.number,
+    settings: entry.trial.settings,
+    rang: entry.trial.count(:rang_the_bell),
+    filled: entry.trial.count(:filled_the_flask),
+    bankrupt: entry.trial.count(:went_bankrupt),
+    out_of_time: entry.trial.count(:out_of_time),
+    seconds: entry.trial.median_seconds(),
+    waste: entry.trial.median_waste(),
+  }
+}
+
+view Trials(entries: List<TrialEntry>, on.repeat: Setup) {
+  var opened: TrialEntry? = none
+
+  live columns = [column("number", "Trial")] + settings_columns("settings") + [
+    column("rang", "Rang"),
+    column("filled", "Flask full"),
+    column("bankrupt", "Bankrupt"),
+    column("out_of_time", "Out of time"),
+    column("seconds", "Median seconds"),
+    column("waste", "Median waste"),
+  ]
+
+  <RecordTable
+    rows={entries.map(TrialRow.of)}
+    columns={@columns}
+    noun="Trial"
+    verb="Open"
+    on.choose={@opened = entries.first_where(entry => entry.number == value.number)}
+  />
+  if @opened is some(entry) {
+    <OpenTrial entry={entry} on.close={@opened = none} on.repeat={on.repeat(value)}/>
+  }
+}
+
+view OpenTrial(entry: TrialEntry, on.close, on.repeat: Setup) {
+  live settings = entry.trial.settings
+
+  <Dialog aria-label="Trial {entry.number}" class="open-trial" on.close={on.close()}>
+    <h2 tabindex="-1" autofocus>"Trial {entry.number}"</h2>
+    <p>
+      "Flask at {@settings.flask_kelvin} K, speeds of {@settings.slow_below} and "
+      "{@settings.fast_above}, and throttle {@settings.throttle}%."
+    </p>
+    <Runs entries={entry.runs()} is_trial on.repeat={on.repeat(value)}/>
+    <footer><button on.click={on.close()}>"Back"</button></footer>
+  </Dialog>
 }

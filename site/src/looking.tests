@@ -70,8 +70,8 @@ pub fn hue_at(tab: BrowserTab, x: F64, y: F64) -> Hue {
 }
 
 // The rows of the logbook's tables, each as one line, without its button.
-pub fn rows(tab: BrowserTab) -> List<Text> {
-  tab.texts(css("tbody tr")).map(row => row.replace(" Repeat", ""))
+pub fn rows(tab: BrowserTab, within: Str = "dialog") -> List<Text> {
+  tab.texts(css("{within} tbody tr")).map(row => row.replace(" Repeat", "").replace(" Open", ""))
 }
 
 // Types in one of the next run's fields, and presses Enter.

@@ -1,9 +1,11 @@
 // The gas and the flask that the next run will have.
+import ./desk
 import ./rules/ledger { FlaskKelvin, usual_flask_kelvin }
-import ./rules/setup { GasNumber, Setup, first_gas, gas_after, read_whole_number }
+import ./rules/setup { GasNumber, Settings, Setup, first_gas, gas_after, read_whole_number }
 
 pub var gas = gas_after(first_gas)
-pub var flask_kelvin: FlaskKelvin = usual_flask_kelvin
+var flask_kelvin: FlaskKelvin = usual_flask_kelvin
+pub live settings = Settings.of(@flask_kelvin, desk.controls)
 
 // Why the latest thing that she typed was refused, if it was.
 var refusal = ""

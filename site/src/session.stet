@@ -2,14 +2,14 @@
 // away.
 import browser
 import widgets/toasts
+import ./archive
 import ./desk
 import ./logbook
 import ./next_run
 import ./picture/scene { Scene }
 import ./rules/lab { ticks_per_second }
-import ./rules/records { Records }
 import ./rules/run { Run }
-import ./rules/setup { Settings, Setup, first_gas, usual_settings }
+import ./rules/setup { Setup, first_gas, usual_settings }
 
 // A hidden tab gets no frames, so the time between two of them has to be limited.
 const longest_frame_seconds = 0.25
@@ -19,7 +19,6 @@ const interval_ticks = 8 * ticks_per_second
 
 pub var run = Run(Setup { gas: first_gas, settings: usual_settings })
 var picture = Scene(@run.lab)
-pub var records = Records()
 var ticks_since_end = 0
 
 pub live weight_center = @picture.weight_center()
@@ -43,7 +42,7 @@ fn tick() {
 
   @ticks_since_end += 1
   if @ticks_since_end == 1 {
-    @records.add_run(@run)
+    archive.add_run(@run)
     toasts.show(logbook.summary(@run.figures()), duration: 8s)
   }
 
@@ -51,7 +50,7 @@ fn tick() {
 }
 
 pub fn start_anew() {
-  start(Setup { gas: next_run.gas, settings: Settings.of(next_run.flask_kelvin, desk.controls) })
+  start(Setup { gas: next_run.gas, settings: next_run.settings })
 }
 
 pub fn repeat(setup: Setup) {
@@ -60,7 +59,7 @@ pub fn repeat(setup: Setup) {
 }
 
 fn start(setup: Setup) {
-  if @run.lab.outcome() is none { @records.add_run(@run) }
+  if @run.lab.outcome() is none { archive.add_run(@run) }
   @run = Run(setup)
   next_run.follow(setup)
   @ticks_since_end = 0

@@ -44,10 +44,8 @@ test "with the flask at 2 K, a run ends just as it always has" {
 
 test "a warmer flask loses the run that a cold one wins" {
   set_time_limit(120s)
-  (kelvin, outcome, seconds, measured, waste) = each(
-    (4, Outcome.filled_the_flask, 184, 504, 3_009),
-    (298, Outcome.went_bankrupt, 37, 25, 207),
-  )
+  (kelvin, outcome, seconds, measured, waste) =
+    each((4, Outcome.filled_the_flask, 184, 504, 3_009), (298, Outcome.went_bankrupt, 37, 25, 207))
   var lab = Lab(7, flask_kelvin: kelvin)
   expect (lab.ledger.flask_kelvin(), lab.ledger.waste) == (kelvin, 0)
   lab.run(240, Controls {})

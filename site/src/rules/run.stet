@@ -9,7 +9,7 @@ pub table Ending   | label: Str {
   filled_the_flask | "Filled the flask"
   went_bankrupt    | "Went bankrupt"
   gave_up          | "Gave up"
-  out_of_time | "Out of time"
+  out_of_time      | "Out of time"
 }
 
 pub data Figures { ending: Ending, seconds: Int, measured: Int, waste: Int }

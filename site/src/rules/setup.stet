@@ -19,6 +19,7 @@ pub data Settings {
   fast_above: Int,
   throttle: Throttle,
 } where slow_below <= fast_above
+
 pub Settings is Fields
 
 pub data Setup { gas: GasNumber, settings: Settings }
