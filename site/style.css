@@ -79,7 +79,7 @@ dialog p { color: inherit; }
 dialog, .toast { background: #f8f1df; }
 .records table { font-size: 0.9rem; }
 dialog tr { --row-background: #f8f1df; }
-dialog :is(footer, td) button { background: #ddcfab; }
+dialog :is(header, footer, td) button { background: #ddcfab; }
 .toasts { --toasts-inset: 0.5rem 0.8rem auto auto; width: 290px; }
 
 @media (orientation: portrait) {

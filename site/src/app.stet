@@ -1,7 +1,7 @@
 // The Doorkeeper's Ledger. The rules are in rules/, and what the GPU draws is in picture/.
-import widgets/dialog { Dialog }
+import widgets/dialog { ConfirmDialog, Dialog }
 import widgets/toasts { ToastList }
-import ./archive
+import ./archive { StorageNotice }
 import ./book { Book }
 import ./desk { Desk }
 import ./help { Help }
@@ -12,6 +12,9 @@ import ./rules/setup { Setup }
 import ./session
 import ./stage { Stage }
 import ./trial_runner { TrialRunner }
+
+// The logbook is only erased once she has confirmed it.
+claim before archive.erase() { dialog.confirm returned true }
 
 view Page() {
   var shows_logbook = false
@@ -27,14 +30,16 @@ view Page() {
     <Book>
       <Desk can_clear={session.run.lab.can_clear_memory()} on.clear={session.clear_memory()}/>
       <section><NextRun/><TrialRunner/></section>
+      <StorageNotice/>
       <footer class="row">
         <button class="small" on.click={session.start_anew()}>"New run"</button>
         <DialogButton title="Logbook" is_open={edit @shows_logbook}>
-          <Logbook records={archive.records} on.repeat={repeat(value)}/>
+          <Logbook on.repeat={repeat(value)}/>
         </DialogButton>
         <DialogButton title="Help" is_open={edit @shows_help}><Help/></DialogButton>
       </footer>
     </Book>
+    <ConfirmDialog/>
     <ToastList/>
   </main>
 }

@@ -3,8 +3,9 @@ import fields { Fields }
 import extra/data_table { column }
 import widgets/dialog { Dialog }
 import widgets/tabs { Panel, Tabs }
+import ./archive { StorageNotice }
 import ./record_table { Numbered, RecordTable, settings_columns }
-import ./rules/records { Entry, Records, TrialEntry }
+import ./rules/records { Entry, TrialEntry }
 import ./rules/run { Figures, Marks }
 import ./rules/setup { Settings, Setup }
 
@@ -17,10 +18,16 @@ table Part | label: Str {
   trials   | "Trials"
 }
 
-pub view Logbook(records: Records, on.repeat: Setup) {
+pub view Logbook(on.repeat: Setup) {
   var part = Part.runs
 
-  <h2>"Logbook"</h2>
+  <header class="row">
+    <h2 tabindex="-1" autofocus>"Logbook"</h2>
+    <button class="small end" aria-label="Erase the logbook" on.click={ask_to_erase()}>
+      "Erase"
+    </button>
+  </header>
+  <StorageNotice/>
   <Tabs
     id="logbook"
     aria-label="Logbook"
@@ -32,10 +39,23 @@ pub view Logbook(records: Records, on.repeat: Setup) {
   </Tabs>
   <Panel id="logbook">
     match @part {
-      :runs => <Runs entries={records.runs} on.repeat={on.repeat(value)}/>
-      :trials => <Trials entries={records.trials} on.repeat={on.repeat(value)}/>
+      :runs => <Runs entries={archive.records.runs} on.repeat={on.repeat(value)}/>
+      :trials => <Trials entries={archive.records.trials} on.repeat={on.repeat(value)}/>
     }
   </Panel>
+}
+
+action ask_to_erase() {
+  skip if running
+
+  is_sure = await dialog.confirm(
+    "Erase the logbook?",
+    detail: "All its runs and trials will go, for good.",
+    accept: "Erase it",
+    decline: "Keep it",
+    is_destructive: true,
+  )
+  if is_sure { archive.erase() }
 }
 
 // ## Runs

@@ -1,6 +1,7 @@
 // The logbook's table, whose rows each have a number and one button.
 import fields { Fields }
 import extra/data_table { Column, Query, Table, actions_column, column }
+import ./rules/records { most_runs }
 
 pub trait Numbered { entry_number(self) -> Int uses nothing }
 
@@ -13,7 +14,7 @@ pub view RecordTable<Row: Numbered + Fields + Owned + Copy>(
   on.choose: Row,
 ) {
   // One page holds all that the logbook keeps.
-  var query = Query { page_size: 100 }
+  var query = Query { page_size: most_runs }
 
   live name = noun.lower_ascii()
   live all_columns = columns + [actions_column(verb, width: 90)]

@@ -1,8 +1,10 @@
 // A lab, with the record of how it was set up and whether the student has had a hand in it since.
+import json { Json }
 import ./lab { Controls, Lab, ticks_per_second }
 import ./setup { Settings, Setup }
 
 pub data Marks { by_hand: Bool = false, lure: Bool = false, adjusted: Bool = false }
+pub Marks is Json
 
 pub table Ending   | label: Str {
   rang_the_bell    | "Rang the bell"
@@ -12,7 +14,10 @@ pub table Ending   | label: Str {
   out_of_time      | "Out of time"
 }
 
+pub Ending is Json
+
 pub data Figures { ending: Ending, seconds: Int, measured: Int, waste: Int }
+pub Figures is Json
 
 pub type Run { pub readonly lab: Lab, pub readonly setup: Setup, pub readonly marks: Marks }
 

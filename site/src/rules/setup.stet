@@ -1,5 +1,6 @@
 // All that it takes to play a run again, if nobody had a hand in it.
 import fields { Fields }
+import json { Json }
 import ./engine { Throttle }
 import ./keeper { Policy }
 import ./lab { Controls }
@@ -21,9 +22,11 @@ pub data Settings {
 } where slow_below <= fast_above
 
 pub Settings is Fields
+pub Settings is Json
 
 pub data Setup { gas: GasNumber, settings: Settings }
 pub Setup is Fields
+pub Setup is Json
 
 pub const usual_settings = Settings.of(usual_flask_kelvin, Controls {})
 

@@ -1,4 +1,5 @@
 // One choice of settings, played on the same twenty gases as every other.
+import json { Json }
 import ./lab { ticks_per_second }
 import ./run { Ending, Figures, Run }
 import ./setup { Settings, Setup }
@@ -8,6 +9,7 @@ pub const limit_seconds = 600
 
 // `runs` has the figures of gases 1 to 20, in that order.
 pub data Trial { settings: Settings, runs: List<Figures> } where runs.size == gas_count
+pub Trial is Json
 
 // Plays one of a trial's runs, with nobody's hand in it.
 pub fn play(setup: Setup) -> Figures {
