@@ -72,15 +72,26 @@ main { display: grid; grid-template: 100dvh / 1fr 320px; }
 .book > footer { margin-top: auto; }
 
 dialog { width: min(42rem, 94vw); max-width: none; }
-dialog:has(table) { width: min(72rem, 94vw); }
-dialog.open-trial { width: min(42rem, 94vw); }
 dialog h2 { outline: none; }
 dialog p { color: inherit; }
 dialog, .toast { background: #f8f1df; }
-.records table { font-size: 0.9rem; }
 dialog tr { --row-background: #f8f1df; }
 dialog :is(header, footer, td) button { background: #ddcfab; }
 .toasts { --toasts-inset: 0.5rem 0.8rem auto auto; width: 290px; }
+
+/* The logbook leaves a strip along the top of the window, where only the latest announcement shows. */
+:root { --strip: 4.6rem; }
+dialog:has(.records) { display: flex; flex-direction: column; width: min(72rem, 94vw); max-height: calc(100dvh - var(--strip) - 0.5rem); margin-top: var(--strip); }
+dialog.open-trial { width: min(42rem, 94vw); }
+.shows-logbook .toasts { --toasts-inset: 0 0 auto; width: min(30rem, 94vw); margin-inline: auto; padding-block: 0.3rem; font-size: 0.9rem; line-height: 1.2; }
+.shows-logbook .toast:not(:first-child) { display: none; }
+
+/* Only its table scrolls, unless the window is too short for that. */
+dialog:has(.records) > * { flex: none; }
+dialog:has(.records) > :is([role=tabpanel], .records) { display: flex; flex: 0 1 auto; flex-direction: column; min-height: 8rem; }
+dialog:has(.records) > footer { margin-top: 0; }
+.book dialog header > button { flex: none; }
+.records table { font-size: 0.9rem; }
 
 @media (orientation: portrait) {
   /* The picture sticks to the top, so a control that gets the focus has to scroll to below it. */
@@ -90,5 +101,6 @@ dialog :is(header, footer, td) button { background: #ddcfab; }
   .labels { font-size: 2cqw; }
   .labels small { display: none; }
   .labels .flask small { display: block; width: 4.5em; font-size: 1.3em; white-space: normal; }
+  dialog:has(.records) { padding: 0.9rem 1rem; }
   .toasts { --toasts-inset: 68vw auto auto 1rem; }
 }

@@ -25,7 +25,7 @@ view Page() {
     @shows_logbook = false
   }
 
-  <main class="light" on.keydown={keys.press(event)}>
+  <main class="light" class.shows-logbook={@shows_logbook} on.keydown={keys.press(event)}>
     <Stage/>
     <Book>
       <Desk can_clear={session.run.lab.can_clear_memory()} on.clear={session.clear_memory()}/>

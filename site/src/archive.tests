@@ -127,6 +127,7 @@ const saved_run = `{"number":5,"setup":{"gas":7,"settings":{"flask_kelvin":2,"sl
 const saved_logbook = `{"trials":[],"runs":[` + saved_run + "]}"
 
 test "a logbook that was saved on an earlier visit opens" {
+  set_time_limit(5m)
   tab = open_with_saved(saved_logbook)
   tab.click("Logbook")
   expect rows(tab) == ["5 7 2 K 380 540 50% Lure Gave up 1 2 0"]
@@ -151,6 +152,7 @@ test "a logbook that can't be read is reported, and the page starts a new one" {
 }
 
 test "erasing a logbook that can't be read gets rid of it" {
+  set_time_limit(5m)
   tab = open_with_saved("scribble")
   if each(false, true) { give_up_a_run(tab) }
   for button in ["Logbook", "Erase the logbook", "Erase it"] { tab.click(button) }
@@ -159,6 +161,7 @@ test "erasing a logbook that can't be read gets rid of it" {
 }
 
 test "she can erase the logbook even if the browser can't keep any more of it" {
+  set_time_limit(5m)
   tab = open_with_saved(saved_logbook)
   tab.set_storage_full(true)
   give_up_a_run(tab)

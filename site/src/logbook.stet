@@ -118,6 +118,7 @@ view Runs(entries: List<Entry>, is_trial: Bool = false, on.repeat: Setup) {
     columns={@columns}
     noun={if is_trial { "Gas" } else { "Run" }}
     verb="Repeat"
+    opens_at_end={not is_trial}
     on.choose={on.repeat(value.setup)}
   />
 }

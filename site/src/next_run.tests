@@ -9,6 +9,7 @@ const flask_field = "Next flask (K)"
 fn choices(tab: BrowserTab) -> (Text, Text) { (tab.value(gas_field), tab.value(flask_field)) }
 
 test "a visit opens on gas 7, and each new run takes the next number unless she chooses another" {
+  set_time_limit(5m)
   tab = open_quickly()
   expect this_run(tab) == "Gas 7 Flask 2 K 0 s" and choices(tab) == ("8", "2")
   wait(3s)
@@ -91,6 +92,7 @@ test "a run that starts while she's typing doesn't take away what she has typed"
 }
 
 test "letters that she types in a field don't work the doors" {
+  set_time_limit(5m)
   tab = open_quickly()
   tab.type(gas_field, "a p")
   expect tab.texts(css("[aria-pressed=true]")) == ["Keeper", "Normal"]

@@ -1,16 +1,18 @@
 // The logbook's table, whose rows each have a number and one button.
+import browser
 import fields { Fields }
 import extra/data_table { Column, Query, Table, actions_column, column }
 import ./rules/records { most_runs }
 
 pub trait Numbered { entry_number(self) -> Int uses nothing }
 
-// `noun` says what a row is, and `verb` what its button does.
+// `noun` says what a row is, and `verb` what its button does. The latest rows are at the end.
 pub view RecordTable<Row: Numbered + Fields + Owned + Copy>(
   rows: List<Row>,
   columns: List<Column>,
   noun: Str,
   verb: Str,
+  opens_at_end: Bool = true,
   on.choose: Row,
 ) {
   // One page holds all that the logbook keeps.
@@ -26,7 +28,13 @@ pub view RecordTable<Row: Numbered + Fields + Owned + Copy>(
     on.query: @query = value,
   )
 
-  <Table table={@table} label="By {@name}" empty="No {@name} has ended yet." class="records">
+  <Table
+    table={@table}
+    label="By {@name}"
+    empty="No {@name} has ended yet."
+    class="records"
+    on.mount={if opens_at_end { element.scroll_top = F64(element.scroll_height) }}
+  >
     view cell(row, field) {
       match field {
         "number" => {
