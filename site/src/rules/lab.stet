@@ -57,6 +57,9 @@ pub type Lab {
   }
 
 pub fn Lab.new(seed: Int, flask_kelvin: FlaskKelvin = usual_flask_kelvin) -> Lab {
+  claim result.ledger.empty_flask_kelvin == flask_kelvin and result.ledger.waste == 0
+  claim result.ticks == 0 and result.outcome() is none
+
   var gas = Gas(seed), ledger = Ledger(flask_kelvin: flask_kelvin)
   for _ in 0..settling_ticks {
     gas.drift(ledger, Airlock())
@@ -141,7 +144,10 @@ pub fn Lab.tick(edit self, controls: Controls) {
     @outcome() == (old self).outcome()
       and @ledger.weight == old @ledger.weight
       and @ledger.waste == old @ledger.waste
+      and @keeper.memory.measured == old @keeper.memory.measured
   }
+
+  claim @ledger.empty_flask_kelvin == old @ledger.empty_flask_kelvin
 
   // This is settled first, since the slot that her door fills may be the last.
   held = @door_held(controls.operator)

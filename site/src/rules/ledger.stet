@@ -74,7 +74,15 @@ pub fn Ledger.clearing_price(self) -> Size {
   spec kelvin = @empty_flask_kelvin + @waste / 250
   claim (result - 1) * 1_000_000 < kelvin * 693_147 and kelvin * 693_148 <= result * 1_000_000
 
+  prove @molecules.sum() >= 0
+  proof six_digits_are_enough(kelvin)
   (@flask_kelvin() * 693_147).ceil_div(1_000_000)
+}
+
+// The warmest flask would reach 468 K if it took all the energy that there is.
+proof fn six_digits_are_enough(kelvin: Int) {
+  require 2 <= kelvin <= 468
+  claim kelvin * 693_148 <= (kelvin * 693_147).ceil_div(1_000_000) * 1_000_000
 }
 
 // Lowers the weight to pay for clearing one slot. Returns false if the weight can't afford that.

@@ -25,6 +25,17 @@ pub fn Records.new() -> Records { Records { runs: [], trials: [] } }
 
 // A run that never had a tick is left out.
 pub fn Records.add_run(edit self, run: Run) {
+  claim @trials == old @trials
+  claim if run.lab.ticks == 0 {
+    @runs == old @runs
+  } else {
+    @runs.last() is some(latest)
+      and @runs == (old @runs)[max(old @runs.size - 99, 0)..] + [latest]
+      and latest.setup == run.setup
+      and latest.marks == run.marks
+      and latest.figures == run.figures()
+  }
+
   if run.lab.ticks == 0 { return }
 
   number = (@runs.last()?.number else 0) + 1
@@ -33,6 +44,11 @@ pub fn Records.add_run(edit self, run: Run) {
 }
 
 pub fn Records.add_trial(edit self, trial: Trial) {
+  claim @runs == old @runs
+  claim @trials.last() is some(latest)
+    and @trials == (old @trials)[max(old @trials.size - 19, 0)..] + [latest]
+    and latest.trial == trial
+
   @trials.push(TrialEntry { number: (@trials.last()?.number else 0) + 1, trial })
   if @trials.size > most_trials { _ = @trials.remove(0) }
 }

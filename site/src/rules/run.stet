@@ -1,6 +1,7 @@
 // A lab, with the record of how it was set up and whether the student has had a hand in it since.
 import json { Json }
 import ./lab { Controls, Lab, ticks_per_second }
+import ./replay { follows_setup, ticked }
 import ./setup { Settings, Setup }
 
 pub data Marks { by_hand: Bool = false, lure: Bool = false, adjusted: Bool = false }
@@ -20,14 +21,33 @@ pub data Figures { ending: Ending, seconds: Int, measured: Int, waste: Int }
 pub Figures is Json
 
 pub type Run { pub readonly lab: Lab, pub readonly setup: Setup, pub readonly marks: Marks }
+  claim @lab.ledger.empty_flask_kelvin == @setup.settings.flask_kelvin
+  claim @lab.ticks >= 0
+  claim if @lab.ticks == 0 { @marks == Marks {} and @lab.keeper.memory.slots.is_empty() }
+  // With no marks, it has gone just as its setup does when it's left alone.
+  claim if @marks == Marks {} { follows_setup(@lab, @setup) }
 
 // The speeds and the throttle aren't settled until the first tick.
 pub fn Run.new(setup: Setup) -> Run {
+  claim result.setup == setup and result.marks == Marks {} and result.lab.ticks == 0
+
   Run { lab: Lab(setup.gas, flask_kelvin: setup.settings.flask_kelvin), setup, marks: Marks {} }
 }
 
 pub fn Run.tick(edit self, controls: Controls) {
   require controls.policy.slow_below <= controls.policy.fast_above
+  claim ticked(old @lab, controls) is some(next) and identical(@lab, next)
+
+  spec is_first = old @lab.ticks == 0
+  claim @setup.gas == old @setup.gas
+  claim if is_first { has_settings(controls, @setup) } else { @setup == old @setup }
+
+  spec is_on = (old @lab).outcome() is none
+  spec is_adjusted =
+    not controls.policy.clears_when_full or not (is_first or has_settings(controls, old @setup))
+  claim @marks.by_hand == (old @marks.by_hand or (is_on and controls.operator is :student(_)))
+  claim @marks.lure == (old @marks.lure or (is_on and controls.lure is not none))
+  claim @marks.adjusted == (old @marks.adjusted or (is_on and is_adjusted))
 
   settings = Settings.of(@setup.settings.flask_kelvin, controls)
   if @lab.ticks == 0 { @setup.settings = settings }
@@ -42,24 +62,37 @@ pub fn Run.tick(edit self, controls: Controls) {
   @lab.tick(controls)
 }
 
+spec fn has_settings(controls: Controls, setup: Setup) -> Bool {
+  controls.policy.slow_below == setup.settings.slow_below
+    and controls.policy.fast_above == setup.settings.fast_above
+    and controls.throttle == setup.settings.throttle
+}
+
 // Asking leaves no mark if it can't be done, or the keeper is already at it.
 pub fn Run.clear_memory(edit self) {
+  spec starts = (old @lab).can_clear_memory() and not (old @lab).keeper.is_clearing()
+  claim if starts { @lab.keeper.is_clearing() } else { identical(self, old self) }
+  claim @marks == Marks { ..old @marks, adjusted: old @marks.adjusted or starts }
+  claim @setup == old @setup
+
   if not @lab.can_clear_memory() or @lab.keeper.is_clearing() { return }
   @marks.adjusted = true
   @lab.clear_memory()
 }
 
 // What the run comes to if it stops here.
-pub fn Run.figures(self) -> Figures {
+pub fn Run.figures(self) -> Figures { figures_of(@lab) }
+
+pub fn figures_of(lab: Lab) -> Figures {
   Figures {
-    ending: match @lab.outcome() {
+    ending: match lab.outcome() {
       some(:rang_the_bell) => :rang_the_bell
       some(:filled_the_flask) => :filled_the_flask
       some(:went_bankrupt) => :went_bankrupt
       none => :gave_up
     },
-    seconds: @lab.ticks / ticks_per_second,
-    measured: @lab.keeper.memory.measured,
-    waste: @lab.ledger.waste,
+    seconds: lab.ticks / ticks_per_second,
+    measured: lab.keeper.memory.measured,
+    waste: lab.ledger.waste,
   }
 }
