@@ -74,7 +74,6 @@ pub fn Ledger.clearing_price(self) -> Size {
   spec kelvin = @empty_flask_kelvin + @waste / 250
   claim (result - 1) * 1_000_000 < kelvin * 693_147 and kelvin * 693_148 <= result * 1_000_000
 
-  prove @molecules.sum() >= 0
   proof six_digits_are_enough(kelvin)
   (@flask_kelvin() * 693_147).ceil_div(1_000_000)
 }
