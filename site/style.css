@@ -36,7 +36,7 @@ main { display: grid; grid-template: 100dvh / 1fr 320px; }
   --cold: #175d9f; --hot: #ae3a10; --work: #805b00; --waste: #7330b4;
 }
 .book h1 { font-size: 1.45rem; line-height: 1.2; }
-.advice, .setting, .this-run, .refusal { margin: 0; }
+.advice, .setting, .this-run, .note { margin: 0; }
 .book hgroup p { font-size: 0.87rem; }
 
 .this-run { display: grid; grid-template-columns: 1fr 1.2fr 0.8fr; white-space: nowrap; }
@@ -63,10 +63,11 @@ main { display: grid; grid-template: 100dvh / 1fr 320px; }
 .duty { min-height: 3.3rem; }
 .next-run { display: grid; grid-template-columns: minmax(0, 1fr) minmax(0, 1.2fr); column-gap: 0.7rem; }
 .next-run label { display: flex; align-items: center; gap: 0.35rem; font-size: 0.9rem; white-space: nowrap; }
-.next-run input { width: 100%; min-width: 0; min-height: 0; height: 1.9rem; padding: 0 0.4rem; background: #f8f1df; }
+.next-run input { width: 100%; min-width: 0; min-height: 0; height: 1.9rem; padding: 0 0.4rem; font-size: 1rem; background: #f8f1df; }
 
 /* It keeps its line while it's empty, so that a refusal can't move the button that she's pressing. */
-.refusal { grid-column: 1 / -1; min-height: 1lh; font-size: 0.78rem; color: var(--hot); }
+.note { grid-column: 1 / -1; min-height: 1lh; font-size: 0.78rem; }
+.refusal { color: var(--hot); }
 .trial { display: flex; align-items: center; gap: 0.5rem; font-size: 0.9rem; white-space: nowrap; outline: none; }
 .trial progress { flex: 1; min-width: 0; }
 .book > footer { margin-top: auto; }

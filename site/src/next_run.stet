@@ -34,7 +34,14 @@ fn choose_flask(typed: Str) {
 
 // The fields wait for Enter or for her to leave them, or 10000 would choose gas 1000 on its way.
 pub view NextRun() {
-  <div class="next-run" on.input={@refusal = ""}>
+  var is_typing = false
+
+  <div
+    class="next-run"
+    on.input={(@refusal, @is_typing) = ("", true)}
+    on.keydown.enter={@is_typing = false}
+    on.focusout={@is_typing = false}
+  >
     <label>
       "Next gas"
       <input inputmode="numeric" value="{@gas}" on.change={choose_gas(value)}/>
@@ -43,6 +50,9 @@ pub view NextRun() {
       "Next flask (K)"
       <input inputmode="numeric" value="{@flask_kelvin}" on.change={choose_flask(value)}/>
     </label>
-    <p class="refusal" role="alert">{@refusal}</p>
+    <p class="note">
+      if @is_typing and @refusal.is_empty() { "Press Enter to choose it." }
+      <span class="refusal" role="alert">{@refusal}</span>
+    </p>
   </div>
 }

@@ -97,3 +97,12 @@ test "letters that she types in a field don't work the doors" {
   tab.type(gas_field, "a p")
   expect tab.texts(css("[aria-pressed=true]")) == ["Keeper", "Normal"]
 }
+
+test "until she enters what she has typed, the page says that it isn't chosen yet" {
+  set_time_limit(5m)
+  tab = open_quickly()
+  tab.type(flask_field, each("298", "2"))
+  expect tab.texts(css(".note")) == ["Press Enter to choose it."]
+  tab.press(each("enter", "tab"))
+  expect not tab.has_text(css(".next-run"), "Press Enter")
+}
