@@ -71,6 +71,7 @@ main { display: grid; grid-template: 100dvh / 1fr 320px; }
 .trial { display: flex; align-items: center; gap: 0.5rem; font-size: 0.9rem; white-space: nowrap; outline: none; }
 .trial progress { flex: 1; min-width: 0; }
 .book > footer { margin-top: auto; }
+.book .alert { width: 100%; margin: 0; padding: 0.3rem 0.6rem; font-size: 0.87rem; line-height: 1.25; color: var(--hot); background: #fff6e0; }
 
 dialog { width: min(42rem, 94vw); max-width: none; }
 dialog h2 { outline: none; }
@@ -91,8 +92,14 @@ dialog.open-trial { width: min(42rem, 94vw); }
 dialog:has(.records) > * { flex: none; }
 dialog:has(.records) > :is([role=tabpanel], .records) { display: flex; flex: 0 1 auto; flex-direction: column; min-height: 8rem; }
 dialog:has(.records) > footer { margin-top: 0; }
-.book dialog header > button { flex: none; }
+.book header.row > button { flex: none; }
 .records table { font-size: 0.9rem; }
+
+/* In a short window the ledger's page scrolls, and its last row stays in view. */
+@media (orientation: landscape) {
+  .book { padding-bottom: 0; scroll-padding-bottom: 7rem; }
+  .book > footer { position: sticky; bottom: 0; z-index: 2; padding-block: 0.4rem 1rem; background: #f1e7cf; }
+}
 
 @media (orientation: portrait) {
   /* The picture sticks to the top, so a control that gets the focus has to scroll to below it. */

@@ -30,8 +30,8 @@ view Page() {
     <Book>
       <Desk can_clear={session.run.lab.can_clear_memory()} on.clear={session.clear_memory()}/>
       <section><NextRun/><TrialRunner/></section>
-      <StorageNotice/>
       <footer class="row">
+        <StorageNotice/>
         <button class="small" on.click={session.start_anew()}>"New run"</button>
         <DialogButton title="Logbook" is_open={edit @shows_logbook}>
           <Logbook on.repeat={repeat(value)}/>

@@ -570,6 +570,20 @@ test "in any upright window, each control is in full view when Tab or Shift and 
   }
 }
 
+test "in a short, wide window, the last row of buttons stays in view and covers no focus" {
+  set_time_limit(5m)
+  tab = open_quickly()
+  tab.resize(1_280, 600)
+  footer = tab.bounding_box(css(".book > footer"))
+  expect footer.y + footer.height <= 600.0
+
+  tab.focus("Keeper")
+  while not tab.is_focused("Trial") {
+    tab.press("tab")
+    expect not tab.bounding_box(css(":focus")).overlaps(footer)
+  }
+}
+
 test "an upright window shows the figures that a run depends on, just as a wide one does" {
   set_time_limit(5m)
   tab = open_quickly()

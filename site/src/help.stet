@@ -24,7 +24,7 @@ pub view Help() {
   <p>
     <b>"Forgetting. "</b>
     "Every measurement lights one of {memory.capacity} lamps, even if the molecule is refused. "
-    "To clear a lamp, the weight sinks a little, and that work ends up as heat in the flask. The "
+    "To clear a lamp, the weight sinks, and that work ends up as heat in the flask. The "
     "price is kT ln 2, where T is the flask’s temperature, so it goes up as the flask warms. If "
     "the memory is full and the weight can’t pay for {grace_seconds} seconds on end, the run "
     "goes bankrupt."
