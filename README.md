@@ -51,8 +51,8 @@ if the flask fills first, or if it goes bankrupt. Then the next begins.
 
 ### Proved
 
-The page can only change a run by `Lab.tick` and `Lab.clear_memory`, so these hold whatever the student
-does.
+The page can only change a run by `Run.tick` and `Run.clear_memory`, so these hold whatever the student
+does, and with any flask.
 
 - **The energy in the molecules, the weight and the waste heat always adds up to 42,000.** So do the
   five accounts that are worked out for the ledger's page, and their total says so. A room's account is
@@ -102,13 +102,22 @@ does.
 - **A run goes bankrupt just when its memory has been full, with the weight unable to pay for one slot,
   for 30 seconds** of the run's time without a break. A later jam has its full 30 seconds.
 - The bell never rings once the flask is full, and a run's result stands.
+- **A run with no marks depends on its setup alone.** Any two that have one setup, and have ended, have
+  the same result, seconds, measurements and waste.
+  - A run gets each mark just as "Fair experiments" says, and its setup is fixed by its first tick.
+  - A trial's run has those same figures if it ends within 600 seconds, and is otherwise out of time.
+- **The logbook keeps its latest 100 runs and 20 trials,** each numbered one after the last. A run's
+  entry has its setup, marks and figures, and there's none for a run that never had a tick.
+- A median is the middle of the figures that it's given, or the lower of two. Picking out the runs that
+  rang, and counting each result, is only tested.
+- The page only calls the function that erases the logbook after she has confirmed.
 - The wall chart's scale takes in every temperature that it's given. Giving it the traces, and drawing
   them and its figures, is only tested.
 
 ### What the owner has settled
 
-- **An open door is only a gap.** A stowaway may use one that was opened for another molecule. In
-  trials, about 7% of passes through a doorway were by a molecule that was refused or had no current
+- **An open door is only a gap.** A stowaway may use one that was opened for another molecule. When
+  we counted, about 7% of passes through a doorway were by a molecule that was refused or had no current
   reading.
 - **One slot is enough for a whole visit.** Once it has admitted a molecule, the keeper follows it
   through both doors for free, and keeps its verdict even if a collision changes its speed.
@@ -122,8 +131,8 @@ does.
 
 The 15% rule and the price of her doors stop the quick ways to get work for nothing, but not every
 way. Rooms this small still drift 15% apart now and then, the engine looks at them for free, and the
-flask is so cold that a slot costs very little. These trials were on seeds 7 to 16, by hand, at full
-throttle, for up to an hour. The weight starts at 280, and the bell is at 3,000.
+flask is so cold that a slot costs very little. These runs were on gases 7 to 16, by hand, at full
+throttle, with a 2 K flask, for up to an hour. The weight starts at 280, and the bell is at 3,000.
 
 | What she does | Without the lure | With the lure left in the airlock |
 |-|-|-|
@@ -139,9 +148,10 @@ throttle, for up to an hour. The weight starts at 280, and the bell is at 3,000.
   stroke moved no heat.
 - The claims share a few small definitions with the code: where the zones and the passage end, the
   distance to a door, how far a door is open, which side is opposite, whether the keeper is clearing,
-  and the figures 42,000 and 24. A second is taken to be 60 ticks. Those are only tested.
-- Apart from the chart's scale, they end at rules/. They don't say that the page passes on what the
-  student has set, or shows what the lab holds.
+  how a run's figures are read off its lab, and the figures 42,000 and 24. A second is taken to be 60
+  ticks. Those are only tested.
+- Apart from the chart's scale and erasing, they end at rules/. They don't say that the page passes on
+  what the student has set, or shows what the lab holds.
 
 ### Only tested
 
@@ -151,7 +161,13 @@ throttle, for up to an hour. The weight starts at 280, and the bell is at 3,000.
 - That molecules move, bounce like elastic balls and follow the lure, and that their energies spread
   as a real gas's do.
 - How fast the engine turns, which molecule of each room a stroke uses, and how much heat it takes.
-- The logbook, and starting the next run.
+- That a run with the flask at 2 K goes as it did before the flask could be chosen. Five gases are
+  compared with the old program's figures, to the tick.
+- Choosing the gas and the flask, starting the next run, and Repeat.
+- That each run and trial gets into the logbook once, and that the browser keeps it, from one tab or two.
+- That a trial plays gases 1 to 20 with her settings, one trial at a time, and can be cancelled. By hand,
+  the built page took 7 seconds over the usual settings, and 16 over 200, 720 and throttle 10. It kept
+  its 60 frames a second meanwhile, though that was with no GPU, and so no picture.
 - The picture, the words and the controls. Tests open the page on a GPU that's drawn in software, and
   look for the molecules, the rooms' glow, the doors, the keeper, its lamps and rings, the piston, the
   weight, the bell, the flask, the sparks, the charts and the lure. It hasn't been run on a real GPU.
@@ -161,6 +177,7 @@ throttle, for up to an hour. The weight starts at 280, and the bell is at 3,000.
 - That an empty room's label says "empty", its pen draws nothing, it has no frost, and the advice gives
   no percentage.
 - That an upright window shows the price of a slot, and never has the focused control under the picture.
+- That the logbook works by keyboard and fits a phone, and that no announcement covers it.
 - That no frame of the picture shows both doors open.
 
 ### Checked as it runs
@@ -182,17 +199,30 @@ only about ticks that don't.
 - A stroke that lets the weight pay in the last tick of the 30 seconds is in time.
 - If the flask fills in the same tick that would have rung the bell, the run is lost.
 - A new run resets the whole apparatus, with the same total.
+- What she types as the next gas or flask is chosen when she presses Enter or leaves the field.
+- Repeat also sets the next flask to the entry's, and the next gas to the one after its own, in place of
+  any that she had chosen. It closes the logbook, and leaves the pace alone, even during a pause.
+- Asking for a clearing leaves no mark if it starts none, as when the keeper is already clearing.
+- Runs and trials are numbered separately. Erasing starts both from 1 again, and doesn't stop a run or a
+  trial that's under way. Tabs share one logbook.
+- A saved logbook that can't be read is replaced at the next save. The browser's storage keeps its text
+  under "logbook.unread" until she erases the logbook.
+- The logbook lists the oldest first, and opens at the latest. While it's open, only the newest
+  announcement shows, in a strip above it.
 
 ## The code
 
 It's all in site/src.
 
-- rules/ has the world, with no drawing. Start with ledger.stet, and then lab.stet. laws.stet and
-  heat.stet only serve the claims, and are never run.
+- rules/ has the world, with no drawing. Start with ledger.stet, and then lab.stet and run.stet.
+  laws.stet, heat.stet and replay.stet only serve the claims, and are never run.
 - picture/ draws it. scene.stet puts the parts together, and each is built from the one shape in
   forms.stet.
-- The rest is the page. session.stet plays the runs, and desk.stet has the controls.
+- The rest is the page. session.stet plays the runs on show, trial_runner.stet plays trials in a worker,
+  archive.stet keeps the logbook, and desk.stet and next_run.stet have the controls.
 
-The page uses Stet's look, dialog, toasts, shortcuts, range slider and data table. The balance isn't a
-data table, since it's six fixed names and figures with nothing to sort. There are no tabs or
-tooltips, since every control fits on one page with its own label.
+The logbook is a saved type. After changing it, run `stet accept`, and commit what that writes.
+
+The page uses Stet's look, dialog, toasts, tabs, shortcuts, range slider and data table. The balance isn't
+a data table, since it's six fixed names and figures with nothing to sort. There are no tooltips, since
+every control has its own label.
