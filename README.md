@@ -28,8 +28,15 @@ if the flask fills first, or if it goes bankrupt. Then the next begins.
 
 ### Fair experiments
 
-- **A run's setup** is its gas, its flask's starting temperature, and the two speeds and the throttle at
-  its first tick. A run with no marks depends on its setup alone.
+- **A run's setup** is its gas, its flask's starting temperature, and the two speeds and the throttle
+  that it has as its first ten seconds end. A run with no marks depends on its setup alone.
+- **Every run on show gives her ten seconds** of its own time. While its clock shows 0 to 9, a change to
+  either speed or the throttle becomes part of its setup, and the page says so by the sliders.
+  - Such a change never marks the run, takes a mark off it, or adds an entry to the logbook.
+  - One that's made during a pause counts once the run goes on, and not if she gives the run up first.
+  - A run with no marks is at once played again with its new setup, up to the same tick, so that it ends
+    as Repeat would. Its clock carries on, but its molecules, lamps and accounts may jump.
+  - A marked run isn't played again, since that would undo what she did. It goes on from where it is.
 - **Gases** are numbered from 1 to 9,999. A visit opens on gas 7, with the usual settings. Each new run
   takes the next number, and 1 after 9,999, unless she has chosen another.
 - **The flask** starts at the whole number of kelvins that she chose before the run, from 2 to 300. Any
@@ -37,8 +44,8 @@ if the flask fills first, or if it goes bankrupt. Then the next begins.
 - **Marks** say that she had a hand in a run. Pauses, the pace and anything after its end leave none.
   - "By hand": the keeper was off duty in some tick.
   - "Lure": that was lit in some tick.
-  - "Adjusted": she started a clearing, or some tick had "Clear when full" off, or other speeds or
-    throttle than the setup's.
+  - "Adjusted": she started a clearing, or some tick had "Clear when full" off, or some tick after the
+    first ten seconds had other speeds or throttle than the setup's.
 - **Repeat** starts a run with an entry's setup, the keeper on duty, "Clear when full" on and the lure
   out, and sets the controls to match. A run under way is logged as "Gave up".
 - **The logbook** outlasts a reload, with its latest 100 runs and 20 trials, and its numbering goes on.
