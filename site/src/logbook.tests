@@ -36,8 +36,9 @@ test "a moment's lure, and clearing three slots, are marked \"Lure\" and \"Adjus
 
 test "moving the throttle and moving it back during a pause leaves no mark" {
   set_time_limit(5m)
+  seconds = each(1, 11)
   tab = open_quickly()
-  wait(1s)
+  wait(1s * seconds)
   tab.click("Pause")
   for throttle in ["80", "50"] {
     tab.type("Engine throttle", throttle)
@@ -46,7 +47,7 @@ test "moving the throttle and moving it back during a pause leaves no mark" {
 
   tab.click("Normal")
   wait(1s)
-  expect logged_after_new_run(tab)[0].starts_with("1 7 2 K 380 540 50% None Gave up 2 ")
+  expect logged_after_new_run(tab)[0].starts_with("1 7 2 K 380 540 50% None Gave up {seconds + 1} ")
 }
 
 test "opening a door after the bell leaves no mark" {
@@ -93,9 +94,9 @@ test "a run can be bettered on the same gas, and then repeated at any mix of pac
   }
 
   expect becomes_true(40s, () => tab.has_text(css(".advice"), "The bell!"))
-  [first, adjusted, faster, repeated] = logged_after_new_run(tab) else panic("a run is missing")
+  [first, given_up, faster, repeated] = logged_after_new_run(tab) else panic("a run is missing")
   expect first == "1 7 2 K 380 540 50% None Rang the bell 163 446 1388"
-  expect adjusted.starts_with("2 8 2 K 380 540 50% Adjusted Gave up 2 ")
+  expect given_up.starts_with("2 8 2 K 380 540 100% None Gave up 2 ")
   expect faster == "3 7 2 K 380 540 100% None Rang the bell 75 235 523"
   expect repeated == "4 7 2 K 380 540 50% None Rang the bell 163 446 1388"
 }

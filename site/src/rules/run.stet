@@ -4,6 +4,9 @@ import ./lab { Controls, Lab, ticks_per_second }
 import ./replay { follows_setup, ticked }
 import ./setup { Settings, Setup }
 
+// She has this many of a run's own seconds to choose its speeds and its throttle.
+pub const setup_seconds = 10
+
 pub data Marks { by_hand: Bool = false, lure: Bool = false, adjusted: Bool = false }
 pub Marks is Json
 
@@ -27,30 +30,45 @@ pub type Run { pub readonly lab: Lab, pub readonly setup: Setup, pub readonly ma
   // With no marks, it has gone just as its setup does when it's left alone.
   claim if @marks == Marks {} { follows_setup(@lab, @setup) }
 
-// The speeds and the throttle aren't settled until the first tick.
 pub fn Run.new(setup: Setup) -> Run {
   claim result.setup == setup and result.marks == Marks {} and result.lab.ticks == 0
 
   Run { lab: Lab(setup.gas, flask_kelvin: setup.settings.flask_kelvin), setup, marks: Marks {} }
 }
 
+// Whether other speeds or another throttle would still become part of the setup.
+pub fn Run.is_setup_open(self) -> Bool {
+  claim result == (@figures().seconds <= 9 and @lab.outcome() is none)
+
+  @lab.ticks < setup_seconds * ticks_per_second and @lab.outcome() is none
+}
+
 pub fn Run.tick(edit self, controls: Controls) {
   require controls.policy.slow_below <= controls.policy.fast_above
-  claim ticked(old @lab, controls) is some(next) and identical(@lab, next)
-
-  spec is_first = old @lab.ticks == 0
-  claim @setup.gas == old @setup.gas
-  claim if is_first { has_settings(controls, @setup) } else { @setup == old @setup }
 
   spec is_on = (old @lab).outcome() is none
-  spec is_adjusted =
-    not controls.policy.clears_when_full or not (is_first or has_settings(controls, old @setup))
+  spec is_early = is_on and old @lab.ticks < 10 * 60
+  spec is_unchanged = has_settings(controls, old @setup)
+  claim @setup.gas == old @setup.gas
+  claim @setup.settings.flask_kelvin == old @setup.settings.flask_kelvin
+  claim if is_early { has_settings(controls, @setup) } else { @setup == old @setup }
+
+  // Only an early change to an unmarked run does more than move its lab on by a tick.
+  claim if is_unchanged or not is_early or @marks != Marks {} or old @lab.ticks == 0 {
+    ticked(old @lab, controls) is some(next) and identical(@lab, next)
+  }
+
+  // No change sets the clock back, so her ten seconds can't be stretched.
+  claim @lab.ticks == old @lab.ticks + 1 or @lab.outcome() is not none
+
+  spec is_adjusted = not controls.policy.clears_when_full or not (is_early or is_unchanged)
   claim @marks.by_hand == (old @marks.by_hand or (is_on and controls.operator is :student(_)))
   claim @marks.lure == (old @marks.lure or (is_on and controls.lure is not none))
   claim @marks.adjusted == (old @marks.adjusted or (is_on and is_adjusted))
 
   settings = Settings.of(@setup.settings.flask_kelvin, controls)
-  if @lab.ticks == 0 { @setup.settings = settings }
+  is_revised = settings != @setup.settings and @is_setup_open()
+  if is_revised { @setup.settings = settings }
   if @lab.outcome() is none {
     if controls.operator != :keeper { @marks.by_hand = true }
     if controls.lure is not none { @marks.lure = true }
@@ -59,7 +77,18 @@ pub fn Run.tick(edit self, controls: Controls) {
     }
   }
 
+  // The ticks so far had other settings, and without this, Repeat could end another way. A marked
+  // run promises no such thing, and playing it again would undo what she did.
+  if is_revised and @marks == Marks {} { @lab = replay(@setup, @lab.ticks) }
   @lab.tick(controls)
+}
+
+// The lab that a setup has after this many ticks with nobody's hand in it.
+fn replay(setup: Setup, ticks: Int) -> Lab {
+  var lab = Lab(setup.gas, flask_kelvin: setup.settings.flask_kelvin)
+  controls = setup.settings.controls()
+  while lab.ticks < ticks and lab.outcome() is none { lab.tick(controls) }
+  lab
 }
 
 spec fn has_settings(controls: Controls, setup: Setup) -> Bool {
