@@ -53,6 +53,14 @@ pub fn Scene.restarted(self, lab: Lab) -> Scene {
   Scene { ..Scene(lab), earlier_pose: pose, pose }
 }
 
+// Call this before `follow` if the run has been played again, with its lab at each whole second.
+pub fn Scene.jump(edit self, lab: Lab, each_second: [Lab]) {
+  @trails = Trails(lab.gas)
+  @cleared = lab.keeper.memory.cleared
+  @recorder = Recorder(each_second[0])
+  for earlier in each_second[1..] { @recorder.add(earlier) }
+}
+
 // Call this after each of the lab's ticks.
 pub fn Scene.follow(edit self, lab: Lab, controls: Controls) {
   @ticks += 1

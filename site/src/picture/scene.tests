@@ -1,3 +1,7 @@
+import ../rules/keeper { Policy }
+import ../rules/run { Run }
+import ../rules/setup { Setup, usual_settings }
+
 fn holding(door: Side?) -> Controls { Controls { operator: :student(door) } }
 
 fn play(edit scene: Scene, edit lab: Lab, controls: Controls) {
@@ -41,4 +45,26 @@ test "whatever she does, no frame shows both doors open, and each tick ends with
       }
     }
   }
+}
+
+test "after a run is played again, the chart is of the new run, and no trail crosses the jump" {
+  (usual, fussy) = (Controls {}, Controls { policy: Policy { slow_below: 100, fast_above: 900 } })
+  ticks = each(0, 539, 540, 541)
+  var run = Run(Setup { gas: 7, settings: usual_settings }), scene = Scene(run.lab)
+  for _ in 0..ticks {
+    run.tick(usual)
+    scene.follow(run.lab, usual)
+  }
+
+  run.tick(fussy)
+  scene.jump(run.lab, run.replayed else panic("the run wasn't played again"))
+  scene.follow(run.lab, fussy)
+
+  var twin = Lab(7), twin_scene = Scene(twin)
+  for _ in 0..=ticks { play(edit twin_scene, edit twin, fussy) }
+  expect scene.recorder == twin_scene.recorder and scene.cleared == twin_scene.cleared
+  expect scene.trails == Trails(twin.gas)
+
+  run.tick(fussy)
+  expect run.replayed is none
 }

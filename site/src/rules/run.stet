@@ -23,7 +23,14 @@ pub Ending is Json
 pub data Figures { ending: Ending, seconds: Int, measured: Int, waste: Int }
 pub Figures is Json
 
-pub type Run { pub readonly lab: Lab, pub readonly setup: Setup, pub readonly marks: Marks }
+// If the latest tick played the run again, `replayed` has the lab at each whole second of that,
+// from 0.
+pub type Run {
+  pub readonly lab: Lab,
+  pub readonly setup: Setup,
+  pub readonly marks: Marks,
+  pub readonly replayed: List<Lab>? = none,
+}
   claim @lab.ledger.empty_flask_kelvin == @setup.settings.flask_kelvin
   claim @lab.ticks >= 0
   claim if @lab.ticks == 0 { @marks == Marks {} and @lab.keeper.memory.slots.is_empty() }
@@ -79,16 +86,27 @@ pub fn Run.tick(edit self, controls: Controls) {
 
   // The ticks so far had other settings, and without this, Repeat could end another way. A marked
   // run promises no such thing, and playing it again would undo what she did.
-  if is_revised and @marks == Marks {} { @lab = replay(@setup, @lab.ticks) }
+  @replayed = none
+  if is_revised and @marks == Marks {} {
+    (lab, each_second) = replay(@setup, @lab.ticks)
+    (@lab, @replayed) = (lab, each_second)
+  }
+
   @lab.tick(controls)
 }
 
-// The lab that a setup has after this many ticks with nobody's hand in it.
-fn replay(setup: Setup, ticks: Int) -> Lab {
+// The lab that a setup has after this many ticks with nobody's hand in it, and the one that it
+// had at each whole second.
+fn replay(setup: Setup, ticks: Int) -> (Lab, List<Lab>) {
   var lab = Lab(setup.gas, flask_kelvin: setup.settings.flask_kelvin)
+  var each_second: List<Lab> = [lab]
   controls = setup.settings.controls()
-  while lab.ticks < ticks and lab.outcome() is none { lab.tick(controls) }
-  lab
+  while lab.ticks < ticks and lab.outcome() is none {
+    lab.tick(controls)
+    if lab.ticks % ticks_per_second == 0 { each_second.push(lab) }
+  }
+
+  (lab, each_second)
 }
 
 spec fn has_settings(controls: Controls, setup: Setup) -> Bool {
