@@ -60,6 +60,11 @@ main { display: grid; grid-template: 100dvh / 1fr 320px; }
 .book input[type=range] { margin: 0; }
 .book .row label { font-size: 0.9rem; }
 .setting { display: flex; justify-content: space-between; }
+
+/* It keeps its room once the ten seconds are over, so that no control moves under her hand. */
+.setup-note { margin: -0.45rem 0 -0.4rem; font-size: 0.87rem; font-style: italic; color: var(--work); }
+.setup-note.over { visibility: hidden; }
+
 .duty { min-height: 3.3rem; }
 .next-run { display: grid; grid-template-columns: minmax(0, 1fr) minmax(0, 1.2fr); column-gap: 0.7rem; }
 .next-run label { display: flex; align-items: center; gap: 0.35rem; font-size: 0.9rem; white-space: nowrap; }

@@ -82,7 +82,7 @@ pub fn toggle_door(door: Side) {
 
 fn is_holding(door: Side) -> Bool { @operator == :student(door) }
 
-pub view Desk(can_clear: Bool, on.clear) {
+pub view Desk(can_clear: Bool, is_setup_open: Bool, on.clear) {
   <section>
     <div class="segmented" role="group" aria-label="Who works the doors">
       <button aria-pressed={@operator == :keeper} on.click={@operator = :keeper}>"Keeper"</button>
@@ -99,6 +99,9 @@ pub view Desk(can_clear: Bool, on.clear) {
     </div>
   </section>
   <section>
+    <p class="setup-note" class.over={not is_setup_open}>
+      "Your settings still count as this run’s setup."
+    </p>
     <p class="setting">"Engine throttle " <b>"{@throttle}%"</b></p>
     <input
       type="range"

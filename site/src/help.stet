@@ -4,6 +4,7 @@ import ./rules/engine { least_gap_percent }
 import ./rules/lab { grace_seconds }
 import ./rules/ledger { starting_kelvin, total_energy, usual_flask_kelvin }
 import ./rules/memory
+import ./rules/run { setup_seconds }
 import ./rules/trial { gas_count, limit_seconds }
 
 pub view Help() {
@@ -50,6 +51,14 @@ pub view Help() {
     "the medians leave out the rest. A run with no marks ends the same way whenever you repeat "
     "it. “By hand”, “Lure” and “Adjusted” mark the runs that you had a hand in, which aren’t a "
     "fair test of their setup."
+  </p>
+  <p>
+    <b>"Setting up. "</b>
+    "For a run’s first {setup_seconds} seconds, by its own clock, any change to the speeds or the "
+    "throttle becomes part of its setup, and leaves no mark. Pause if you need longer: the change "
+    "counts once the run goes on. A run with no marks skips to where it would be if it had had "
+    "those settings all along, so the molecules may jump. Once the clock shows {setup_seconds}, a "
+    "change marks the run “Adjusted”."
   </p>
   <p>
     <b>"The ledger. "</b>
