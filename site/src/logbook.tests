@@ -1,14 +1,7 @@
 import test_tabs { BrowserTab, becomes_true, css, wait }
-import ./looking { choose, open_quickly, rows, this_run }
+import ./looking { choose, logged_after_new_run, open_quickly, rows, this_run }
 
 with test_tabs
-
-// Gives up the run on show, and reads the logbook.
-fn logged_after_new_run(tab: BrowserTab) -> List<Text> {
-  tab.click("New run")
-  tab.click("Logbook")
-  rows(tab)
-}
 
 test "opening one door and then waking the keeper is marked \"By hand\" alone" {
   set_time_limit(5m)

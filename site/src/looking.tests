@@ -74,6 +74,13 @@ pub fn rows(tab: BrowserTab, within: Str = "dialog") -> List<Text> {
   tab.texts(css("{within} tbody tr")).map(row => row.replace(" Repeat", "").replace(" Open", ""))
 }
 
+// Gives up the run on show, and reads the logbook.
+pub fn logged_after_new_run(tab: BrowserTab) -> List<Text> {
+  tab.click("New run")
+  tab.click("Logbook")
+  rows(tab)
+}
+
 // Types in one of the next run's fields, and presses Enter.
 pub fn choose(tab: BrowserTab, field: Str, text: Str) {
   tab.type(field, text)

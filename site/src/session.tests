@@ -1,6 +1,8 @@
 // The ten seconds in which she can still set up the run on show.
-import test_tabs { BrowserTab, TestColor, css, wait }
-import ./looking { color_at, open_quickly, open_with_gpu, play, this_run }
+import test_tabs { BrowserTab, TestColor, becomes_true, css, open_blank_tab, wait }
+import ./looking {
+  choose, color_at, logged_after_new_run, open_quickly, open_with_gpu, play, this_run,
+}
 
 with test_tabs
 
@@ -43,6 +45,123 @@ test "Help tells her about the ten seconds" {
   tab = open_quickly()
   tab.click("Help")
   expect tab.has_text(css("dialog"), "For a run’s first 10 seconds, by its own clock, any change")
+}
+
+// The first run has had no tick, so it isn't logged.
+fn open_on_gas_8() -> BrowserTab {
+  tab = open_blank_tab()
+  tab.set_frame_rate(4)
+  tab.visit("/")
+  tab.click("New run")
+  expect this_run(tab) == "Gas 8 Flask 2 K 0 s"
+  tab
+}
+
+fn wait_for_second(tab: BrowserTab, second: Int) {
+  expect becomes_true(15s, () => this_run(tab).ends_with(" {second} s"))
+}
+
+fn set_throttle(tab: BrowserTab, percent: Int, at_second: Int) {
+  wait_for_second(tab, at_second)
+  tab.type("Engine throttle", "{percent}")
+}
+
+fn logged_after_the_bell(tab: BrowserTab) -> List<Text> {
+  tab.click("Fast")
+  expect becomes_true(60s, () => tab.has_text(css(".advice"), "The bell!"))
+  logged_after_new_run(tab)
+}
+
+// The one entry in the logbook, once she has given up the run on show.
+fn given_up(tab: BrowserTab) -> Text {
+  [entry] = logged_after_new_run(tab) else panic("there should be one entry")
+  entry
+}
+
+test "a throttle that's set at 2 or at 9 seconds is the run's, and is logged with no marks" {
+  set_time_limit(10m)
+  tab = open_quickly()
+  set_throttle(tab, 100, each(2, 9))
+  expect logged_after_the_bell(tab) == ["1 7 2 K 380 540 100% None Rang the bell 75 235 523"]
+}
+
+test "a pause doesn't use up her seconds, and speeds that she sets in it count when she goes on" {
+  set_time_limit(10m)
+  tab = open_quickly()
+  wait_for_second(tab, 1)
+  tab.click("Pause")
+  wait(1m)
+  expect says_settings_count(tab)
+  tab.type("Slow below", "400")
+  tab.type("Fast above", "520")
+  expect logged_after_the_bell(tab) == ["1 7 2 K 400 520 50% None Rang the bell 116 333 831"]
+}
+
+test "her last change stands, and Repeat uses it and gives her ten seconds again" {
+  set_time_limit(10m)
+  tab = open_on_gas_8()
+  set_throttle(tab, 100, 3)
+  set_throttle(tab, 25, 9)
+  expect logged_after_the_bell(tab) == ["1 8 2 K 380 540 25% None Rang the bell 178 480 1539"]
+
+  tab.click("Close")
+  tab.click("Normal")
+  tab.type("Engine throttle", "60")
+  wait_for_second(tab, 10)
+  tab.click("Logbook")
+  tab.click("Repeat run 1")
+  expect tab.value("Engine throttle") == "25" and says_settings_count(tab)
+
+  set_throttle(tab, 40, 9)
+  wait_for_second(tab, 11)
+  expect logged_after_new_run(tab)[2].starts_with("3 8 2 K 380 540 40% None Gave up 11 ")
+}
+
+test "once the clock shows 10, the setup is fixed, and another throttle marks the run" {
+  set_time_limit(5m)
+  tab = open_on_gas_8()
+  set_throttle(tab, 100, 3)
+  set_throttle(tab, 25, 10)
+  expect not says_settings_count(tab)
+  wait_for_second(tab, 12)
+  expect given_up(tab).starts_with("1 8 2 K 380 540 100% Adjusted Gave up 12 ")
+}
+
+test "an early change neither adds to the marks that a run has nor takes one off" {
+  set_time_limit(5m)
+  mark = each("Lure", "Adjusted")
+  tab = open_on_gas_8()
+  wait_for_second(tab, 2)
+  for _ in 0..2 {
+    if mark == "Lure" { tab.press("l") } else { tab.click("Clear when full") }
+    wait(250ms)
+  }
+
+  set_throttle(tab, 75, 5)
+  wait_for_second(tab, 12)
+  expect given_up(tab).starts_with("1 8 2 K 380 540 75% {mark} Gave up 12 ")
+}
+
+test "a gas and a flask that she chooses in the ten seconds are still for the next run" {
+  set_time_limit(10m)
+  tab = open_quickly()
+  wait_for_second(tab, 1)
+  choose(tab, "Next gas", "42")
+  choose(tab, "Next flask (K)", "4")
+  set_throttle(tab, 100, 2)
+  expect logged_after_the_bell(tab) == ["1 7 2 K 380 540 100% None Rang the bell 75 235 523"]
+  expect this_run(tab) == "Gas 42 Flask 4 K 0 s"
+}
+
+test "a run that's given up has her change, unless she made it in a pause and never went on" {
+  set_time_limit(5m)
+  (pace, logged) = each(("Normal", "100% None Gave up 2 "), ("Pause", "50% None Gave up 1 "))
+  tab = open_on_gas_8()
+  wait_for_second(tab, 1)
+  tab.click(pace)
+  tab.type("Engine throttle", "100")
+  wait(1s)
+  expect given_up(tab).starts_with("1 8 2 K 380 540 {logged}")
 }
 
 // The wall chart at its eighth second, if she makes the keeper fussy at this time.
