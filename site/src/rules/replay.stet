@@ -35,3 +35,19 @@ pub proof fn ends_the_same_way(one: Run, other: Run) {
   require one.lab.outcome() is not none and other.lab.outcome() is not none
   claim one.figures() == other.figures()
 }
+
+// Whatever she does with the sliders before the clock shows 10, a tick leaves the same marks.
+pub proof fn sliders_leave_no_early_mark(run: Run, one: Controls, other: Controls) {
+  require run.figures().seconds < 10
+  require one.operator == other.operator and (one.lure is none) == (other.lure is none)
+  require one.policy.clears_when_full == other.policy.clears_when_full
+  claim if marks_after(run, one) is some(marks) and marks_after(run, other) is some(others) {
+    marks == others
+  }
+}
+
+fn marks_after(run: Run, controls: Controls) -> Marks? {
+  var next = copy run
+  next.tick(controls)
+  next.marks
+}

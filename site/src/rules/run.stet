@@ -92,16 +92,26 @@ pub fn Run.tick(edit self, controls: Controls) {
     (@lab, @replayed) = (lab, each_second)
   }
 
+  prove if @marks == Marks {} { follows_setup(@lab, @setup) }
+  prove if @marks == Marks {} and @lab.outcome() is none { controls == @setup.settings.controls() }
   @lab.tick(controls)
 }
 
 // The lab that a setup has after this many ticks with nobody's hand in it, and the one that it
 // had at each whole second.
 fn replay(setup: Setup, ticks: Int) -> (Lab, List<Lab>) {
+  proved require ticks >= 0
+  spec replayed = result.0
+  claim follows_setup(replayed, setup)
+  claim replayed.ledger.empty_flask_kelvin == setup.settings.flask_kelvin
+  claim 0 <= replayed.ticks <= ticks and (replayed.ticks == ticks or replayed.outcome() is not none)
+  claim if replayed.ticks == 0 { replayed.keeper.memory.slots.is_empty() }
+
   var lab = Lab(setup.gas, flask_kelvin: setup.settings.flask_kelvin)
   var each_second: List<Lab> = [lab]
   controls = setup.settings.controls()
   while lab.ticks < ticks and lab.outcome() is none {
+    invariant follows_setup(lab, setup)
     lab.tick(controls)
     if lab.ticks % ticks_per_second == 0 { each_second.push(lab) }
   }
