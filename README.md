@@ -16,7 +16,8 @@ if the flask fills first, or if it goes bankrupt. Then the next begins.
 
 - Watch. Left alone, the keeper usually rings the bell in two or three minutes.
 - Set the speeds that it admits, the engine's throttle, and whether a full memory clears itself. A fussy
-  keeper wastes more than it earns. The logbook compares your runs.
+  keeper wastes more than it earns. The logbook compares your runs, and what you set in a run's first
+  ten seconds counts as its setup.
 - Touch a door, or press A or D, to work the airlock yourself. Each opening lights a green lamp. The
   slow pace helps.
 - Hold the pointer anywhere else to lure molecules toward it. Or press L to light the lure, and steer
@@ -59,7 +60,8 @@ if the flask fills first, or if it goes bankrupt. Then the next begins.
 ### Proved
 
 The page can only change a run by `Run.tick` and `Run.clear_memory`, so these hold whatever the student
-does, and with any flask.
+does, and with any flask. When an early change has a run played again, its new past replaces the old.
+The rules about what can change in a tick hold for each tick of that, and not across the jump to it.
 
 - **The energy in the molecules, the weight and the waste heat always adds up to 42,000.** So do the
   five accounts that are worked out for the ledger's page, and their total says so. A room's account is
@@ -111,7 +113,12 @@ does, and with any flask.
 - The bell never rings once the flask is full, and a run's result stands.
 - **A run with no marks depends on its setup alone.** Any two that have one setup, and have ended, have
   the same result, seconds, measurements and waste.
-  - A run gets each mark just as "Fair experiments" says, and its setup is fixed by its first tick.
+  - A run gets each mark just as "Fair experiments" says, and never loses one. Until its clock shows 10,
+    each tick's speeds and throttle become its setup's, and make no difference to its marks. From then
+    on its setup is fixed, and its gas and flask always are.
+  - A run is never played again if its speeds and throttle are left alone, or it's marked, or its clock
+    shows 10. Each tick of a run that's still going moves its clock on by one, even a tick that plays
+    it again.
   - A trial's run has those same figures if it ends within 600 seconds, and is otherwise out of time.
 - **The logbook keeps its latest 100 runs and 20 trials,** each numbered one after the last. A run's
   entry has its setup, marks and figures, and there's none for a run that never had a tick.
@@ -171,6 +178,10 @@ throttle, with a 2 K flask, for up to an hour. The weight starts at 280, and the
 - That a run with the flask at 2 K goes as it did before the flask could be chosen. Five gases are
   compared with the old program's figures, to the tick.
 - Choosing the gas and the flask, starting the next run, and Repeat.
+- That a change in the first ten seconds adds no entry to the logbook, and waits for a pause to end.
+- That the page says when her settings still count, that no control moves when those words go, and that
+  the wall chart follows a run that's played again. By hand, moving a slider in every frame of seconds 8
+  and 9 slowed the built page's frames from 17 ms to about 28, and the worst took 71. That was with no GPU.
 - That each run and trial gets into the logbook once, and that the browser keeps it, from one tab or two.
 - That a trial plays gases 1 to 20 with her settings, one trial at a time, and can be cancelled. By hand,
   the built page took 7 seconds over the usual settings, and 16 over 200, 720 and throttle 10. It kept
