@@ -28,7 +28,11 @@ view Page() {
   <main class="light" class.shows-logbook={@shows_logbook} on.keydown={keys.press(event)}>
     <Stage/>
     <Book>
-      <Desk can_clear={session.run.lab.can_clear_memory()} is_setup_open={session.run.is_setup_open()} on.clear={session.clear_memory()}/>
+      <Desk
+        can_clear={session.run.lab.can_clear_memory()}
+        is_setup_open={session.run.is_setup_open()}
+        on.clear={session.clear_memory()}
+      />
       <section><NextRun/><TrialRunner/></section>
       <footer class="row">
         <StorageNotice/>

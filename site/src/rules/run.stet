@@ -112,6 +112,7 @@ fn replay(setup: Setup, ticks: Int) -> (Lab, List<Lab>) {
   controls = setup.settings.controls()
   while lab.ticks < ticks and lab.outcome() is none {
     invariant follows_setup(lab, setup)
+
     lab.tick(controls)
     if lab.ticks % ticks_per_second == 0 { each_second.push(lab) }
   }
