@@ -59,26 +59,32 @@ if the flask fills first, or if it goes bankrupt. Then the next begins.
 
 ### Proved
 
-The page can only change a run by `Run.tick` and `Run.clear_memory`, so these hold whatever the student
-does, and with any flask. When an early change has a run played again, its new past replaces the old.
-The rules about what can change in a tick hold for each tick of that, and not across the jump to it.
+These hold whatever the student does, and with any flask, apart from one jump. When a change in the first
+ten seconds has a run played again, the page skips to where the new settings would have got to. The
+weight may then rise with no stroke, the waste may fall, lamps may go out unpaid, and molecules may
+change rooms. The total is still 42,000, and the run that she now sees has kept every rule from its start.
+
+A *tick* is a sixtieth of a second of the run's time. The *passage* joins the rooms, and the *chamber* is
+the part of it between the doors. Each lamp is a *slot* of the memory. A *reading* is the keeper's
+measurement of a molecule, and is *current* while the keeper still goes by it.
 
 - **The energy in the molecules, the weight and the waste heat always adds up to 42,000.** So do the
-  five accounts that are worked out for the ledger's page, and their total says so. A room's account is
-  the energy of its molecules, and its temperature is their mean, rounded down. An empty room has none.
+  ledger's five accounts. A room's account is the energy of its molecules, and its temperature is their
+  mean energy, rounded down. An empty room has no temperature.
 - **The two doors are never open together,** even by a crack.
-  - A door that's wanted opens as soon as the other has shut, and one that isn't closes. By hand,
-    only the door that's held is wanted, and not while it's waiting for a slot.
+  - The door that the keeper wants, or that she holds by hand, opens as soon as the other has shut,
+    unless hers is waiting for a slot. Any other door closes.
   - No molecule enters or leaves a room while its door is shut, or gets from one room to the other
     in a single tick. Only the engine changes the heat behind a shut door.
 - **The keeper acts only on molecules that it has measured.**
-  - It wants a door just when a molecule that a current reading admits is heading for its new room
-    and is about to reach that door, the next on its way. Of several, the oldest reading is served.
-  - Its choice is the same whatever the other molecules are doing, whether they're unmeasured,
-    refused, or were only measured on an earlier visit.
+  - It wants a door just when an admitted molecule, whose reading is current, is about to reach that
+    door on the way to its new room. If there are several, it serves the one that it measured first.
+  - Molecules that are unmeasured, refused, or were only measured on an earlier visit make no
+    difference to its choice.
 - **It admits by speed and direction.** From the left room it admits just the fast molecules that are
   going right, and from the right room the slow ones going left. From the chamber, fast ones go
-  right, slow ones left, and the rest the way that they're heading.
+  right, slow ones left, and the rest the way that they're heading. It goes by the two speeds that were
+  set when it measured the molecule.
 - **During a run, no shut door starts to open without a measurement that filled a slot,** whoever
   works the doors.
   - Each time that a door she holds starts to open from fully shut, that fills one slot. Keeping it
@@ -95,12 +101,13 @@ The rules about what can change in a tick hold for each tick of that, and not ac
     the chamber after being refused. No molecule has two current readings.
   - Each slot stays full until it's cleared, and the oldest goes first.
 - **Clearing a slot moves its price from the weight to the waste.** That's kT ln 2, rounded up, in a
-  flask that starts at its chosen temperature and gains a whole kelvin for each 250. Nothing else
-  lowers the weight or changes the waste.
+  flask that starts at its chosen temperature and gains a whole kelvin for each 250 of waste. Nothing
+  else lowers the weight or changes the waste.
   - Clearing starts only when it's asked for, or when the memory is full and "Clear when full" is
-    on. During a run, it clears a slot at least every third tick. Both go for whoever works the doors.
-    It stops at the first turn that finds the memory empty or the weight unable to pay.
-  - Asking changes nothing if the memory is empty, the weight can't pay or the run has ended.
+    on, whoever works the doors. During a run, it then clears a slot at least every third tick, until it
+    finds the memory empty or the weight unable to pay.
+  - Asking changes nothing if the memory is empty, the weight can't pay or the run has ended. Otherwise
+    it starts a clearing. That it doesn't also move the run on isn't proved.
 - **Only a stroke of the engine lifts the weight.** A stroke takes heat from the hotter room, and gives
   the colder all that isn't work. The work never beats Carnot's limit for the rooms' exact, unrounded
   temperatures, and is within a unit of it unless the weight reaches the bell.
@@ -113,18 +120,19 @@ The rules about what can change in a tick hold for each tick of that, and not ac
 - The bell never rings once the flask is full, and a run's result stands.
 - **A run with no marks depends on its setup alone.** Any two that have one setup, and have ended, have
   the same result, seconds, measurements and waste.
-  - A run gets each mark just as "Fair experiments" says, and never loses one. Until its clock shows 10,
-    each tick's speeds and throttle become its setup's, and make no difference to its marks. From then
-    on its setup is fixed, and its gas and flask always are.
-  - A run is never played again if its speeds and throttle are left alone, or it's marked, or its clock
-    shows 10. Each tick of a run that's still going moves its clock on by one, even a tick that plays
-    it again.
-  - A trial's run has those same figures if it ends within 600 seconds, and is otherwise out of time.
-- **The logbook keeps its latest 100 runs and 20 trials,** each numbered one after the last. A run's
-  entry has its setup, marks and figures, and there's none for a run that never had a tick.
+  - A run gets each mark just as "Fair experiments" says, and never loses one.
+  - Until its clock shows 10, new speeds or a new throttle become its setup at the next tick, and make
+    no difference to its marks. After that its setup is fixed. Its gas and flask never change.
+  - Only such a change has a run played again, and only if it has no marks. That never sets back the
+    clock of a run that's still going, so she can't stretch her ten seconds.
+  - In a trial, a setup ends just as it does on show with no marks, or is out of time if that would take
+    over 600 seconds.
+- **Adding to the logbook keeps its latest 100 runs and 20 trials,** each numbered one after the last. A
+  run's entry has its setup, marks and figures, and there's none for a run that never had a tick. That
+  each one is added, and that the browser keeps them, is only tested.
 - A median is the middle of the figures that it's given, or the lower of two. Picking out the runs that
   rang, and counting each result, is only tested.
-- The page only calls the function that erases the logbook after she has confirmed.
+- The page only runs Erase after she has confirmed. That nothing else wipes the logbook isn't proved.
 - The wall chart's scale takes in every temperature that it's given. Giving it the traces, and drawing
   them and its figures, is only tested.
 
@@ -162,10 +170,10 @@ throttle, with a 2 K flask, for up to an hour. The weight starts at 280, and the
   stroke moved no heat.
 - The claims share a few small definitions with the code: where the zones and the passage end, the
   distance to a door, how far a door is open, which side is opposite, whether the keeper is clearing,
-  how a run's figures are read off its lab, and the figures 42,000 and 24. A second is taken to be 60
+  which result and figures a run reports, and the figures 42,000 and 24. A second is taken to be 60
   ticks. Those are only tested.
-- Apart from the chart's scale and erasing, they end at rules/. They don't say that the page passes on
-  what the student has set, or shows what the lab holds.
+- Apart from the chart's scale and erasing, they cover the simulation, in rules/, and not the page. They
+  don't say that a run gets the gas, flask and settings that she chose, or that the page shows it truly.
 
 ### Only tested
 
@@ -182,7 +190,7 @@ throttle, with a 2 K flask, for up to an hour. The weight starts at 280, and the
 - That the page says when her settings still count, that no control moves when those words go, and that
   the wall chart follows a run that's played again. By hand, moving a slider in every frame of seconds 8
   and 9 slowed the built page's frames from 17 ms to about 28, and the worst took 71. That was with no GPU.
-- That each run and trial gets into the logbook once, and that the browser keeps it, from one tab or two.
+- That no run or trial is logged twice, and that two tabs share the logbook.
 - That a trial plays gases 1 to 20 with her settings, one trial at a time, and can be cancelled. By hand,
   the built page took 7 seconds over the usual settings, and 16 over 200, 720 and throttle 10. It kept
   its 60 frames a second meanwhile, though that was with no GPU, and so no picture.
