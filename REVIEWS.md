@@ -52,3 +52,60 @@ on showing it, but the next run had **gas 9**. So she'd compare her settings on 
 5. **Blind play still rings the bell,** as README.md says. On gas 7 at full throttle, with the lure in the
    airlock and the doors swapped every 10 seconds, it rang in 2,320 seconds with only 523 wasted. The
    keeper wastes 1,388 with the usual settings, and Help invites her to waste less. The run is marked.
+
+## 2027-01-08, a second look, of 01b906f
+
+The code is as it was above, and the "Next gas" bug is still there. I played the built page in Chromium,
+looking where the first review didn't. I didn't try a real GPU, a real phone or another browser either.
+
+Apart from what's listed below, these all went as they should:
+
+- The ticket's cases 4 to 7.
+- 40 runs of random play, with flasks from 2 K to 300 K. In each of 19,200 frames, the total, the price
+  of a slot, and what the advice said of the engine and of bankruptcy agreed with the figures on show.
+- Eight trials, some with settings at their ends, sorted by three columns. Five of their runs, which
+  filled the flask, went bankrupt or ran out of time, went the same way when repeated.
+- A trial with the server out of reach, and again once it was back.
+- Leaving the page and coming Back, also after another tab had added to the logbook or erased it.
+- Declining to erase, erasing from another tab while a trial was open, and a full logbook that gained a
+  run while it was open.
+- Shortcuts from sliders, buttons, fields and dialogs, typing a gas or flask as a run started, and
+  pushing the two speeds into each other by key, pointer and touch.
+- A crash of the software GPU in mid-run, small and sideways windows, dark mode and forced colors.
+
+### Bug: a double click on Repeat can play another setup, with no mark
+
+**Input.** In a window of 1280 by 900, leave a first visit alone until nine runs are logged, which is
+quicker at the Fast pace. Run 6 is gas 12, with the usual settings, and rang the bell in 145 seconds. Open
+the logbook, double-click the middle of run 6's Repeat, and touch nothing else.
+
+**The right answer.** Gas 12 plays with speeds of 380 and 540, and rings in 145 seconds with 1,148 wasted,
+as run 6 did. README.md says that Repeat "starts a run with an entry's setup" and "sets the controls to
+match". Help says that "a run with no marks ends the same way whenever you repeat it".
+
+**What it did.** The logbook closed, and the fast speed went to **590**. The run **filled the flask** in
+231 seconds, with 3,002 wasted and no marks. The slider and the new entry do show 590, but nothing warns
+her, so she sees a win repeated as a loss. My two clicks were 160 ms apart.
+
+- On run 9, it set the throttle to 65, and the run rang in 113 seconds in place of 189. A single click
+  gave 189.
+- On a phone of 390 by 664, a double tap on run 9's Repeat set the fast speed to 810.
+- In a window of 1920 by 950, it kept the setup, but marked the run "Lure" on all four rows that I tried.
+- It depends on the row and the window. Many other rows came to no harm.
+
+### For the owner to decide
+
+These follow on from the five above.
+
+6. **Scrolling on a phone can move a slider.** At 390 by 664, a swipe straight down that started on the
+   throttle's track scrolled the page, and also took the throttle from 50 to 85. One on the speeds' track
+   took 540 to 850. Both were at 15 seconds, and marked the run "Adjusted". It's how Chromium's sliders
+   behave, but these span the page, and she has to scroll to get from them to the clock.
+7. **Two windows that save in the same instant lose one of the runs,** and neither says so. When a script
+   pressed New run in both at once, 10 of 20 runs were logged. At 2 ms apart 19 were, and at 5 ms all 20.
+   It should be rare: four pairs of windows that I opened together and left alone lost nothing.
+8. **On a slow phone, an early change stutters.** With the processor slowed six times, frames took 18 ms,
+   but up to 320 ms while I dragged the throttle in seconds 7 to 9. README.md gives 71 at full speed.
+9. **A refusal outstays its cause.** After she enters gas 0, the field goes back to 8, but "Refused: gases
+   are whole numbers" stays until she types again. It was still under a good gas 50 seconds into the next
+   run.
