@@ -1,6 +1,6 @@
 // Helpers for the tests that look at the picture. Places are in the stage's units, and are written
 // out in the tests, so that a mistake in the layout can't move a test along with it.
-import test_tabs { BrowserTab, TestColor, css, open_blank_tab, open_tab, wait }
+import test_tabs { BrowserTab, TestColor, becomes_true, css, open_blank_tab, open_tab, wait }
 
 pub type Hue = dark | pale | blue | green | gold | orange | violet
 
@@ -81,6 +81,12 @@ pub fn logged_after_new_run(tab: BrowserTab) -> List<Text> {
   rows(tab)
 }
 
+pub fn logged_after_the_bell(tab: BrowserTab) -> List<Text> {
+  tab.click("Fast")
+  expect becomes_true(60s, () => tab.has_text(css(".advice"), "The bell!"))
+  logged_after_new_run(tab)
+}
+
 // Types in one of the next run's fields, and presses Enter.
 pub fn choose(tab: BrowserTab, field: Str, text: Str) {
   tab.type(field, text)
@@ -89,3 +95,41 @@ pub fn choose(tab: BrowserTab, field: Str, text: Str) {
 
 // The gas, the flask's temperature and the seconds of the run on show.
 pub fn this_run(tab: BrowserTab) -> Text { tab.texts(css(".this-run"))[0] }
+
+// The slow speed, the fast speed and the throttle.
+pub fn sliders(tab: BrowserTab) -> List<Text> {
+  ["Slow below", "Fast above", "Engine throttle"].map(label => tab.value(label))
+}
+
+pub type Pointer = mouse | finger
+
+// In pixels, from the window's top left corner.
+pub data Spot { x: F64, y: F64 }
+
+// Scrolls to a control, and finds its middle.
+pub fn middle_of(tab: BrowserTab, control: Str) -> Spot {
+  tab.hover(control)
+  box = tab.bounding_box(control)
+  Spot { x: box.x + box.width / 2.0, y: box.y + box.height / 2.0 }
+}
+
+// Presses whatever is at a spot, and lets go.
+pub fn press_at(tab: BrowserTab, pointer: Pointer, spot: Spot, held: Duration = 0ms) {
+  layers = ["dialog.confirm", ".open-trial", "dialog"].map(selector => css(selector))
+  front = layers.first_where(layer => tab.is_visible(layer)) else css("main")
+  box = tab.bounding_box(front)
+  (x, y) = (spot.x - box.x, spot.y - box.y)
+  match pointer {
+    :mouse => {
+      tab.point_at(front, x, y)
+      tab.pointer_down()
+      wait(held)
+      tab.pointer_up()
+    }
+    :finger => {
+      tab.finger_down(front, x, y)
+      wait(held)
+      tab.finger_up()
+    }
+  }
+}

@@ -1,7 +1,8 @@
 // The ten seconds in which she can still set up the run on show.
 import test_tabs { BrowserTab, TestColor, becomes_true, css, open_blank_tab, wait }
 import ./looking {
-  choose, color_at, logged_after_new_run, open_quickly, open_with_gpu, play, this_run,
+  choose, color_at, logged_after_new_run, logged_after_the_bell, open_quickly, open_with_gpu, play,
+  this_run,
 }
 
 with test_tabs
@@ -64,12 +65,6 @@ fn wait_for_second(tab: BrowserTab, second: Int) {
 fn set_throttle(tab: BrowserTab, percent: Int, at_second: Int) {
   wait_for_second(tab, at_second)
   tab.type("Engine throttle", "{percent}")
-}
-
-fn logged_after_the_bell(tab: BrowserTab) -> List<Text> {
-  tab.click("Fast")
-  expect becomes_true(60s, () => tab.has_text(css(".advice"), "The bell!"))
-  logged_after_new_run(tab)
 }
 
 // The one entry in the logbook, once she has given up the run on show.
