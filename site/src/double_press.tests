@@ -1,9 +1,15 @@
 // A double click or tap on whatever closes a dialog.
-import test_tabs { BrowserTab, wait }
+import json
+import test_tabs { BrowserTab, css, open_blank_tab, wait }
 import ./looking {
   Pointer, Spot, logged_after_new_run, logged_after_the_bell, middle_of, open_quickly, press_at,
   rows, sliders, this_run,
 }
+import ./rules/lab { Controls }
+import ./rules/records { Records }
+import ./rules/run { Run }
+import ./rules/setup { Setup, usual_settings }
+import ./rules/trial { Trial }
 
 with test_tabs
 
@@ -53,4 +59,79 @@ test "a double click on Help's Close doesn't light the lure, though its second p
   tab.click("Help")
   double_press(tab, :mouse, middle_of(tab, "Close"))
   expect logged_after_new_run(tab)[0].starts_with("1 7 2 K 380 540 50% None Gave up 15 ")
+}
+
+// Opens the page in a browser of its own, with ten runs and a trial in the logbook.
+fn open_with_records(browser: Str, width: Int, height: Int) -> BrowserTab {
+  var saved = Records(), run = Run(Setup { gas: 7, settings: usual_settings })
+  run.tick(Controls {})
+  for _ in 0..10 { saved.add_run(run) }
+  saved.add_trial(Trial { settings: usual_settings, runs: List.filled(20, run.figures()) })
+
+  tab = open_blank_tab(browser: browser)
+  tab.store(:local, "logbook", json.encode(saved))
+  tab.resize(width, height)
+  tab.set_frame_rate(4)
+  tab.visit("/")
+  tab
+}
+
+// Each is the buttons that open a dialog, and then one that closes it.
+const ways_to_close: List<List<Text>> = [
+  ["Help", "Close"],
+  ["Help", "outside"],
+  ["Logbook", "Close"],
+  ["Logbook", "Repeat run 6"],
+  ["Logbook", "Repeat run 9"],
+  ["Logbook", "Trials", "Open trial 1", "Back"],
+  ["Logbook", "Trials", "Open trial 1", "Repeat gas 2"],
+  ["Logbook", "Trials", "Open trial 1", "Repeat gas 12"],
+  ["Logbook", "Erase the logbook", "Keep it"],
+  ["Logbook", "Erase the logbook", "Erase it"],
+]
+
+test "however a dialog is closed, a second press there within half a second changes nothing" {
+  set_time_limit(10m)
+  (pointer, width, height) =
+    each((Pointer.mouse, 1_280, 900), (Pointer.mouse, 1_920, 950), (Pointer.finger, 390, 664))
+  (once, twice) =
+    (open_with_records("once", width, height), open_with_records("twice", width, height))
+  for way in ways_to_close {
+    (openers, closer) = (way[..way.size - 1], way[way.size - 1])
+    for tab in [once, twice] {
+      for button in openers { tab.click(button) }
+    }
+
+    wait(500ms)
+    for tab in [once, twice] {
+      spot = if closer == "outside" { Spot { x: 5.0, y: 150.0 } } else { middle_of(tab, closer) }
+      press_at(tab, pointer, spot)
+      if tab == twice {
+        wait(490ms)
+        press_at(tab, pointer, Spot { x: spot.x + 4.0, y: spot.y - 3.0 }, held: 510ms)
+      }
+    }
+
+    expect twice.screen() == once.screen()
+    expect twice.texts(css(":focus")) == once.texts(css(":focus"))
+    for tab in [once, twice] {
+      if tab.is_visible("Close") { tab.click("Close") }
+    }
+  }
+
+  expect logged_after_new_run(twice) == logged_after_new_run(once)
+}
+
+test "once a dialog has closed, a press that's later or elsewhere works" {
+  set_time_limit(5m)
+  pointer = each(Pointer.mouse, Pointer.finger)
+  (pause, across) = each((500ms, 0.0), (160ms, -60.0))
+  tab = open_quickly()
+  tab.resize(1_280, 900)
+  tab.click("Help")
+  spot = middle_of(tab, "Close")
+  press_at(tab, pointer, spot)
+  wait(pause)
+  press_at(tab, pointer, Spot { ..spot, x: spot.x + across }, held: 300ms)
+  expect logged_after_new_run(tab)[0].contains(" Lure Gave up ")
 }
