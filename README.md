@@ -57,6 +57,13 @@ if the flask fills first, or if it goes bankrupt. Then the next begins.
   that's still going after 600 seconds is "Out of time". The medians are of the runs that rang, and of
   two middle figures they take the lower.
 
+### Only what she means
+
+- **A double click or tap on any button that closes a dialog does just what a single one does.** That's
+  two presses in one place, under half a second apart. The time is from the start of one to the start of
+  the other, however long the second is held, and one place is within 30 pixels. The same goes for
+  closing a dialog by pressing outside it.
+
 ### Proved
 
 These hold whatever the student does, and with any flask, apart from one jump. When a change in the first
@@ -190,6 +197,8 @@ throttle, with a 2 K flask, for up to an hour. The weight starts at 280, and the
 - That the page says when her settings still count, that no control moves when those words go, and that
   the wall chart follows a run that's played again. By hand, moving a slider in every frame of seconds 8
   and 9 slowed the built page's frames from 17 ms to about 28, and the worst took 71. That was with no GPU.
+- That a double press closes a dialog and does no more. Each way to close one is compared with a single
+  press, by mouse and by finger.
 - That no run or trial is logged twice, and that two tabs share the logbook.
 - That a trial plays gases 1 to 20 with her settings, one trial at a time, and can be cancelled. By hand,
   the built page took 7 seconds over the usual settings, and 16 over 200, 720 and throttle 10. It kept

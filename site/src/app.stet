@@ -4,6 +4,7 @@ import widgets/toasts { ToastList }
 import ./archive { StorageNotice }
 import ./book { Book }
 import ./desk { Desk }
+import ./double_press
 import ./help { Help }
 import ./keys
 import ./logbook { Logbook }
@@ -25,7 +26,12 @@ view Page() {
     @shows_logbook = false
   }
 
-  <main class="light" class.shows-logbook={@shows_logbook} on.keydown={keys.press(event)}>
+  <main
+    class="light"
+    class.shows-logbook={@shows_logbook}
+    on.mount={double_press.drop_second_presses()}
+    on.keydown={keys.press(event)}
+  >
     <Stage/>
     <Book>
       <Desk
