@@ -1,4 +1,4 @@
-import test_tabs { BrowserTab, css, wait }
+import test_tabs { BrowserTab, becomes_true, css, wait }
 import ./looking { choose, open_quickly, this_run }
 
 with test_tabs
@@ -105,4 +105,30 @@ test "until she enters what she has typed, the page says that it isn't chosen ye
   expect tab.texts(css(".note")) == ["Press Enter to choose it."]
   tab.press(each("enter", "tab"))
   expect not tab.has_text(css(".next-run"), "Press Enter")
+}
+
+test "a field that keeps the focus follows the runs, and takes the same gas again" {
+  set_time_limit(10m)
+  tab = open_quickly()
+  tab.click("Fast")
+  choose(tab, gas_field, "8")
+  expect becomes_true(60s, () => this_run(tab).starts_with("Gas 8 "))
+  expect tab.is_focused(gas_field) and choices(tab) == ("9", "2")
+
+  choose(tab, gas_field, "8")
+  tab.click("New run")
+  expect this_run(tab) == "Gas 8 Flask 2 K 0 s" and choices(tab) == ("9", "2")
+}
+
+test "a refusal goes after ten real seconds, at any pace" {
+  set_time_limit(5m)
+  tab = open_quickly()
+  tab.click(each("Normal", "Fast", "Pause"))
+  tab.type(gas_field, "0")
+  tab.click("New run")
+  expect this_run(tab) == "Gas 8 Flask 2 K 0 s" and choices(tab) == ("9", "2")
+  wait(5s)
+  expect tab.has_text(css(".next-run"), "Refused")
+  wait(6s)
+  expect not tab.has_text(css(".next-run"), "Refused")
 }
