@@ -132,3 +132,79 @@ test "a refusal goes after ten real seconds, at any pace" {
   wait(6s)
   expect not tab.has_text(css(".next-run"), "Refused")
 }
+
+type Field = gas | flask
+type Typed = what_it_shows | eight | padded_nine | zero
+type Step = type_in(Field, Typed) | enter(is_shifted: Bool) | leave | run_starts | wait_five_seconds
+
+// What README.md says that the fields should do.
+data Model {
+  gas: Int = 8,
+  flask: Int = 2,
+  focus: Field? = none,
+  unentered: Text? = none,
+  refusal_seconds: Int = 0,
+}
+
+fn Model.enter(edit self) {
+  text = @unentered.take() else return
+  number = text.to_int() else panic("only digits are typed")
+  if number == 0 {
+    @refusal_seconds = 10
+  } else if @focus == Field.gas {
+    @gas = number
+  } else {
+    @flask = number
+  }
+}
+
+fn Model.shown(self, field: Field) -> Text {
+  if @focus == field and @unentered is some(text) { return text }
+  if field == :gas { "{@gas}" } else { "{@flask}" }
+}
+
+test "whatever she types and enters, the fields show what the next run gets" (steps: [Step; 30]) {
+  set_time_limit(10m)
+  tab = open_quickly()
+  tab.click("Pause")
+  var model = Model {}
+  for step in steps {
+    match step {
+      :type_in(field, typed) => {
+        if model.focus != field { model.enter() }
+        text: Text = match typed {
+          :what_it_shows => model.shown(field)
+          :eight => "8"
+          :padded_nine => "09"
+          :zero => "0"
+        }
+
+        tab.type(if field == :gas { gas_field } else { flask_field }, text)
+        model = Model { ..model, focus: field, unentered: text, refusal_seconds: 0 }
+      }
+      :enter(is_shifted) => if model.focus is not none {
+        tab.press(if is_shifted { "shift+enter" } else { "enter" })
+        model.enter()
+      }
+      :leave => {
+        tab.focus("Help")
+        model.enter()
+        model.focus = none
+      }
+      :run_starts => {
+        // This leaves the focus where it is, as a run that starts by itself does.
+        tab.fire_event("New run", "click")
+        expect this_run(tab) == "Gas {model.gas} Flask {model.flask} K 0 s"
+        model.gas += 1
+      }
+      :wait_five_seconds => {
+        wait(5s)
+        model.refusal_seconds -= 5
+      }
+    }
+
+    expect choices(tab) == (model.shown(:gas), model.shown(:flask))
+    expect tab.has_text(css(".next-run"), "Refused") == (model.refusal_seconds > 0)
+    expect tab.has_text(css(".next-run"), "Press Enter") == (model.unentered is not none)
+  }
+}
