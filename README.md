@@ -63,6 +63,9 @@ if the flask fills first, or if it goes bankrupt. Then the next begins.
   two presses in one place, under half a second apart. The time is from the start of one to the start of
   the other, however long the second is held, and one place is within 30 pixels. The same goes for
   closing a dialog by pressing outside it.
+- **"Next gas" and "Next flask" show what the next run will get,** unless she's midway through typing in
+  one. Any good value that she enters is chosen, whatever the field held before. A refusal goes after ten
+  real seconds, or as soon as she types in either field.
 
 ### Proved
 
@@ -192,7 +195,8 @@ throttle, with a 2 K flask, for up to an hour. The weight starts at 280, and the
 - How fast the engine turns, which molecule of each room a stroke uses, and how much heat it takes.
 - That a run with the flask at 2 K goes as it did before the flask could be chosen. Five gases are
   compared with the old program's figures, to the tick.
-- Choosing the gas and the flask, starting the next run, and Repeat.
+- Choosing the gas and the flask, starting the next run, and Repeat. The two fields and their refusals are
+  compared with a plain model, over drawn steps.
 - That a change in the first ten seconds adds no entry to the logbook, and waits for a pause to end.
 - That the page says when her settings still count, that no control moves when those words go, and that
   the wall chart follows a run that's played again. By hand, moving a slider in every frame of seconds 8

@@ -7,7 +7,7 @@ pub var gas = gas_after(first_gas)
 var flask_kelvin: FlaskKelvin = usual_flask_kelvin
 pub live settings = Settings.of(@flask_kelvin, desk.controls)
 
-// Why the latest thing that she typed was refused, if it was.
+// Why the latest thing that she typed was refused, if it has just been.
 var refusal = ""
 
 // Call this as a run starts.
@@ -20,7 +20,7 @@ fn choose_gas(typed: Str) {
   if read_whole_number(typed) is some(number) and GasNumber.of(number) is some(chosen) {
     @gas = chosen
   } else {
-    @refusal = "Refused: gases are whole numbers, 1 to 9,999."
+    refuse("gases are whole numbers, 1 to 9,999")
   }
 }
 
@@ -28,31 +28,57 @@ fn choose_flask(typed: Str) {
   if read_whole_number(typed) is some(number) and FlaskKelvin.of(number) is some(chosen) {
     @flask_kelvin = chosen
   } else {
-    @refusal = "Refused: flasks start at whole kelvins, 2 to 300."
+    refuse("flasks start at whole kelvins, 2 to 300")
   }
 }
 
-// The fields wait for Enter or for her to leave them, or 10000 would choose gas 1000 on its way.
-pub view NextRun() {
-  var is_typing = false
+action refuse(reason: Text) {
+  restart if running
 
-  <div
-    class="next-run"
-    on.input={(@refusal, @is_typing) = ("", true)}
-    on.keydown.enter={@is_typing = false}
-    on.focusout={@is_typing = false}
-  >
-    <label>
-      "Next gas"
-      <input inputmode="numeric" value="{@gas}" on.change={choose_gas(value)}/>
-    </label>
-    <label>
-      "Next flask (K)"
-      <input inputmode="numeric" value="{@flask_kelvin}" on.change={choose_flask(value)}/>
-    </label>
+  @refusal = "Refused: {reason}."
+  await sleep(10s)
+  @refusal = ""
+}
+
+pub view NextRun() {
+  var typed_gas: Text? = none
+  var typed_flask: Text? = none
+
+  <div class="next-run" on.input={@refusal = ""}>
+    <NumberField
+      label="Next gas"
+      chosen={@gas}
+      typed={edit @typed_gas}
+      on.enter={choose_gas(value)}
+    />
+    <NumberField
+      label="Next flask (K)"
+      chosen={@flask_kelvin}
+      typed={edit @typed_flask}
+      on.enter={choose_flask(value)}
+    />
     <p class="note">
-      if @is_typing and @refusal.is_empty() { "Press Enter to choose it." }
+      if @typed_gas is not none or @typed_flask is not none { "Press Enter to choose it." }
       <span class="refusal" role="alert">{@refusal}</span>
     </p>
   </div>
+}
+
+// It waits for Enter or for her to leave it, or 10000 would choose gas 1000 on its way. `on.change`
+// wouldn't do, since a browser doesn't send that if she types what the field held before.
+view NumberField(label: Str, chosen: Int, edit typed: Text?, on.enter: Text) {
+  fn enter() {
+    if @typed.take() is some(text) { on.enter(text) }
+  }
+
+  <label>
+    {label}
+    <input
+      inputmode="numeric"
+      value={@typed else "{chosen}"}
+      on.input={@typed = value}
+      on.keydown={if event.key == "Enter" { enter() }}
+      on.blur={enter()}
+    />
+  </label>
 }

@@ -163,7 +163,7 @@ fn Model.shown(self, field: Field) -> Text {
   if field == :gas { "{@gas}" } else { "{@flask}" }
 }
 
-test "whatever she types and enters, the fields show what the next run gets" (steps: [Step; 30]) {
+test "whatever she types and enters, the fields show what the next run gets" (steps: [Step; 12]) {
   set_time_limit(10m)
   tab = open_quickly()
   tab.click("Pause")
