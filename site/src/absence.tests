@@ -41,3 +41,65 @@ test "a page that's left alone logs ten runs, and then the one that's under way 
   expect rows(tab).size == 11
     and rows(tab)[10].starts_with("11 20 300 K 380 540 50% None Went bankrupt")
 }
+
+// The first few are hers, and the rest can happen with nobody there.
+table Happening        | is_hers: Bool {
+  click_on_words       | true
+  touch                | true
+  key_in_a_field       | true
+  new_run              | true
+  click_in_a_dialog    | true
+  key_in_a_dialog      | true
+  nudged_mouse         | false
+  stuck_key            | false
+  tab_hidden_and_shown | false
+}
+
+fn Happening.prepare(self, tab: BrowserTab) {
+  match self {
+    :key_in_a_field => tab.focus("Next gas")
+    :click_in_a_dialog | :key_in_a_dialog => tab.click("Help")
+    :stuck_key => tab.key_down("x")
+    else => {}
+  }
+}
+
+fn Happening.happen(self, tab: BrowserTab) {
+  match self {
+    :click_on_words => tab.click(css("h1"))
+    :touch => {
+      tab.finger_down(css("h1"), 10.0, 10.0)
+      tab.cancel_touch()
+    }
+    :key_in_a_field | :key_in_a_dialog => tab.press("left")
+    :new_run => tab.click("New run")
+    :click_in_a_dialog => tab.click(css("dialog h2"))
+    :nudged_mouse => tab.hover(css("canvas"))
+    :stuck_key => tab.key_repeat("x")
+    :tab_hidden_and_shown => {
+      tab.hide()
+      tab.show()
+    }
+  }
+}
+
+test "any click, touch or key of hers, and nothing else, lets just ten more runs be logged" {
+  set_time_limit(10m)
+  happening = each(Happening.all)
+  tab = open_with_short_runs()
+  tab.click("New run")
+  happening.prepare(tab)
+  wait_for_gas(tab, 9)
+  happening.happen(tab)
+
+  // A run that she gives up ends with her click, and so isn't one of the ten.
+  last_logged = if happening == :new_run { 19 } else if happening.is_hers { 18 } else { 17 }
+  expect not announcement_of(tab, last_logged).contains("not logged")
+  expect announcement_of(tab, last_logged + 1).contains("not logged")
+
+  // Only what's saved is left after a reload.
+  tab.reload()
+  tab.click("Logbook")
+  expect rows(tab).size == last_logged - 7
+  for at, row in rows(tab) { expect row.starts_with("{at + 1} {at + 8} ") }
+}
