@@ -50,8 +50,9 @@ if the flask fills first, or if it goes bankrupt. Then the next begins.
 - **Repeat** starts a run with an entry's setup, the keeper on duty, "Clear when full" on and the lure
   out, and sets the controls to match. A run under way is logged as "Gave up".
 - **The logbook** outlasts a reload, with its latest 100 runs and 20 trials, and its numbering goes on.
-  It leaves out a run that never had a tick, and whatever a reload cut short. She can erase it, after
-  confirming. If the browser can't keep or read it, the page says so and carries on.
+  It leaves out a run that never had a tick, whatever a reload cut short, and runs that end when she has
+  been away too long (below). She can erase it, after confirming. If the browser can't keep or read it,
+  the page says so and carries on.
 - **A trial** plays her speeds, throttle and chosen flask on gases 1 to 20, unseen and with no marks.
   One goes at a time, beside the run on show, and one that's cancelled isn't logged. A run of a trial
   that's still going after 600 seconds is "Out of time". The medians are of the runs that rang, and of
@@ -66,6 +67,12 @@ if the flask fills first, or if it goes bankrupt. Then the next begins.
 - **"Next gas" and "Next flask" show what the next run will get,** unless she's midway through typing in
   one. Any good value that she enters is chosen, whatever the field held before. A refusal goes after ten
   real seconds, or as soon as she types in either field.
+- **However long she's away, the page logs ten more runs at most.** Once ten have ended since her last
+  click, touch or key on the page, or since it opened, later runs still play, and each one's announcement
+  says that it wasn't logged. They take no number, and trials are logged as ever.
+  - Her next click, touch or key starts the count again, so a run that's under way then is logged.
+  - Moving the mouse, turning its wheel and leaving a key held down don't start it again.
+  - A run that she gives up is logged, and isn't one of the ten. Each tab keeps its own count.
 
 ### Proved
 
@@ -142,6 +149,8 @@ measurement of a molecule, and is *current* while the keeper still goes by it.
   each one is added, and that the browser keeps them, is only tested.
 - A median is the middle of the figures that it's given, or the lower of two. Picking out the runs that
   rang, and counting each result, is only tested.
+- A run that has ended is only logged after the count of her absence has allowed it. Keeping that count is
+  only tested.
 - The page only runs Erase after she has confirmed. That nothing else wipes the logbook isn't proved.
 - The wall chart's scale takes in every temperature that it's given. Giving it the traces, and drawing
   them and its figures, is only tested.
@@ -182,8 +191,9 @@ throttle, with a 2 K flask, for up to an hour. The weight starts at 280, and the
   distance to a door, how far a door is open, which side is opposite, whether the keeper is clearing,
   which result and figures a run reports, and the figures 42,000 and 24. A second is taken to be 60
   ticks. Those are only tested.
-- Apart from the chart's scale and erasing, they cover the simulation, in rules/, and not the page. They
-  don't say that a run gets the gas, flask and settings that she chose, or that the page shows it truly.
+- Apart from the chart's scale, erasing and when a run may be logged, they cover the simulation, in rules/,
+  and not the page. They don't say that a run gets the gas, flask and settings that she chose, or that the
+  page shows it truly.
 
 ### Only tested
 
@@ -203,6 +213,7 @@ throttle, with a 2 K flask, for up to an hour. The weight starts at 280, and the
   and 9 slowed the built page's frames from 17 ms to about 28, and the worst took 71. That was with no GPU.
 - That a double press closes a dialog and does no more. Each way to close one is compared with a single
   press, by mouse and by finger.
+- Counting the runs since her last click, touch or key, and saying that one wasn't logged.
 - That no run or trial is logged twice, and that two tabs share the logbook.
 - That a trial plays gases 1 to 20 with her settings, one trial at a time, and can be cancelled. By hand,
   the built page took 7 seconds over the usual settings, and 16 over 200, 720 and throttle 10. It kept

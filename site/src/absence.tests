@@ -1,6 +1,8 @@
 // A page that's left open.
+import json
 import test_tabs { BrowserTab, css, wait }
 import ./looking { choose, open_quickly, rows, this_run }
+import ./rules/records { Records }
 
 with test_tabs
 
@@ -66,9 +68,9 @@ fn Happening.prepare(self, tab: BrowserTab) {
 
 fn Happening.happen(self, tab: BrowserTab) {
   match self {
-    :click_on_words => tab.click(css("h1"))
+    :click_on_words => tab.click(css(".advice"))
     :touch => {
-      tab.finger_down(css("h1"), 10.0, 10.0)
+      tab.finger_down(css(".advice"), 10.0, 10.0)
       tab.cancel_touch()
     }
     :key_in_a_field | :key_in_a_dialog => tab.press("left")
@@ -97,9 +99,24 @@ test "any click, touch or key of hers, and nothing else, lets just ten more runs
   expect not announcement_of(tab, last_logged).contains("not logged")
   expect announcement_of(tab, last_logged + 1).contains("not logged")
 
-  // Only what's saved is left after a reload.
-  tab.reload()
-  tab.click("Logbook")
-  expect rows(tab).size == last_logged - 7
-  for at, row in rows(tab) { expect row.starts_with("{at + 1} {at + 8} ") }
+  saved = json.decode<Records>(tab.stored(:local, "logbook") else panic("nothing was saved"))
+  expect saved.runs.map(entry => (entry.number, Int(entry.setup.gas)))
+    == List.filled_by(last_logged - 7, at => (at + 1, at + 8))
+}
+
+test "on a phone, the announcement of a run that isn't logged doesn't cover the logbook" {
+  set_time_limit(10m)
+  tab = open_with_short_runs()
+  for button in ["New run", "Logbook"] { tab.click(button) }
+  expect announcement_of(tab, 18).contains("not logged")
+  for (width, height) in [(390, 664), (320, 480)] {
+    tab.resize(width, height)
+    expect not tab.bounding_box(css(".toast")).overlaps(tab.bounding_box(css("dialog")))
+  }
+}
+
+test "Help says when runs aren't logged" {
+  tab = open_quickly()
+  tab.click("Help")
+  expect tab.has_text(css("dialog"), "Once 10 runs have ended since your last click, touch or key")
 }

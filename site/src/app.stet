@@ -1,6 +1,7 @@
 // The Doorkeeper's Ledger. The rules are in rules/, and what the GPU draws is in picture/.
 import widgets/dialog { ConfirmDialog, Dialog }
 import widgets/toasts { ToastList }
+import ./absence
 import ./archive { StorageNotice }
 import ./book { Book }
 import ./desk { Desk }
@@ -17,6 +18,9 @@ import ./trial_runner { TrialRunner }
 // The logbook is only erased once she has confirmed it.
 claim before archive.erase() { dialog.confirm returned true }
 
+// A run that has ended is only logged if it was admitted. Any other is one that she has given up.
+claim before archive.add_run(run) { run.lab.outcome() is none or absence.admit_run returned true }
+
 view Page() {
   var shows_logbook = false
   var shows_help = false
@@ -29,7 +33,10 @@ view Page() {
   <main
     class="light"
     class.shows-logbook={@shows_logbook}
-    on.mount={double_press.drop_second_presses()}
+    on.mount={
+      absence.watch_for_her()
+      double_press.drop_second_presses()
+    }
     on.keydown={keys.press(event)}
   >
     <Stage/>

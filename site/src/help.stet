@@ -1,4 +1,5 @@
 import widgets/shortcuts
+import ./absence { most_runs_logged }
 import ./keys
 import ./rules/engine { least_gap_percent }
 import ./rules/lab { grace_seconds }
@@ -59,6 +60,13 @@ pub view Help() {
     "counts once the run goes on. A run with no marks skips to where it would be if it had had "
     "those settings all along, so the molecules may jump. Once the clock shows {setup_seconds}, a "
     "change marks the run “Adjusted”."
+  </p>
+  <p>
+    <b>"While you’re away. "</b>
+    "Once {most_runs_logged} runs have ended since your last click, touch or key on this page, or "
+    "since it opened, later runs still play but aren’t logged, so that they can’t push yours out "
+    "of the logbook. Your next click, touch or key starts the count again, and the run that’s "
+    "under way then is logged."
   </p>
   <p>
     <b>"The ledger. "</b>

@@ -2,6 +2,7 @@
 // away.
 import browser
 import widgets/toasts
+import ./absence
 import ./archive
 import ./desk
 import ./logbook
@@ -42,12 +43,15 @@ fn tick() {
   if @run.lab.outcome() is none { return }
 
   @ticks_since_end += 1
-  if @ticks_since_end == 1 {
-    archive.add_run(@run)
-    toasts.show(logbook.summary(@run.figures()), duration: 8s)
-  }
-
+  if @ticks_since_end == 1 { log_and_announce() }
   if @ticks_since_end == interval_ticks { start_anew() }
+}
+
+fn log_and_announce() {
+  var announcement = logbook.summary(@run.figures())
+  if absence.admit_run() { archive.add_run(@run) } else { announcement.add(" It was not logged.") }
+
+  toasts.show(announcement, duration: 8s)
 }
 
 pub fn start_anew() {
