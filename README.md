@@ -73,6 +73,8 @@ if the flask fills first, or if it goes bankrupt. Then the next begins.
   - Her next click, touch or key starts the count again, so a run that's under way then is logged.
   - Moving the mouse, turning its wheel and leaving a key held down don't start it again.
   - A run that she gives up is logged, and isn't one of the ten. Each tab keeps its own count.
+- **A swipe up or down that starts anywhere on a slider scrolls the page, and does nothing else.** A finger
+  sets a slider once it has gone further sideways than up or down, or when it lifts from a tap.
 
 ### Proved
 
@@ -213,6 +215,8 @@ throttle, with a 2 K flask, for up to an hour. The weight starts at 280, and the
   and 9 slowed the built page's frames from 17 ms to about 28, and the worst took 71. That was with no GPU.
 - That a double press closes a dialog and does no more. Each way to close one is compared with a single
   press, by mouse and by finger.
+- That a swipe from a slider changes nothing, and that a drag or a tap still sets it. That's with touches
+  that Chromium was sent, and not on a real phone.
 - Counting the runs since her last click, touch or key, and saying that one wasn't logged.
 - That no run or trial is logged twice, and that two tabs share the logbook.
 - That a trial plays gases 1 to 20 with her settings, one trial at a time, and can be cancelled. By hand,

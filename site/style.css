@@ -58,6 +58,7 @@ main { display: grid; grid-template: 100dvh / 1fr 320px; }
 .book .segmented button { color: inherit; }
 .book button[aria-pressed=true] { color: #fff6e0; background: #6b4413; }
 .book input[type=range] { margin: 0; }
+.swipe-guard { display: contents; }
 .book .row label { font-size: 0.9rem; }
 .setting { display: flex; justify-content: space-between; }
 

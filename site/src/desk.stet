@@ -6,6 +6,7 @@ import ./rules/gas { Vector }
 import ./rules/keeper { Policy }
 import ./rules/lab { Controls, Operator }
 import ./rules/vessel
+import ./swipe { SwipeGuard }
 
 // `rate` is how many of the lab's seconds pass in a real one.
 pub table Pace | label: Str | rate: F64 {
@@ -103,14 +104,16 @@ pub view Desk(can_clear: Bool, is_setup_open: Bool, on.clear) {
       "Your settings still count as this run’s setup."
     </p>
     <p class="setting">"Engine throttle " <b>"{@throttle}%"</b></p>
-    <input
-      type="range"
-      aria-label="Engine throttle"
-      min="0"
-      max="100"
-      step="5"
-      value={edit @throttle}
-    />
+    <SwipeGuard setting={edit @throttle}>
+      <input
+        type="range"
+        aria-label="Engine throttle"
+        min="0"
+        max="100"
+        step="5"
+        value={edit @throttle}
+      />
+    </SwipeGuard>
     <div class="segmented" role="group" aria-label="Pace">
       for choice in Pace.all {
         <button aria-pressed={@pace == choice} on.click={choose_pace(choice)}>
@@ -127,15 +130,17 @@ view Orders() {
       <span class="cold">"← under " <b>"{@middling.low}"</b> " m/s"</span> " "
       <span class="hot">"over " <b>"{@middling.high}"</b> " m/s →"</span>
     </p>
-    <range_slider.Slider
-      aria-label="Speeds to admit"
-      low_label="Slow below"
-      high_label="Fast above"
-      min={100}
-      max={900}
-      step={10}
-      value={edit @middling}
-    />
+    <SwipeGuard setting={edit @middling}>
+      <range_slider.Slider
+        aria-label="Speeds to admit"
+        low_label="Slow below"
+        high_label="Fast above"
+        min={100}
+        max={900}
+        step={10}
+        value={edit @middling}
+      />
+    </SwipeGuard>
   </div>
 }
 

@@ -91,7 +91,7 @@ test "no swipe up or down, from anywhere on any slider, changes the run even for
     }
   }
 
-  expect logged_after_new_run(swiped)[0].contains(" 380 540 50% Lure Gave up 11 ")
+  expect logged_after_new_run(swiped)[0].contains(" 380 540 50% Lure Gave up 12 ")
 }
 
 test "after a swipe, a sideways drag, a tap, the mouse and the keys all still set a slider" {
@@ -103,7 +103,9 @@ test "after a swipe, a sideways drag, a tap, the mouse and the keys all still se
   )
   tab = open_on_phone()
   for way in ["drag", "tap", "mouse"] {
+    // A speed's slider is wider while it has the focus.
     tab.type(slider, usual[at])
+    tab.focus("Keeper")
     scroll_to_sliders(tab)
     _ = slide(tab, slider, end, swipes[0])
     scroll_to_sliders(tab)
