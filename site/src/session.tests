@@ -1,8 +1,8 @@
 // The ten seconds in which she can still set up the run on show.
 import test_tabs { BrowserTab, TestColor, becomes_true, css, open_blank_tab, wait }
 import ./looking {
-  choose, color_at, logged_after_new_run, logged_after_the_bell, open_quickly, open_with_gpu, play,
-  this_run,
+  choose, color_at, hue_at, logged_after_new_run, logged_after_the_bell, open_quickly,
+  open_with_gpu, play, this_run,
 }
 
 with test_tabs
@@ -175,4 +175,33 @@ test "the wall chart shows the run with its last setup, however late she chose t
   set_time_limit(10m)
   early = chart_when_fussy_from(1s)
   expect chart_when_fussy_from(9s) == early and chart_when_fussy_from(11s) != early
+}
+
+// How many points are violet, on the way from the lamps to the flask's mouth.
+fn violet_points(tab: BrowserTab) -> Int {
+  var count = 0
+  for x in 22..=38 {
+    for y in -58..=-48 {
+      if hue_at(tab, F64(x), F64(y)) == :violet { count += 1 }
+    }
+  }
+
+  count
+}
+
+test "no violet spark is left over when a change at 8 seconds undoes the first clearing" {
+  set_time_limit(10m)
+  is_changed = each(true, false)
+  tab = open_with_gpu()
+  play(tab, 8s)
+  expect this_run(tab).ends_with(" 8 s")
+  if is_changed {
+    tab.type("Slow below", "300")
+    tab.type("Engine throttle", "100")
+  }
+
+  wait(250ms)
+  figures = tab.texts(css(".memory, .flask strong"))
+  expect (figures == ["Memory 21 of 24", "0"]) == is_changed
+  expect (violet_points(tab) == 0) == is_changed
 }
