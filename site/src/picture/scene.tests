@@ -1,6 +1,6 @@
 import ../rules/keeper { Policy }
 import ../rules/run { Run }
-import ../rules/setup { Setup, usual_settings }
+import ../rules/setup { Settings, Setup, usual_settings }
 
 fn holding(door: Side?) -> Controls { Controls { operator: :student(door) } }
 
@@ -67,4 +67,28 @@ test "after a run is played again, the chart is of the new run, and no trail cro
 
   run.tick(fussy)
   expect run.replayed is none
+}
+
+test "once a run is played again, the sparks and the flask show nothing of the run that it replaced" {
+  set_time_limit(5m)
+  (flask_kelvin, ticks) = (each(2, 300), each(1..=20) * 30 - 1)
+  (usual, changed) = (Controls {}, Controls { policy: Policy { slow_below: 300 }, throttle: 100 })
+  var run = Run(Setup { gas: 7, settings: Settings { ..usual_settings, flask_kelvin } })
+  var scene = Scene(run.lab)
+  for _ in 0..ticks {
+    run.tick(usual)
+    scene.follow(run.lab, usual)
+  }
+
+  run.tick(changed)
+  each_second = run.replayed else panic("the run wasn't played again")
+  var scenes = [scene, Scene(run.lab)]
+  for edit shown in scenes {
+    shown.jump(run.lab, each_second)
+    shown.follow(run.lab, changed)
+  }
+
+  [watched, fresh] = scenes
+  expect watched.sparks == fresh.sparks
+  for pose in [watched.earlier_pose, watched.pose] { expect pose.waste == fresh.pose.waste }
 }
