@@ -37,6 +37,7 @@ if the flask fills first, or if it goes bankrupt. Then the next begins.
   - One that's made during a pause counts once the run goes on, and not if she gives the run up first.
   - A run with no marks is at once played again with its new setup, up to the same tick, so that it ends
     as Repeat would. Its clock carries on, but its molecules, lamps and accounts may jump.
+    The sparks that were flying go out, and the flask shows this run's waste at once.
   - A marked run isn't played again, since that would undo what she did. It goes on from where it is.
 - **Gases** are numbered from 1 to 9,999. A visit opens on gas 7, with the usual settings. Each new run
   takes the next number, and 1 after 9,999, unless she has chosen another.
@@ -213,6 +214,7 @@ throttle, with a 2 K flask, for up to an hour. The weight starts at 280, and the
 - That the page says when her settings still count, that no control moves when those words go, and that
   the wall chart follows a run that's played again. By hand, moving a slider in every frame of seconds 8
   and 9 slowed the built page's frames from 17 ms to about 28, and the worst took 71. That was with no GPU.
+- That no spark, and none of the flask's waste, is left over from before a run was played again.
 - That a double press closes a dialog and does no more. Each way to close one is compared with a single
   press, by mouse and by finger.
 - That a swipe from a slider changes nothing, and that a drag or a tap still sets it. That's with touches

@@ -56,6 +56,8 @@ pub fn Scene.restarted(self, lab: Lab) -> Scene {
 // Call this before `follow` if the run has been played again, with its lab at each whole second.
 pub fn Scene.jump(edit self, lab: Lab, each_second: [Lab]) {
   @trails = Trails(lab.gas)
+  @sparks = Sparks()
+  @pose.waste = Pose.of(lab, :keeper).waste
   @cleared = lab.keeper.memory.cleared
   @recorder = Recorder(each_second[0])
   for earlier in each_second[1..] { @recorder.add(earlier) }
