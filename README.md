@@ -54,6 +54,7 @@ if the flask fills first, or if it goes bankrupt. Then the next begins.
   It leaves out a run that never had a tick, whatever a reload cut short, and runs that end when she has
   been away too long (below). She can erase it, after confirming. If the browser can't keep or read it,
   the page says so and carries on.
+  - Two tabs can lose runs if they save in the same instant, or after the browser's storage has been full.
 - **A trial** plays her speeds, throttle and chosen flask on gases 1 to 20, unseen and with no marks.
   One goes at a time, beside the run on show, and one that's cancelled isn't logged. A run of a trial
   that's still going after 600 seconds is "Out of time". The medians are of the runs that rang, and of
