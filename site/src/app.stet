@@ -5,7 +5,7 @@ import ./absence
 import ./archive { StorageNotice }
 import ./book { Book }
 import ./desk { Desk }
-import ./double_press
+import ./double_press { EventStamps, PressClock }
 import ./help { Help }
 import ./keys
 import ./logbook { Logbook }
@@ -14,6 +14,8 @@ import ./rules/setup { Setup }
 import ./session
 import ./stage { Stage }
 import ./trial_runner { TrialRunner }
+
+with PressClock = EventStamps {}
 
 // The logbook is only erased once she has confirmed it.
 claim before archive.erase() { dialog.confirm returned true }

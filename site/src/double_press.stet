@@ -2,13 +2,25 @@
 // that had covered. Stet keeps it from pressing a button, but not from a slider or the picture.
 import browser
 
-const longest_gap = 500ms
+const longest_gap_ms = 500.0
 
 // Two presses are in one place if they're within this many pixels, which allows for a finger.
 const widest_miss = 30.0
 
+// A busy page hears a press late, so this goes by the event's own stamp. It's a port because a
+// test's clock doesn't reach that.
+pub port PressClock {
+  ms(time_stamp: F64) -> F64
+}
+
+pub data EventStamps {}
+
+pub EventStamps is PressClock {
+  fn ms(self, time_stamp: F64) -> F64 { time_stamp }
+}
+
 // A press on a dialog or its backdrop.
-data Press { dialog: Element, x: F64, y: F64 }
+data Press { dialog: Element, x: F64, y: F64, ms: F64 }
 
 var first_press: Press? = none
 var is_dropping = false
@@ -26,21 +38,15 @@ pub fn drop_second_presses() {
 fn begin_press(event: browser.PointerEvent) {
   @is_dropping = @first_press is some(first)
     and not first.dialog.is_connected
+    and PressClock.ms(event.time_stamp) - first.ms < longest_gap_ms
     and (event.client_x - first.x).hypot(event.client_y - first.y) <= widest_miss
 
   if @is_dropping {
     drop(event)
   } else if event.target_element?.closest("dialog") is some(dialog) {
-    remember(Press { dialog, x: event.client_x, y: event.client_y })
+    ms = PressClock.ms(event.time_stamp)
+    @first_press = Press { dialog, x: event.client_x, y: event.client_y, ms }
   }
-}
-
-action remember(press: Press) {
-  restart if running
-
-  @first_press = press
-  await sleep(longest_gap)
-  @first_press = none
 }
 
 fn drop(event: Event) {

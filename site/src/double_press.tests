@@ -11,7 +11,13 @@ import ./rules/run { Run }
 import ./rules/setup { Setup, usual_settings }
 import ./rules/trial { Trial }
 
-with test_tabs
+with test_tabs, PressClock = TestTime {}
+
+type TestTime {}
+
+TestTime is PressClock {
+  fn ms(self, _time_stamp: F64) -> F64 { F64(Clock.now().ms()) }
+}
 
 // Its presses are 160 ms apart, and the second lasts long enough for a frame to see it.
 fn double_press(tab: BrowserTab, pointer: Pointer, spot: Spot) {
