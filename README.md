@@ -217,7 +217,7 @@ throttle, with a 2 K flask, for up to an hour. The weight starts at 280, and the
   and 9 slowed the built page's frames from 17 ms to about 28, and the worst took 71. That was with no GPU.
 - That no spark, and none of the flask's waste, is left over from before a run was played again.
 - That a double press closes a dialog and does no more. Each way to close one is compared with a single
-  press, by mouse and by finger.
+  press, by mouse and by finger. By hand, it also held with the built page kept busy for 700 ms.
 - That a swipe from a slider changes nothing, and that a drag or a tap still sets it. That's with touches
   that Chromium was sent, and not on a real phone.
 - Counting the runs since her last click, touch or key, and saying that one wasn't logged.

@@ -170,7 +170,8 @@ test "in any window, the logbook opens at its latest run, and no announcement co
       }
     }
 
-    for button in ["Back", "Close"] { tab.click(button) }
+    // On a phone these are in one place, so two quick clicks would be a double click on Back.
+    for button in ["Back", "Close"] { tab.press_in(button, "enter") }
   }
 }
 
