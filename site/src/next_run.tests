@@ -133,6 +133,17 @@ test "a refusal goes after ten real seconds, at any pace" {
   expect not tab.has_text(css(".next-run"), "Refused")
 }
 
+test "the gas that was there, typed again as a run starts, is chosen however she enters it" {
+  set_time_limit(5m)
+  tab = open_quickly()
+  tab.type(gas_field, "8")
+  tab.fire_event("New run", "click")
+  tab.press(each("enter", "shift+enter", "tab"))
+  expect choices(tab) == ("8", "2") and not tab.has_text(css(".next-run"), "Press Enter")
+  tab.click("New run")
+  expect this_run(tab) == "Gas 8 Flask 2 K 0 s"
+}
+
 type Field = gas | flask
 type Typed = what_it_shows | eight | padded_nine | zero
 type Step = type_in(Field, Typed) | enter(is_shifted: Bool) | leave | run_starts | wait_five_seconds
