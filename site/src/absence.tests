@@ -1,14 +1,15 @@
 // A page that's left open.
 import json
 import test_tabs { BrowserTab, css, wait }
-import ./looking { choose, open_quickly, rows, this_run }
+import ./looking { choose, rows, this_run }
 import ./rules/records { Records }
+import ./testing/opening { open_page }
 
 with test_tabs
 
 // After gas 7, each run goes bankrupt in some 40 seconds.
 fn open_with_short_runs() -> BrowserTab {
-  tab = open_quickly()
+  tab = open_page()
   choose(tab, "Next flask (K)", "300")
   tab.click("Fast")
   tab
@@ -116,7 +117,7 @@ test "on a phone, the announcement of a run that isn't logged doesn't cover the 
 }
 
 test "Help says when runs aren't logged" {
-  tab = open_quickly()
+  tab = open_page()
   tab.click("Help")
   expect tab.has_text(css("dialog"), "Once 10 runs have ended since your last click, touch or key")
 }

@@ -1,15 +1,15 @@
 import math { pi }
-import test_tabs { BrowserTab, becomes_true, css, open_tab, wait }
+import test_tabs { BrowserTab, becomes_true, css, wait }
 import ./keys
 import ./looking {
-  Hue, brightness_at, color_at, hue_at, open_quickly, open_with_gpu, play, point_at, rows, slide_to,
-  touch,
+  Hue, brightness_at, color_at, hue_at, open_with_gpu, play, point_at, rows, slide_to, touch,
 }
 import ./rules/accounts { Accounts }
 import ./rules/gas { Vector }
 import ./rules/keeper { Policy }
 import ./rules/lab { Controls, Lab }
 import ./rules/setup { first_gas }
+import ./testing/opening { open_page }
 
 with test_tabs
 
@@ -237,8 +237,7 @@ test "touching a door in the picture works it, and holding elsewhere lights the 
 
 test "touching an open door's handle shuts it" {
   set_time_limit(5m)
-  tab = open_quickly()
-  tab.resize(900 + 320, 600)
+  tab = open_page(window: (900 + 320, 600))
   tab.press("a")
   wait(1s)
   point_at(tab, -6.5, -16.4)
@@ -260,8 +259,9 @@ test "the lure stays lit while another finger taps a door" {
 // The gas is chaotic, so two tabs only go on agreeing if their lures are in just the same place.
 test "only the finger that lit the lure can move it or put it out" {
   set_time_limit(10m)
-  (one_finger, two_fingers, unlured) = (open_quickly(), open_quickly(), open_quickly())
-  for tab in [one_finger, two_fingers, unlured] { tab.resize(900 + 320, 600) }
+  window = (900 + 320, 600)
+  (one_finger, two_fingers, unlured) =
+    (open_page(window: window), open_page(window: window), open_page(window: window))
   for tab in [one_finger, two_fingers] { touch(tab, -40.0, -10.0, 1) }
 
   // The second finger lands on a door or in a room, and then the keeper gets the doors back.
@@ -290,7 +290,7 @@ fn is_shut(tab: BrowserTab, x: F64) -> Bool {
 test "the pace changes how fast the run goes, and a pause stops it" {
   set_time_limit(5m)
   (pace, seconds) = each(("Slow", 40), ("Normal", 10), ("Fast", 10))
-  tab = open_quickly()
+  tab = open_page()
   tab.click(pace)
   wait(1s * seconds)
   tab.click("Pause")
@@ -304,7 +304,7 @@ fn temperatures(lab: Lab) -> List<Text> {
 }
 
 test "a slow run is still slow after a pause" {
-  tab = open_quickly()
+  tab = open_page()
   tab.click("Slow")
   tab.press("p")
   tab.press("p")
@@ -314,7 +314,7 @@ test "a slow run is still slow after a pause" {
 test "however a run is paused, P goes on with it as if it never had been" {
   set_time_limit(5m)
   pace = each("Slow", "Normal", "Fast")
-  (paused, unbroken) = (open_quickly(), open_quickly())
+  (paused, unbroken) = (open_page(), open_page())
   for tab in [paused, unbroken] { tab.click(pace) }
   if each("key", "button") == "key" { paused.press("p") } else { paused.click("Pause") }
   paused.press("p")
@@ -323,7 +323,7 @@ test "however a run is paused, P goes on with it as if it never had been" {
 }
 
 test "the student can clear the memory herself, and the weight pays" {
-  tab = open_quickly()
+  tab = open_page()
   tab.click("Clear when full")
   wait(15s)
   expect tab.has_text(css(".advice"), "The memory is full")
@@ -341,7 +341,7 @@ test "the student can clear the memory herself, and the weight pays" {
 
 test "the door that she holds waits for a full memory to be cleared, and the advice says why" {
   set_time_limit(5m)
-  tab = open_quickly()
+  tab = open_page()
   tab.type("Engine throttle", "0")
   tab.click("Clear when full")
   for turn in 0..25 {
@@ -362,7 +362,7 @@ test "the door that she holds waits for a full memory to be cleared, and the adv
 }
 
 test "the keeper sorts by the speeds that she sets" {
-  tab = open_quickly()
+  tab = open_page()
   tab.type("Slow below", "200")
   tab.type("Fast above", "700")
   expect tab.texts(css(".setting")) == ["← under 200 m/s over 700 m/s →", "Engine throttle 50%"]
@@ -373,7 +373,7 @@ test "the keeper sorts by the speeds that she sets" {
 }
 
 test "the keys work the doors, the keeper, the memory and the pause" {
-  tab = open_quickly()
+  tab = open_page()
   wait(2s)
   for (key, pressed) in [
     ("a", "By hand, Left door, Normal"),
@@ -397,7 +397,7 @@ test "the keys work the doors, the keeper, the memory and the pause" {
 }
 
 test "Help explains the rules that stop work for nothing, and admits that the lure is free" {
-  tab = open_quickly()
+  tab = open_page()
   tab.click("Help")
   for words in [
     "differ by chance, so the engine stands still until they differ by 15%",
@@ -409,7 +409,7 @@ test "Help explains the rules that stop work for nothing, and admits that the lu
 }
 
 test "Help explains fair comparison, and why a warm flask leaves no profit" {
-  tab = open_quickly()
+  tab = open_page()
   tab.click("Help")
   expect tab.has_text(css("dialog"), "one run can’t tell you which settings are better")
   expect tab.has_text(
@@ -419,7 +419,7 @@ test "Help explains fair comparison, and why a warm flask leaves no profit" {
 }
 
 test "the L key lights the lure in the airlock, and puts it out again" {
-  tab = open_quickly()
+  tab = open_page()
   tab.press("l")
   wait(5s)
   var twin = twin_after(300, controls: Controls { lure: Vector { x: 0.0, y: 0.0 } })
@@ -437,7 +437,7 @@ test "Shift and an arrow take the lure anywhere in the glass, and no further" {
   (upright, y) = each(("up", -1.0), ("down", 1.0))
   (repeats, across, down) =
     each((0, 4_000.0, 4_000.0), (3, 16_000.0, 16_000.0), (20, 68_000.0, 21_000.0))
-  tab = open_quickly()
+  tab = open_page()
   tab.key_down("shift")
   for key in [sideways, upright] {
     tab.key_down(key)
@@ -456,7 +456,7 @@ fn heats(lab: Lab) -> List<Int> {
 }
 
 test "a door stays open while its key is held down" {
-  tab = open_quickly()
+  tab = open_page()
   tab.key_down("a")
   tab.key_repeat("a")
   expect pressed_buttons(tab) == ["By hand", "Left door", "Normal"]
@@ -466,7 +466,7 @@ test "apart from steering the lure, holding a shortcut does no more than pressin
   set_time_limit(5m)
   others = keys.commands.filter(command => command.id is not :move_lure(_, _))
   key = each(others.map(command => command.keys))
-  (held, tapped) = (open_quickly(), open_quickly())
+  (held, tapped) = (open_page(), open_page())
   wait(2s)
   tapped.press(key)
   held.key_down(key)
@@ -480,7 +480,7 @@ test "apart from steering the lure, holding a shortcut does no more than pressin
 fn pressed_buttons(tab: BrowserTab) -> List<Text> { tab.texts(css("[aria-pressed=true]")) }
 
 test "during a pause, the C key and the button both wait for the run to go on" {
-  tab = open_quickly()
+  tab = open_page()
   tab.type("Engine throttle", "0")
   tab.click("Clear when full")
   wait(15s)
@@ -496,7 +496,8 @@ test "during a pause, the C key and the button both wait for the run to go on" {
 }
 
 test "with nothing to clear, the C key doesn't make the keeper miss a measurement" {
-  tab = open_tab("/")
+  tab = open_page()
+  tab.set_frame_rate(60)
   tab.click("Pause")
   wait(1s)
   expect tab.is_visible("Memory 0 of 24") and tab.is_disabled("Clear memory")
@@ -509,7 +510,7 @@ test "with nothing to clear, the C key doesn't make the keeper miss a measuremen
 test "the C key clears nothing once the weight can't pay, or the run has ended" {
   set_time_limit(10m)
   (throttle, weight) = each(("0", 0), ("50", 3_000))
-  tab = open_quickly()
+  tab = open_page()
   tab.type("Engine throttle", throttle)
   expect becomes_true(240s, () => amounts(tab)[3] == weight)
   expect tab.is_disabled("Clear memory") and not tab.is_visible("Memory 0 of 24")
@@ -524,8 +525,7 @@ test "the C key clears nothing once the weight can't pay, or the run has ended" 
 
 test "on a phone, the picture is above the ledger and nothing spills over" {
   set_time_limit(5m)
-  tab = open_quickly()
-  tab.resize(390, 800)
+  tab = open_page(window: (390, 800))
   expect not tab.overflows_horizontally(css("html, .book"))
   expect tab.bounding_box(css("canvas")).width == 390.0
   expect tab.bounding_box(css(".book")).y == 260.0
@@ -533,8 +533,7 @@ test "on a phone, the picture is above the ledger and nothing spills over" {
 
 test "on a phone, the picture shows the price of clearing a slot" {
   set_time_limit(5m)
-  tab = open_quickly()
-  tab.resize(390, 664)
+  tab = open_page(window: (390, 664))
   expect tab.texts(css(".flask")) == ["Waste heat 0 2 to clear a slot"]
   expect becomes_true(60s, () => amounts(tab)[4] >= 250)
   expect tab.texts(css(".flask small")) == ["3 to clear a slot"]
@@ -546,8 +545,7 @@ test "on a phone, the picture shows the price of clearing a slot" {
 
 test "on a phone, Shift and Tab don't take the focus under the picture" {
   set_time_limit(5m)
-  tab = open_quickly()
-  tab.resize(390, 540)
+  tab = open_page(window: (390, 540))
   tab.focus("Help")
   while not tab.is_focused("Keeper") { tab.press("shift+tab") }
   expect tab.bounding_box("Keeper").y >= 260.0
@@ -556,8 +554,7 @@ test "on a phone, Shift and Tab don't take the focus under the picture" {
 test "in any upright window, each control is in full view when Tab or Shift and Tab reaches it" {
   set_time_limit(10m)
   (width, height) = each((390, 664), (320, 480), (390, 540), (600, 664), (768, 800))
-  tab = open_quickly()
-  tab.resize(width, height)
+  tab = open_page(window: (width, height))
   wait(1s)
   tab.click(each("Keeper", "By hand"))
   tab.focus("Keeper")
@@ -572,8 +569,7 @@ test "in any upright window, each control is in full view when Tab or Shift and 
 
 test "in a short, wide window, the last row of buttons stays in view and covers no focus" {
   set_time_limit(5m)
-  tab = open_quickly()
-  tab.resize(1_280, 600)
+  tab = open_page(window: (1_280, 600))
   footer = tab.bounding_box(css(".book > footer"))
   expect footer.y + footer.height <= 600.0
 
@@ -586,7 +582,7 @@ test "in a short, wide window, the last row of buttons stays in view and covers 
 
 test "an upright window shows the figures that a run depends on, just as a wide one does" {
   set_time_limit(5m)
-  tab = open_quickly()
+  tab = open_page()
   wait(10s)
   figures =
     css(".memory, .flask, .weight, .kelvins, .room strong, .balance, .advice, .setting, .this-run")
@@ -597,14 +593,14 @@ test "an upright window shows the figures that a run depends on, just as a wide 
 
 test "random clicks and keys never make the page panic" {
   set_time_limit(10m)
-  open_quickly().run_random_steps(40)
+  open_page().run_random_steps(40)
 }
 
 // ## The words
 
 test "the labels give the rooms' temperatures, the memory in use, the waste and the weight" {
   set_time_limit(5m)
-  tab = open_quickly()
+  tab = open_page()
   expect tab.texts(css(".room")) == ["298 K 70 molecules", "298 K 70 molecules"]
   expect tab.texts(css(".weight")) == ["280"]
 
@@ -648,8 +644,7 @@ fn chart_column(tab: BrowserTab, x: F64) -> List<Hue> {
 
 test "each label lies over the thing that it describes" {
   set_time_limit(5m)
-  tab = open_quickly()
-  tab.resize(900 + 320, 600)
+  tab = open_page(window: (900 + 320, 600))
   centers = tab.bounding_boxes(css(".memory, .flask, .weight, .room")).map(box => {
     (x, y) = (box.x + box.width / 2.0, box.y + box.height / 2.0)
     ((x / 5.0 - 76.0).round_to(1), (y / 5.0 - 60.0).round_to(1))
@@ -660,7 +655,7 @@ test "each label lies over the thing that it describes" {
 
 test "the ledger shows where the energy is, and its column always adds up" {
   set_time_limit(5m)
-  tab = open_quickly()
+  tab = open_page()
   expect tab.texts(css(".balance div")) == [
     "Left room 20,860",
     "Airlock 0",
@@ -689,7 +684,7 @@ fn amounts(tab: BrowserTab) -> List<Int> {
 
 test "a run that ends goes in the logbook, and the next one starts afresh" {
   set_time_limit(10m)
-  tab = open_quickly()
+  tab = open_page()
   tab.click("Logbook")
   expect tab.is_visible("No run has ended yet.")
   tab.click("Close")
@@ -710,7 +705,7 @@ test "a run that ends goes in the logbook, and the next one starts afresh" {
 
 test "a lost run is logged once, even if she starts the next while it's on show" {
   set_time_limit(10m)
-  tab = open_quickly()
+  tab = open_page()
   tab.type("Slow below", "200")
   tab.type("Fast above", "720")
   tab.click("Fast")
@@ -728,7 +723,7 @@ test "a lost run is logged once, even if she starts the next while it's on show"
 // The memory jams one tick short of 55 seconds, and the logbook rounds down.
 test "a run that's stuck for 30 seconds goes bankrupt, and the next one follows" {
   set_time_limit(10m)
-  tab = open_quickly()
+  tab = open_page()
   tab.type("Engine throttle", "0")
   wait(84s)
   expect tab.is_visible("Memory 24 of 24") and amounts(tab)[3..5] == [0, 280]
@@ -746,7 +741,7 @@ test "a run that's stuck for 30 seconds goes bankrupt, and the next one follows"
 
 test "the advice counts down to bankruptcy, except during a pause, until the weight can pay" {
   set_time_limit(5m)
-  tab = open_quickly()
+  tab = open_page()
   tab.type("Engine throttle", "0")
   wait(65s)
   expect tab.has_text(css(".advice"), "Bankrupt in 20 seconds. The throttle is shut")
@@ -763,7 +758,7 @@ test "the advice counts down to bankruptcy, except during a pause, until the wei
 }
 
 test "a browser with no GPU is told so" {
-  tab = open_tab("/")
+  tab = open_page()
   expect tab.is_visible("The picture needs WebGPU, which this browser doesn't offer.")
 }
 

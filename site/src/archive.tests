@@ -1,8 +1,9 @@
 import json
-import test_tabs { BrowserTab, css, open_blank_tab, wait }
-import ./looking { choose, open_quickly, rows, this_run }
+import test_tabs { BrowserTab, css, wait }
+import ./looking { choose, rows, this_run }
 import ./rules/run { Figures }
 import ./rules/setup { Settings }
+import ./testing/opening { open_page, reload }
 
 with test_tabs
 
@@ -25,22 +26,9 @@ fn numbers(tab: BrowserTab) -> List<Int> {
   rows(tab).filter_map(row => row.replace("Run ", "").replace("Trial ", "").cut(' ').0.to_int())
 }
 
-fn reload(tab: BrowserTab) {
-  tab.reload()
-  tab.set_frame_rate(4)
-}
-
-fn open_with_saved(text: Str) -> BrowserTab {
-  tab = open_blank_tab()
-  tab.store(:local, "logbook", text)
-  tab.visit("/")
-  tab.set_frame_rate(4)
-  tab
-}
-
 test "the latest 100 runs and a trial outlast a reload, until she erases them" {
   set_time_limit(10m)
-  tab = open_quickly()
+  tab = open_page()
   tab.type("Engine throttle", "25")
   for _ in 0..101 { give_up_a_run(tab) }
   choose(tab, "Next flask (K)", "298")
@@ -79,7 +67,7 @@ test "a saved run that was out of time goes on past 600 seconds when it's repeat
   var saved = Records()
   late = Figures { ending: :out_of_time, seconds: 600, measured: 1, waste: 1 }
   saved.add_trial(Trial { settings, runs: List.filled(20, late) })
-  tab = open_with_saved(json.encode(saved))
+  tab = open_page(saved: json.encode(saved))
   for button in ["Logbook", "Trials"] { tab.click(button) }
   expect rows(tab) == ["1 2 K 200 720 10% 0 0 0 20 None None"]
 
@@ -90,7 +78,7 @@ test "a saved run that was out of time goes on past 600 seconds when it's repeat
 
 test "two tabs that log runs at once share the logbook and its numbering" {
   set_time_limit(5m)
-  (one, other) = (open_quickly(), open_quickly())
+  (one, other) = (open_page(), open_page())
   for _ in 0..3 {
     wait(250ms)
     for tab in [one, other] { tab.click("New run") }
@@ -105,7 +93,7 @@ test "two tabs that log runs at once share the logbook and its numbering" {
 
 test "a browser that can't keep the logbook says so, and the page goes on" {
   set_time_limit(5m)
-  tab = open_quickly()
+  tab = open_page()
   give_up_a_run(tab)
   expect not tab.has_text(css(".book"), "can’t keep the logbook")
 
@@ -128,7 +116,7 @@ const saved_logbook = `{"trials":[],"runs":[` + saved_run + "]}"
 
 test "a logbook that was saved on an earlier visit opens" {
   set_time_limit(5m)
-  tab = open_with_saved(saved_logbook)
+  tab = open_page(saved: saved_logbook)
   tab.click("Logbook")
   expect rows(tab) == ["5 7 2 K 380 540 50% Lure Gave up 1 2 0"]
   expect not tab.has_text(css("dialog"), "couldn’t be read")
@@ -143,7 +131,7 @@ test "a logbook that can't be read is reported, and the page starts a new one" {
     ("380", "600"),
     (saved_run, "{saved_run},{saved_run}"),
   )
-  tab = open_with_saved(saved_logbook.replace(good, damaged))
+  tab = open_page(saved: saved_logbook.replace(good, damaged))
   expect tab.has_text(css(".book"), "couldn’t be read")
   give_up_a_run(tab)
   expect tab.has_text(css(".book"), "couldn’t be read") and logged(tab).0 == [1]
@@ -153,7 +141,7 @@ test "a logbook that can't be read is reported, and the page starts a new one" {
 
 test "erasing a logbook that can't be read gets rid of it" {
   set_time_limit(5m)
-  tab = open_with_saved("scribble")
+  tab = open_page(saved: "scribble")
   if each(false, true) { give_up_a_run(tab) }
   for button in ["Logbook", "Erase the logbook", "Erase it"] { tab.click(button) }
   expect not tab.has_text(css(".book"), "couldn’t be read")
@@ -162,7 +150,7 @@ test "erasing a logbook that can't be read gets rid of it" {
 
 test "she can erase the logbook even if the browser can't keep any more of it" {
   set_time_limit(5m)
-  tab = open_with_saved(saved_logbook)
+  tab = open_page(saved: saved_logbook)
   tab.set_storage_full(true)
   give_up_a_run(tab)
   for button in ["Logbook", "Erase the logbook", "Erase it", "Close"] { tab.click(button) }

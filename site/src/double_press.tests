@@ -1,15 +1,16 @@
 // A double click or tap on whatever closes a dialog.
 import json
-import test_tabs { BrowserTab, css, open_blank_tab, wait }
+import test_tabs { BrowserTab, css, wait }
 import ./looking {
-  Pointer, Spot, logged_after_new_run, logged_after_the_bell, middle_of, open_quickly, press_at,
-  rows, sliders, this_run,
+  Pointer, Spot, logged_after_new_run, logged_after_the_bell, middle_of, press_at, rows, sliders,
+  this_run,
 }
 import ./rules/lab { Controls }
 import ./rules/records { Records }
 import ./rules/run { Run }
 import ./rules/setup { Setup, usual_settings }
 import ./rules/trial { Trial }
+import ./testing/opening { open_page }
 
 with test_tabs, PressClock = TestTime {}
 
@@ -28,8 +29,7 @@ fn double_press(tab: BrowserTab, pointer: Pointer, spot: Spot) {
 
 test "a double click on run 6's Repeat plays run 6's setup" {
   set_time_limit(10m)
-  tab = open_quickly()
-  tab.resize(1_280, 900)
+  tab = open_page(window: (1_280, 900))
   press_at(tab, :mouse, middle_of(tab, "Fast"))
   while not this_run(tab).starts_with("Gas 17 ") { wait(2s) }
   tab.click("Logbook")
@@ -43,8 +43,7 @@ test "a double click on run 6's Repeat plays run 6's setup" {
 test "a double press on Repeat leaves no mark, and a press on the picture a second later does" {
   set_time_limit(10m)
   (pointer, width, height) = each((Pointer.finger, 390, 664), (Pointer.mouse, 1_920, 950))
-  tab = open_quickly()
-  tab.resize(width, height)
+  tab = open_page(window: (width, height))
   wait(2s)
   for button in ["New run", "Logbook"] { tab.click(button) }
   double_press(tab, pointer, middle_of(tab, "Repeat run 1"))
@@ -59,27 +58,19 @@ test "a double press on Repeat leaves no mark, and a press on the picture a seco
 
 test "a double click on Help's Close doesn't light the lure, though its second press is held" {
   set_time_limit(5m)
-  tab = open_quickly()
-  tab.resize(1_280, 900)
+  tab = open_page(window: (1_280, 900))
   wait(15s)
   tab.click("Help")
   double_press(tab, :mouse, middle_of(tab, "Close"))
   expect logged_after_new_run(tab)[0].starts_with("1 7 2 K 380 540 50% None Gave up 15 ")
 }
 
-// Opens the page in a browser of its own, with ten runs and a trial in the logbook.
-fn open_with_records(browser: Str, width: Int, height: Int) -> BrowserTab {
+fn ten_runs_and_a_trial() -> Text {
   var saved = Records(), run = Run(Setup { gas: 7, settings: usual_settings })
   run.tick(Controls {})
   for _ in 0..10 { saved.add_run(run) }
   saved.add_trial(Trial { settings: usual_settings, runs: List.filled(20, run.figures()) })
-
-  tab = open_blank_tab(browser: browser)
-  tab.store(:local, "logbook", json.encode(saved))
-  tab.resize(width, height)
-  tab.set_frame_rate(4)
-  tab.visit("/")
-  tab
+  json.encode(saved)
 }
 
 // Each is the buttons that open a dialog, and then one that closes it.
@@ -100,8 +91,8 @@ test "however a dialog is closed, a second press there within half a second chan
   set_time_limit(10m)
   (pointer, width, height) =
     each((Pointer.mouse, 1_280, 900), (Pointer.mouse, 1_920, 950), (Pointer.finger, 390, 664))
-  (once, twice) =
-    (open_with_records("once", width, height), open_with_records("twice", width, height))
+  once = open_page(window: (width, height), saved: ten_runs_and_a_trial(), browser: "once")
+  twice = open_page(window: (width, height), saved: ten_runs_and_a_trial(), browser: "twice")
   for way in ways_to_close {
     (openers, closer) = (way[..way.size - 1], way[way.size - 1])
     for tab in [once, twice] {
@@ -132,8 +123,7 @@ test "once a dialog has closed, a press that's later or elsewhere works" {
   set_time_limit(5m)
   pointer = each(Pointer.mouse, Pointer.finger)
   (pause, across) = each((500ms, 0.0), (160ms, -60.0))
-  tab = open_quickly()
-  tab.resize(1_280, 900)
+  tab = open_page(window: (1_280, 900))
   tab.click("Help")
   spot = middle_of(tab, "Close")
   press_at(tab, pointer, spot)

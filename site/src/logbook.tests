@@ -1,11 +1,12 @@
 import test_tabs { BrowserTab, becomes_true, css, wait }
-import ./looking { choose, logged_after_new_run, open_quickly, rows, this_run }
+import ./looking { choose, logged_after_new_run, rows, this_run }
+import ./testing/opening { open_page }
 
 with test_tabs
 
 test "opening one door and then waking the keeper is marked \"By hand\" alone" {
   set_time_limit(5m)
-  tab = open_quickly()
+  tab = open_page()
   for key in ["a", "k"] {
     tab.press(key)
     wait(1s)
@@ -16,7 +17,7 @@ test "opening one door and then waking the keeper is marked \"By hand\" alone" {
 
 test "a moment's lure, and clearing three slots, are marked \"Lure\" and \"Adjusted\"" {
   set_time_limit(5m)
-  tab = open_quickly()
+  tab = open_page()
   tab.set_frame_rate(60)
   tab.press("l")
   wait(20ms)
@@ -30,7 +31,7 @@ test "a moment's lure, and clearing three slots, are marked \"Lure\" and \"Adjus
 test "moving the throttle and moving it back during a pause leaves no mark" {
   set_time_limit(5m)
   seconds = each(1, 11)
-  tab = open_quickly()
+  tab = open_page()
   wait(1s * seconds)
   tab.click("Pause")
   for throttle in ["80", "50"] {
@@ -45,7 +46,7 @@ test "moving the throttle and moving it back during a pause leaves no mark" {
 
 test "opening a door after the bell leaves no mark" {
   set_time_limit(10m)
-  tab = open_quickly()
+  tab = open_page()
   tab.click("Fast")
   wait(41s)
   tab.press("a")
@@ -55,7 +56,7 @@ test "opening a door after the bell leaves no mark" {
 
 test "a run that never had a tick isn't logged, and a setup waits for the first tick" {
   set_time_limit(5m)
-  tab = open_quickly()
+  tab = open_page()
   wait(1s)
   tab.click("Pause")
   for _ in 0..2 { tab.click("New run") }
@@ -69,7 +70,7 @@ test "a run that never had a tick isn't logged, and a setup waits for the first 
 
 test "a run can be bettered on the same gas, and then repeated at any mix of paces" {
   set_time_limit(10m)
-  tab = open_quickly()
+  tab = open_page()
   wait(172s)
   expect this_run(tab) == "Gas 8 Flask 2 K 1 s"
   tab.type("Engine throttle", "100")
@@ -96,7 +97,7 @@ test "a run can be bettered on the same gas, and then repeated at any mix of pac
 
 test "Repeat sets every control to match, and gives up the run that's under way" {
   set_time_limit(5m)
-  tab = open_quickly()
+  tab = open_page()
   tab.type("Fast above", "700")
   tab.type("Slow below", "600")
   tab.type("Engine throttle", "25")
@@ -131,8 +132,7 @@ test "Repeat sets every control to match, and gives up the run that's under way"
 
 // Logs a bankrupt run and a trial, both of which are still being announced.
 fn open_with_announcements(width: Int, height: Int) -> BrowserTab {
-  tab = open_quickly()
-  tab.resize(width, height)
+  tab = open_page(window: (width, height))
   choose(tab, "Next flask (K)", "298")
   for _ in 0..20 {
     wait(250ms)

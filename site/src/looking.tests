@@ -1,23 +1,14 @@
 // Helpers for the tests that look at the picture. Places are in the stage's units, and are written
 // out in the tests, so that a mistake in the layout can't move a test along with it.
-import test_tabs { BrowserTab, TestColor, becomes_true, css, open_blank_tab, open_tab, wait }
+import test_tabs { BrowserTab, TestColor, becomes_true, css, wait }
+import ./testing/opening { open_page }
 
 pub type Hue = dark | pale | blue | green | gold | orange | violet
 
 // Opens the page, with a canvas that has five pixels for each unit, and shows just the stage.
 pub fn open_with_gpu() -> BrowserTab {
-  tab = open_blank_tab()
-  tab.add_gpu()
-  tab.resize(900 + 320, 600)
-  tab.visit("/")
+  tab = open_page(window: (900 + 320, 600), device: :gpu)
   wait(50ms)
-  tab
-}
-
-// Opens the page with no GPU and few frames, for a test that only reads it.
-pub fn open_quickly() -> BrowserTab {
-  tab = open_tab("/")
-  tab.set_frame_rate(4)
   tab
 }
 

@@ -1,5 +1,6 @@
 import test_tabs { BrowserTab, becomes_true, css, wait }
-import ./looking { choose, open_quickly, this_run }
+import ./looking { choose, this_run }
+import ./testing/opening { open_page }
 
 with test_tabs
 
@@ -10,7 +11,7 @@ fn choices(tab: BrowserTab) -> (Text, Text) { (tab.value(gas_field), tab.value(f
 
 test "a visit opens on gas 7, and each new run takes the next number unless she chooses another" {
   set_time_limit(5m)
-  tab = open_quickly()
+  tab = open_page()
   expect this_run(tab) == "Gas 7 Flask 2 K 0 s" and choices(tab) == ("8", "2")
   wait(3s)
   expect this_run(tab) == "Gas 7 Flask 2 K 3 s"
@@ -27,7 +28,7 @@ test "a visit opens on gas 7, and each new run takes the next number unless she 
 
 test "a flask at 298 K leaves this run alone, and bankrupts the next" {
   set_time_limit(10m)
-  tab = open_quickly()
+  tab = open_page()
   wait(1s)
   choose(tab, flask_field, "298")
   choose(tab, gas_field, "7")
@@ -46,7 +47,7 @@ test "a flask at 298 K leaves this run alone, and bankrupts the next" {
 
 test "any other gas or temperature is refused with a reason, and changes nothing" {
   set_time_limit(5m)
-  tab = open_quickly()
+  tab = open_page()
   choose(tab, gas_field, "12")
   for (field, reason, wrong) in [
     (gas_field, "whole numbers, 1 to 9,999", ["0", "10000", "10,000", "7.5", "-7", "seven"]),
@@ -66,7 +67,7 @@ test "any other gas or temperature is refused with a reason, and changes nothing
 
 test "gas 9,999 rings in 144 seconds, and gas 1 follows it" {
   set_time_limit(10m)
-  tab = open_quickly()
+  tab = open_page()
   choose(tab, gas_field, "9,999")
   tab.click("New run")
   wait(146s)
@@ -79,7 +80,7 @@ test "gas 9,999 rings in 144 seconds, and gas 1 follows it" {
 
 test "a run that starts while she's typing doesn't take away what she has typed" {
   set_time_limit(5m)
-  tab = open_quickly()
+  tab = open_page()
   choose(tab, flask_field, "298")
   choose(tab, gas_field, "7")
   tab.click("New run")
@@ -93,14 +94,14 @@ test "a run that starts while she's typing doesn't take away what she has typed"
 
 test "letters that she types in a field don't work the doors" {
   set_time_limit(5m)
-  tab = open_quickly()
+  tab = open_page()
   tab.type(gas_field, "a p")
   expect tab.texts(css("[aria-pressed=true]")) == ["Keeper", "Normal"]
 }
 
 test "until she enters what she has typed, the page says that it isn't chosen yet" {
   set_time_limit(5m)
-  tab = open_quickly()
+  tab = open_page()
   tab.type(flask_field, each("298", "2"))
   expect tab.texts(css(".note")) == ["Press Enter to choose it."]
   tab.press(each("enter", "tab"))
@@ -109,7 +110,7 @@ test "until she enters what she has typed, the page says that it isn't chosen ye
 
 test "a field that keeps the focus follows the runs, and takes the same gas again" {
   set_time_limit(10m)
-  tab = open_quickly()
+  tab = open_page()
   tab.click("Fast")
   choose(tab, gas_field, "8")
   expect becomes_true(60s, () => this_run(tab).starts_with("Gas 8 "))
@@ -122,7 +123,7 @@ test "a field that keeps the focus follows the runs, and takes the same gas agai
 
 test "a refusal goes after ten real seconds, at any pace" {
   set_time_limit(5m)
-  tab = open_quickly()
+  tab = open_page()
   tab.click(each("Normal", "Fast", "Pause"))
   tab.type(gas_field, "0")
   tab.click("New run")
@@ -135,7 +136,7 @@ test "a refusal goes after ten real seconds, at any pace" {
 
 test "the gas that was there, typed again as a run starts, is chosen however she enters it" {
   set_time_limit(5m)
-  tab = open_quickly()
+  tab = open_page()
   tab.type(gas_field, "8")
   tab.fire_event("New run", "click")
   tab.press(each("enter", "shift+enter", "tab"))
@@ -176,7 +177,7 @@ fn Model.shown(self, field: Field) -> Text {
 
 test "whatever she types and enters, the fields show what the next run gets" (steps: [Step; 12]) {
   set_time_limit(10m)
-  tab = open_quickly()
+  tab = open_page()
   tab.click("Pause")
   var model = Model {}
   for step in steps {

@@ -1,9 +1,10 @@
 // The ten seconds in which she can still set up the run on show.
-import test_tabs { BrowserTab, TestColor, becomes_true, css, open_blank_tab, wait }
+import test_tabs { BrowserTab, TestColor, becomes_true, css, wait }
 import ./looking {
-  choose, color_at, hue_at, logged_after_new_run, logged_after_the_bell, open_quickly,
-  open_with_gpu, play, this_run,
+  choose, color_at, hue_at, logged_after_new_run, logged_after_the_bell, open_with_gpu, play,
+  this_run,
 }
+import ./testing/opening { open_page }
 
 with test_tabs
 
@@ -14,7 +15,7 @@ fn says_settings_count(tab: BrowserTab) -> Bool {
 test "the page says that her settings count for ten of each run's seconds, at any pace" {
   set_time_limit(5m)
   (pace, second) = each(("Slow", 4s), ("Normal", 1s), ("Fast", 250ms))
-  tab = open_quickly()
+  tab = open_page()
   tab.click(pace)
   for _ in 0..2 {
     expect says_settings_count(tab)
@@ -29,8 +30,7 @@ test "the page says that her settings count for ten of each run's seconds, at an
 test "in any window, those words are between the sliders, and no control moves when they go" {
   set_time_limit(10m)
   (width, height) = each((1_280, 800), (390, 664), (320, 480))
-  tab = open_quickly()
-  tab.resize(width, height)
+  tab = open_page(window: (width, height))
   wait(9s)
   words = tab.bounding_box(css(".setup-note"))
   (speeds, throttle) = (tab.bounding_box("Slow below"), tab.bounding_box("Engine throttle"))
@@ -43,16 +43,14 @@ test "in any window, those words are between the sliders, and no control moves w
 }
 
 test "Help tells her about the ten seconds" {
-  tab = open_quickly()
+  tab = open_page()
   tab.click("Help")
   expect tab.has_text(css("dialog"), "For a run’s first 10 seconds, by its own clock, any change")
 }
 
 // The first run has had no tick, so it isn't logged.
 fn open_on_gas_8() -> BrowserTab {
-  tab = open_blank_tab()
-  tab.set_frame_rate(4)
-  tab.visit("/")
+  tab = open_page()
   tab.click("New run")
   expect this_run(tab) == "Gas 8 Flask 2 K 0 s"
   tab
@@ -75,14 +73,14 @@ fn given_up(tab: BrowserTab) -> Text {
 
 test "a throttle that's set at 2 or at 9 seconds is the run's, and is logged with no marks" {
   set_time_limit(10m)
-  tab = open_quickly()
+  tab = open_page()
   set_throttle(tab, 100, each(2, 9))
   expect logged_after_the_bell(tab) == ["1 7 2 K 380 540 100% None Rang the bell 75 235 523"]
 }
 
 test "a pause doesn't use up her seconds, and speeds that she sets in it count when she goes on" {
   set_time_limit(10m)
-  tab = open_quickly()
+  tab = open_page()
   wait_for_second(tab, 1)
   tab.click("Pause")
   wait(1m)
@@ -139,7 +137,7 @@ test "an early change neither adds to the marks that a run has nor takes one off
 
 test "a gas and a flask that she chooses in the ten seconds are still for the next run" {
   set_time_limit(10m)
-  tab = open_quickly()
+  tab = open_page()
   wait_for_second(tab, 1)
   choose(tab, "Next gas", "42")
   choose(tab, "Next flask (K)", "4")

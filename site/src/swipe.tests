@@ -1,6 +1,7 @@
 // A finger on the sliders of a phone.
-import test_tabs { BrowserTab, css, open_blank_tab, wait }
+import test_tabs { BrowserTab, css, wait }
 import ./looking { Spot, logged_after_new_run, logged_after_the_bell, press_at, sliders }
+import ./testing/opening { open_page }
 
 with test_tabs
 
@@ -8,14 +9,7 @@ const throttle = "Engine throttle"
 const speeds = "Speeds to admit"
 const usual: List<Text> = ["380", "540", "50"]
 
-fn open_on_phone() -> BrowserTab {
-  tab = open_blank_tab()
-  tab.add_touch_screen()
-  tab.resize(390, 664)
-  tab.set_frame_rate(4)
-  tab.visit("/")
-  tab
-}
+fn open_on_phone() -> BrowserTab { open_page(window: (390, 664), device: :touch_screen) }
 
 fn scrolled(tab: BrowserTab) -> F64 { -tab.bounding_box(css("html")).y }
 

@@ -1,5 +1,6 @@
 import test_tabs { BrowserTab, css, wait }
-import ./looking { choose, open_quickly, rows, this_run }
+import ./looking { choose, rows, this_run }
+import ./testing/opening { open_page }
 
 with test_tabs
 
@@ -14,7 +15,7 @@ fn logged_trials(tab: BrowserTab) -> List<Text> {
 
 test "a trial opens into its twenty runs, and one that's repeated on show ends the same way" {
   set_time_limit(10m)
-  tab = open_quickly()
+  tab = open_page()
   tab.click("Pause")
   tab.click("Trial")
   wait(trial_time)
@@ -36,7 +37,7 @@ test "a trial opens into its twenty runs, and one that's repeated on show ends t
 
 test "a trial and the run on show don't affect each other, and a cancelled trial isn't logged" {
   set_time_limit(15m)
-  tab = open_quickly()
+  tab = open_page()
   wait(5s)
   tab.click("Trial")
   wait(167s)
@@ -62,7 +63,7 @@ test "a trial and the run on show don't affect each other, and a cancelled trial
 
 test "one trial goes at a time, with the flask that she has chosen, and shows its progress" {
   set_time_limit(10m)
-  tab = open_quickly()
+  tab = open_page()
   choose(tab, "Next flask (K)", "298")
   tab.press_in("Trial", "enter")
   expect tab.is_visible("0 of 20")
@@ -77,7 +78,7 @@ test "one trial goes at a time, with the flask that she has chosen, and shows it
 
 test "a trial can be cancelled by keyboard, and the next starts from its first gas" {
   set_time_limit(5m)
-  tab = open_quickly()
+  tab = open_page()
   choose(tab, "Next flask (K)", "298")
   tab.press_in("Trial", "enter")
   wait(35ms)
