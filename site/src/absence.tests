@@ -1,9 +1,10 @@
 // A page that's left open.
 import json
-import test_tabs { BrowserTab, css, wait }
-import ./looking { choose, rows, this_run }
+import test_tabs { BrowserTab, css }
 import ./rules/records { Records }
 import ./testing/opening { open_page }
+import ./testing/reading { rows, wait_for_gas }
+import ./testing/working { choose }
 
 with test_tabs
 
@@ -13,10 +14,6 @@ fn open_with_short_runs() -> BrowserTab {
   choose(tab, "Next flask (K)", "300")
   tab.click("Fast")
   tab
-}
-
-fn wait_for_gas(tab: BrowserTab, gas: Int) {
-  while not this_run(tab).starts_with("Gas {gas} ") { wait(1s) }
 }
 
 // Waits for the run on this gas to be over, and reads what was said of it.

@@ -1,15 +1,16 @@
 import math { pi }
 import test_tabs { BrowserTab, becomes_true, css, wait }
 import ./keys
-import ./looking {
-  Hue, brightness_at, color_at, hue_at, open_with_gpu, play, point_at, rows, slide_to, touch,
-}
 import ./rules/accounts { Accounts }
 import ./rules/gas { Vector }
 import ./rules/keeper { Policy }
 import ./rules/lab { Controls, Lab }
 import ./rules/setup { first_gas }
+import ./testing/looking {
+  Hue, brightness_at, color_at, hue_at, open_with_gpu, play, point_at, slide_to, touch,
+}
 import ./testing/opening { open_page }
+import ./testing/reading { pressed_buttons, rows }
 
 with test_tabs
 
@@ -476,8 +477,6 @@ test "apart from steering the lure, holding a shortcut does no more than pressin
     expect held.screen() == tapped.screen()
   }
 }
-
-fn pressed_buttons(tab: BrowserTab) -> List<Text> { tab.texts(css("[aria-pressed=true]")) }
 
 test "during a pause, the C key and the button both wait for the run to go on" {
   tab = open_page()

@@ -1,9 +1,10 @@
 import json
 import test_tabs { BrowserTab, css, wait }
-import ./looking { choose, rows, this_run }
 import ./rules/run { Figures }
 import ./rules/setup { Settings }
 import ./testing/opening { open_page, reload }
+import ./testing/reading { rows, this_run }
+import ./testing/working { choose }
 
 with test_tabs
 

@@ -1,16 +1,16 @@
 // A double click or tap on whatever closes a dialog.
 import json
 import test_tabs { BrowserTab, css, wait }
-import ./looking {
-  Pointer, Spot, logged_after_new_run, logged_after_the_bell, middle_of, press_at, rows, sliders,
-  this_run,
-}
 import ./rules/lab { Controls }
 import ./rules/records { Records }
 import ./rules/run { Run }
 import ./rules/setup { Setup, usual_settings }
 import ./rules/trial { Trial }
 import ./testing/opening { open_page }
+import ./testing/reading {
+  logged_after_new_run, logged_after_the_bell, rows, sliders, wait_for_gas,
+}
+import ./testing/working { Pointer, Spot, middle_of, press_at }
 
 with test_tabs, PressClock = TestTime {}
 
@@ -31,7 +31,7 @@ test "a double click on run 6's Repeat plays run 6's setup" {
   set_time_limit(10m)
   tab = open_page(window: (1_280, 900))
   press_at(tab, :mouse, middle_of(tab, "Fast"))
-  while not this_run(tab).starts_with("Gas 17 ") { wait(2s) }
+  wait_for_gas(tab, 17)
   tab.click("Logbook")
   expect rows(tab).size == 10
   double_press(tab, :mouse, middle_of(tab, "Repeat run 6"))

@@ -1,6 +1,7 @@
 import test_tabs { BrowserTab, becomes_true, css, wait }
-import ./looking { choose, logged_after_new_run, rows, this_run }
 import ./testing/opening { open_page }
+import ./testing/reading { logged_after_new_run, pressed_buttons, rows, this_run }
+import ./testing/working { choose }
 
 with test_tabs
 
@@ -122,7 +123,7 @@ test "Repeat sets every control to match, and gives up the run that's under way"
   controls = ["Slow below", "Fast above", "Engine throttle", "Next flask (K)", "Next gas"]
   expect controls.map(label => tab.value(label)) == ["600", "700", "25", "30", "41"]
   expect tab.is_checked("Clear when full")
-  expect tab.texts(css("[aria-pressed=true]")) == ["Keeper", "Normal"]
+  expect pressed_buttons(tab) == ["Keeper", "Normal"]
 
   wait(1s)
   [first, meddled, repeated] = logged_after_new_run(tab) else panic("there should be three runs")

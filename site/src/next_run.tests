@@ -1,6 +1,7 @@
 import test_tabs { BrowserTab, becomes_true, css, wait }
-import ./looking { choose, this_run }
 import ./testing/opening { open_page }
+import ./testing/reading { pressed_buttons, rows, this_run }
+import ./testing/working { choose }
 
 with test_tabs
 
@@ -75,7 +76,7 @@ test "gas 9,999 rings in 144 seconds, and gas 1 follows it" {
   wait(7s)
   expect this_run(tab) == "Gas 1 Flask 2 K 0 s"
   tab.click("Logbook")
-  expect looking.rows(tab) == ["1 9999 2 K 380 540 50% None Rang the bell 144 372 1028"]
+  expect rows(tab) == ["1 9999 2 K 380 540 50% None Rang the bell 144 372 1028"]
 }
 
 test "a run that starts while she's typing doesn't take away what she has typed" {
@@ -96,7 +97,7 @@ test "letters that she types in a field don't work the doors" {
   set_time_limit(5m)
   tab = open_page()
   tab.type(gas_field, "a p")
-  expect tab.texts(css("[aria-pressed=true]")) == ["Keeper", "Normal"]
+  expect pressed_buttons(tab) == ["Keeper", "Normal"]
 }
 
 test "until she enters what she has typed, the page says that it isn't chosen yet" {

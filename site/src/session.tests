@@ -1,10 +1,9 @@
 // The ten seconds in which she can still set up the run on show.
 import test_tabs { BrowserTab, TestColor, becomes_true, css, wait }
-import ./looking {
-  choose, color_at, hue_at, logged_after_new_run, logged_after_the_bell, open_with_gpu, play,
-  this_run,
-}
+import ./testing/looking { color_at, hue_at, open_with_gpu, play }
 import ./testing/opening { open_page }
+import ./testing/reading { logged_after_new_run, logged_after_the_bell, this_run }
+import ./testing/working { choose }
 
 with test_tabs
 

@@ -1,7 +1,8 @@
 // A finger on the sliders of a phone.
 import test_tabs { BrowserTab, css, wait }
-import ./looking { Spot, logged_after_new_run, logged_after_the_bell, press_at, sliders }
 import ./testing/opening { open_page }
+import ./testing/reading { logged_after_new_run, logged_after_the_bell, sliders }
+import ./testing/working { Spot, press_at }
 
 with test_tabs
 

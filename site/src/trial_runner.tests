@@ -1,6 +1,7 @@
 import test_tabs { BrowserTab, css, wait }
-import ./looking { choose, rows, this_run }
 import ./testing/opening { open_page }
+import ./testing/reading { rows, this_run }
+import ./testing/working { choose }
 
 with test_tabs
 
