@@ -7,7 +7,8 @@ import ./rules/keeper { Policy }
 import ./rules/lab { Controls, Lab }
 import ./rules/setup { first_gas }
 import ./testing/looking {
-  Hue, brightness_at, color_at, hue_at, open_with_gpu, play, point_at, slide_to, touch,
+  Hue, brightness_at, color_at, hue_at, label_centers, open_with_gpu, play, point_at, slide_to,
+  stage_window, touch, warmth,
 }
 import ./testing/opening { open_page }
 import ./testing/reading { pressed_buttons, rows }
@@ -49,15 +50,9 @@ test "each molecule is drawn where it is, blue if it's slow and orange if it's f
 test "the rooms start alike, and then the left glows blue and the right red" {
   set_time_limit(10m)
   tab = open_with_gpu()
-  expect (warmth(tab, 180.0) - warmth(tab, 580.0)).abs() < 10
+  expect (warmth(tab, -40.0) - warmth(tab, 40.0)).abs() < 10
   play(tab, 100s)
-  expect warmth(tab, 180.0) < -30 and warmth(tab, 580.0) > 30
-}
-
-// How much redder than blue a column of a room is. The median leaves out passing molecules.
-fn warmth(tab: BrowserTab, column: F64) -> Int {
-  colors = List.filled_by(9, row => tab.color_at(css("canvas"), column, 220.0 + F64(row) * 20.0))
-  colors.map(color => color.r - color.b).sorted()[4]
+  expect warmth(tab, -40.0) < -30 and warmth(tab, 40.0) > 30
 }
 
 test "the piston moves, the weight climbs its ruler, and the bell rings" {
@@ -186,7 +181,7 @@ test "at throttle 5, the wall chart's pens are where its figures put the rooms' 
 // Reads the wall chart's figures as a student would, to find the height of a temperature.
 fn chart_y(tab: BrowserTab, kelvin: Int) -> F64 {
   figures = tab.texts(css(".kelvins")).filter_map(text => text.strip_suffix(" K")?.to_float())
-  heights = tab.bounding_boxes(css(".kelvins")).map(box => (box.y + box.height / 2.0) / 5.0 - 60.0)
+  heights = label_centers(tab, ".kelvins").map(((_, y)) => y)
   heights[0] + (heights[1] - heights[0]) * (F64(kelvin) - figures[0]) / (figures[1] - figures[0])
 }
 
@@ -238,7 +233,7 @@ test "touching a door in the picture works it, and holding elsewhere lights the 
 
 test "touching an open door's handle shuts it" {
   set_time_limit(5m)
-  tab = open_page(window: (900 + 320, 600))
+  tab = open_page(window: stage_window)
   tab.press("a")
   wait(1s)
   point_at(tab, -6.5, -16.4)
@@ -260,9 +255,9 @@ test "the lure stays lit while another finger taps a door" {
 // The gas is chaotic, so two tabs only go on agreeing if their lures are in just the same place.
 test "only the finger that lit the lure can move it or put it out" {
   set_time_limit(10m)
-  window = (900 + 320, 600)
-  (one_finger, two_fingers, unlured) =
-    (open_page(window: window), open_page(window: window), open_page(window: window))
+  one_finger = open_page(window: stage_window)
+  two_fingers = open_page(window: stage_window)
+  unlured = open_page(window: stage_window)
   for tab in [one_finger, two_fingers] { touch(tab, -40.0, -10.0, 1) }
 
   // The second finger lands on a door or in a room, and then the keeper gets the doors back.
@@ -631,7 +626,7 @@ test "an empty room has no temperature, no trace, no frost and no efficiency" {
   expect amounts(tab)[0] == 0 and amounts(tab)[..5].sum() == 42_000 and amounts(tab)[5] == 42_000
   expect tab.has_text(css(".advice"), "The left room is empty, so the engine stands still.")
   expect not tab.has_text(css(".advice"), "%")
-  expect warmth(tab, 180.0).abs() < 20
+  expect warmth(tab, -40.0).abs() < 20
 
   expect chart_column(tab, -29.7).has(:orange) and not chart_column(tab, -29.7).has(:blue)
   expect chart_column(tab, -50.0).has(:blue)
@@ -643,13 +638,10 @@ fn chart_column(tab: BrowserTab, x: F64) -> List<Hue> {
 
 test "each label lies over the thing that it describes" {
   set_time_limit(5m)
-  tab = open_page(window: (900 + 320, 600))
-  centers = tab.bounding_boxes(css(".memory, .flask, .weight, .room")).map(box => {
-    (x, y) = (box.x + box.width / 2.0, box.y + box.height / 2.0)
-    ((x / 5.0 - 76.0).round_to(1), (y / 5.0 - 60.0).round_to(1))
-  })
-
-  expect centers == [(0.0, -53.5), (58.0, -37.5), (88.0, 40.8), (-30.3, 31.5), (52.7, 31.5)]
+  tab = open_page(window: stage_window)
+  centers = label_centers(tab, ".memory, .flask, .weight, .room")
+  expect centers.map(((x, y)) => (x.round_to(1), y.round_to(1)))
+    == [(0.0, -53.5), (58.0, -37.5), (88.0, 40.8), (-30.3, 31.5), (52.7, 31.5)]
 }
 
 test "the ledger shows where the energy is, and its column always adds up" {

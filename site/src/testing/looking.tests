@@ -5,9 +5,25 @@ import ./opening { open_page }
 
 pub type Hue = dark | pale | blue | green | gold | orange | violet
 
-// Opens the page, with a canvas that has five pixels for each unit, and shows just the stage.
+// In this window, the canvas shows just the stage.
+pub const stage_window = (900 + 320, 600)
+const stage_corner = (-76.0, -60.0)
+const pixels_per_unit = 5.0
+
+fn pixel_at(x: F64, y: F64) -> (F64, F64) {
+  ((x - stage_corner.0) * pixels_per_unit, (y - stage_corner.1) * pixels_per_unit)
+}
+
+// The place that each of these labels is centered on.
+pub fn label_centers(tab: BrowserTab, selector: Str) -> List<(F64, F64)> {
+  tab.bounding_boxes(css(selector)).map(box => {
+    (across, down) = (box.x + box.width / 2.0, box.y + box.height / 2.0)
+    (stage_corner.0 + across / pixels_per_unit, stage_corner.1 + down / pixels_per_unit)
+  })
+}
+
 pub fn open_with_gpu() -> BrowserTab {
-  tab = open_page(window: (900 + 320, 600), device: :gpu)
+  tab = open_page(window: stage_window, device: :gpu)
   wait(50ms)
   tab
 }
@@ -25,19 +41,23 @@ pub fn play(tab: BrowserTab, time: Duration) {
 }
 
 pub fn point_at(tab: BrowserTab, x: F64, y: F64) {
-  tab.point_at(css("canvas"), (x + 76.0) * 5.0, (y + 60.0) * 5.0)
+  (across, down) = pixel_at(x, y)
+  tab.point_at(css("canvas"), across, down)
 }
 
 pub fn touch(tab: BrowserTab, x: F64, y: F64, finger: Int) {
-  tab.finger_down(css("canvas"), (x + 76.0) * 5.0, (y + 60.0) * 5.0, finger: finger)
+  (across, down) = pixel_at(x, y)
+  tab.finger_down(css("canvas"), across, down, finger: finger)
 }
 
 pub fn slide_to(tab: BrowserTab, x: F64, y: F64, finger: Int) {
-  tab.finger_move(css("canvas"), (x + 76.0) * 5.0, (y + 60.0) * 5.0, finger: finger)
+  (across, down) = pixel_at(x, y)
+  tab.finger_move(css("canvas"), across, down, finger: finger)
 }
 
 pub fn color_at(tab: BrowserTab, x: F64, y: F64) -> TestColor {
-  tab.color_at(css("canvas"), (x + 76.0) * 5.0, (y + 60.0) * 5.0)
+  (across, down) = pixel_at(x, y)
+  tab.color_at(css("canvas"), across, down)
 }
 
 pub fn brightness_at(tab: BrowserTab, x: F64, y: F64) -> Int {
@@ -58,4 +78,10 @@ pub fn hue_at(tab: BrowserTab, x: F64, y: F64) -> Hue {
   }
 
   if (green - blue) * 2 > red - blue { :gold } else { :orange }
+}
+
+// How much redder than blue a column of a room is. The median leaves out passing molecules.
+pub fn warmth(tab: BrowserTab, x: F64) -> Int {
+  colors = List.filled_by(9, row => color_at(tab, x, -16.0 + F64(row) * 4.0))
+  colors.map(color => color.r - color.b).sorted()[4]
 }
