@@ -11,7 +11,7 @@ import ./testing/looking {
   stage_window, touch, warmth,
 }
 import ./testing/opening { open_page }
-import ./testing/reading { pressed_buttons, rows }
+import ./testing/reading { Amounts, amounts, pressed_buttons, rows }
 
 with test_tabs
 
@@ -326,12 +326,12 @@ test "the student can clear the memory herself, and the weight pays" {
   tab.type("Engine throttle", "0")
   tab.click("By hand")
   expect tab.texts(css(".memory")) == ["Memory 24 of 24"]
-  weight = amounts(tab)[3]
+  weight = amounts(tab).weight
 
   tab.click("Clear memory")
   wait(20s)
   expect tab.texts(css(".memory")) == ["Memory 0 of 24"]
-  expect amounts(tab)[3..5] == [weight - 48, 48]
+  expect amounts(tab).weight == weight - 48 and amounts(tab).waste == 48
   expect tab.is_disabled("Clear memory")
 }
 
@@ -354,7 +354,7 @@ test "the door that she holds waits for a full memory to be cleared, and the adv
   expect tab.has_text(css(".advice"), "stays shut while the memory is being cleared")
   wait(1s)
   expect tab.has_text(css(".advice"), "Your turn.")
-  expect tab.is_visible("Memory 1 of 24") and amounts(tab)[3..5] == [232, 48]
+  expect tab.is_visible("Memory 1 of 24") and amounts(tab) is Amounts { weight: 232, waste: 48, .. }
 }
 
 test "the keeper sorts by the speeds that she sets" {
@@ -419,12 +419,12 @@ test "the L key lights the lure in the airlock, and puts it out again" {
   tab.press("l")
   wait(5s)
   var twin = twin_after(300, controls: Controls { lure: Vector { x: 0.0, y: 0.0 } })
-  expect amounts(tab)[..3] == heats(twin)
+  expect amounts(tab).heats() == heats(twin)
 
   tab.press("l")
   wait(5s)
   for _ in 0..300 { twin.tick(Controls {}) }
-  expect amounts(tab)[..3] == heats(twin)
+  expect amounts(tab).heats() == heats(twin)
 }
 
 test "Shift and an arrow take the lure anywhere in the glass, and no further" {
@@ -443,7 +443,7 @@ test "Shift and an arrow take the lure anywhere in the glass, and no further" {
 
   wait(5s)
   twin = twin_after(300, controls: Controls { lure: Vector { x: x * across, y: y * down } })
-  expect amounts(tab)[..3] == heats(twin)
+  expect amounts(tab).heats() == heats(twin)
 }
 
 fn heats(lab: Lab) -> List<Int> {
@@ -482,11 +482,11 @@ test "during a pause, the C key and the button both wait for the run to go on" {
   tab.click("Pause")
   if each("key", "button") == "key" { tab.press("c") } else { tab.click("Clear memory") }
   wait(5s)
-  expect tab.is_visible("Memory 24 of 24") and amounts(tab)[3..5] == [280, 0]
+  expect tab.is_visible("Memory 24 of 24") and amounts(tab) is Amounts { weight: 280, waste: 0, .. }
 
   tab.click("Normal")
   wait(2s)
-  expect tab.is_visible("Memory 0 of 24") and amounts(tab)[3..5] == [232, 48]
+  expect tab.is_visible("Memory 0 of 24") and amounts(tab) is Amounts { weight: 232, waste: 48, .. }
 }
 
 test "with nothing to clear, the C key doesn't make the keeper miss a measurement" {
@@ -506,7 +506,7 @@ test "the C key clears nothing once the weight can't pay, or the run has ended" 
   (throttle, weight) = each(("0", 0), ("50", 3_000))
   tab = open_page()
   tab.type("Engine throttle", throttle)
-  expect becomes_true(240s, () => amounts(tab)[3] == weight)
+  expect becomes_true(240s, () => amounts(tab).weight == weight)
   expect tab.is_disabled("Clear memory") and not tab.is_visible("Memory 0 of 24")
 
   // A keeper on duty would go on filling its memory.
@@ -529,7 +529,7 @@ test "on a phone, the picture shows the price of clearing a slot" {
   set_time_limit(5m)
   tab = open_page(window: (390, 664))
   expect tab.texts(css(".flask")) == ["Waste heat 0 2 to clear a slot"]
-  expect becomes_true(60s, () => amounts(tab)[4] >= 250)
+  expect becomes_true(60s, () => amounts(tab).waste >= 250)
   expect tab.texts(css(".flask small")) == ["3 to clear a slot"]
 
   price = tab.bounding_box(css(".flask small"))
@@ -623,7 +623,9 @@ test "an empty room has no temperature, no trace, no frost and no efficiency" {
   tab = open_with_gpu()
   empty_the_left_room(tab)
   expect tab.texts(css(".room"))[0] == "empty 0 molecules"
-  expect amounts(tab)[0] == 0 and amounts(tab)[..5].sum() == 42_000 and amounts(tab)[5] == 42_000
+  expect amounts(tab).left_room == 0
+    and amounts(tab).sum() == 42_000
+    and amounts(tab).total == 42_000
   expect tab.has_text(css(".advice"), "The left room is empty, so the engine stands still.")
   expect not tab.has_text(css(".advice"), "%")
   expect warmth(tab, -40.0).abs() < 20
@@ -661,16 +663,12 @@ test "the ledger shows where the energy is, and its column always adds up" {
   for _ in 0..20 {
     wait(3s)
     column = amounts(tab)
-    expect column[..5].sum() == 42_000 and column[5] == 42_000
+    expect column.sum() == 42_000 and column.total == 42_000
   }
 
-  [left, _, right, weight, waste, _] = amounts(tab) else panic("a line is missing")
-  expect (left / 74, right / 63, weight, waste) == (257, 344, 358, 379)
+  Amounts { left_room, right_room, weight, waste, .. } = amounts(tab)
+  expect (left_room / 74, right_room / 63, weight, waste) == (257, 344, 358, 379)
   expect tab.has_text(css(".advice"), "turns 25% of the heat")
-}
-
-fn amounts(tab: BrowserTab) -> List<Int> {
-  tab.texts(css(".balance dd")).filter_map(text => text.replace(",", "").to_int())
 }
 
 test "a run that ends goes in the logbook, and the next one starts afresh" {
@@ -683,10 +681,10 @@ test "a run that ends goes in the logbook, and the next one starts afresh" {
   wait(166s)
   expect tab.has_text(css(".toast"), "Rang the bell in 163 seconds, with 1,388 wasted.")
   expect tab.has_text(css(".advice"), "The bell!")
-  expect amounts(tab)[3..] == [3_000, 1_388, 42_000]
+  expect amounts(tab) is Amounts { weight: 3_000, waste: 1_388, total: 42_000, .. }
 
   wait(7s)
-  expect amounts(tab)[3..] == [280, 0, 42_000]
+  expect amounts(tab) is Amounts { weight: 280, waste: 0, total: 42_000, .. }
   tab.click("New run")
   tab.click("Logbook")
   [first, second] = rows(tab) else panic("there should be two runs")
@@ -701,11 +699,20 @@ test "a lost run is logged once, even if she starts the next while it's on show"
   tab.type("Fast above", "720")
   tab.click("Fast")
   expect becomes_true(100s, () => tab.has_text(css(".advice"), "this run is lost"))
-  expect amounts(tab)[4..] == [3_002, 42_000]
+  expect amounts(tab) is Amounts { waste: 3_002, total: 42_000, .. }
 
   tab.click("Pause")
   tab.click("New run")
-  expect amounts(tab) == [20_860, 0, 20_860, 280, 0, 42_000] and tab.is_visible("Memory 0 of 24")
+  expect amounts(tab) == Amounts {
+    left_room: 20_860,
+    airlock: 0,
+    right_room: 20_860,
+    weight: 280,
+    waste: 0,
+    total: 42_000,
+  }
+
+  expect tab.is_visible("Memory 0 of 24")
   tab.click("Logbook")
   [row] = rows(tab) else panic("there should be one run")
   expect row.starts_with("1 7 2 K 200 720 50% None Filled the flask ") and row.ends_with(" 3002")
@@ -717,7 +724,7 @@ test "a run that's stuck for 30 seconds goes bankrupt, and the next one follows"
   tab = open_page()
   tab.type("Engine throttle", "0")
   wait(84s)
-  expect tab.is_visible("Memory 24 of 24") and amounts(tab)[3..5] == [0, 280]
+  expect tab.is_visible("Memory 24 of 24") and amounts(tab) is Amounts { weight: 0, waste: 280, .. }
   expect tab.count(css(".toast")) == 0
 
   wait(3s)
@@ -725,7 +732,7 @@ test "a run that's stuck for 30 seconds goes bankrupt, and the next one follows"
   expect tab.has_text(css(".advice"), "this run is lost")
 
   wait(7s)
-  expect amounts(tab)[3..5] == [280, 0]
+  expect amounts(tab) is Amounts { weight: 280, waste: 0, .. }
   tab.click("Logbook")
   expect rows(tab) == ["1 7 2 K 380 540 0% None Went bankrupt 84 159 280"]
 }
@@ -745,7 +752,7 @@ test "the advice counts down to bankruptcy, except during a pause, until the wei
 
   tab.type("Engine throttle", "100")
   wait(20s)
-  expect not tab.has_text(css(".advice"), "Bankrupt") and amounts(tab)[4] > 280
+  expect not tab.has_text(css(".advice"), "Bankrupt") and amounts(tab).waste > 280
 }
 
 test "a browser with no GPU is told so" {
@@ -758,6 +765,6 @@ test "a run carries on while the GPU is lost, and is drawn again when it's back"
   tab = open_with_gpu()
   tab.lose_gpu(missing_for: 1s)
   play(tab, 40s)
-  expect amounts(tab)[4] > 100
+  expect amounts(tab).waste > 100
   expect hue_at(tab, -1.0, -31.0) == :green and hue_at(tab, 31.0, -25.5) == :violet
 }

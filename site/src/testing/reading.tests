@@ -15,6 +15,28 @@ pub fn sliders(tab: BrowserTab) -> List<Text> {
 
 pub fn pressed_buttons(tab: BrowserTab) -> List<Text> { tab.texts(css("[aria-pressed=true]")) }
 
+// ## The ledger
+
+pub data Amounts {
+  left_room: Int,
+  airlock: Int,
+  right_room: Int,
+  weight: Int,
+  waste: Int,
+  total: Int,
+}
+
+pub fn amounts(tab: BrowserTab) -> Amounts {
+  figures = tab.texts(css(".balance dd")).filter_map(text => text.replace(",", "").to_int())
+  [left_room, airlock, right_room, weight, waste, total] = figures else panic("a line is missing")
+  Amounts { left_room, airlock, right_room, weight, waste, total }
+}
+
+pub fn Amounts.heats(self) -> List<Int> { [@left_room, @airlock, @right_room] }
+
+// What the five accounts add up to, whatever the last line says.
+pub fn Amounts.sum(self) -> Int { @heats().sum() + @weight + @waste }
+
 // ## The logbook
 
 // The rows of the logbook's tables, each as one line, without its button.
