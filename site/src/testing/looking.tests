@@ -22,6 +22,7 @@ pub fn label_centers(tab: BrowserTab, selector: Str) -> List<(F64, F64)> {
   })
 }
 
+// The tab has played two ticks when this returns, and its picture is just past the first.
 pub fn open_with_gpu() -> BrowserTab {
   tab = open_page(window: stage_window, device: :gpu)
   wait(50ms)
