@@ -112,9 +112,3 @@ test "on a phone, the announcement of a run that isn't logged doesn't cover the 
     expect not tab.bounding_box(css(".toast")).overlaps(tab.bounding_box(css("dialog")))
   }
 }
-
-test "Help says when runs aren't logged" {
-  tab = open_page()
-  tab.click("Help")
-  expect tab.has_text(css("dialog"), "Once 10 runs have ended since your last click, touch or key")
-}

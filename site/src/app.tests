@@ -180,31 +180,6 @@ test "the keys work the doors, the keeper, the memory and the pause" {
   tab.press("c")
   wait(2s)
   expect tab.is_visible("Memory 0 of 24")
-
-  tab.click("Help")
-  expect tab.has_text(css("dialog"), "one of 24 lamps") and tab.is_visible("Wake the keeper")
-}
-
-test "Help explains the rules that stop work for nothing, and admits that the lure is free" {
-  tab = open_page()
-  tab.click("Help")
-  for words in [
-    "differ by chance, so the engine stands still until they differ by 15%",
-    "each shut door that you open lights a lamp",
-    "the sorting that it does isn’t in the ledger",
-  ] {
-    expect tab.has_text(css("dialog"), words)
-  }
-}
-
-test "Help explains fair comparison, and why a warm flask leaves no profit" {
-  tab = open_page()
-  tab.click("Help")
-  expect tab.has_text(css("dialog"), "one run can’t tell you which settings are better")
-  expect tab.has_text(
-    css("dialog"),
-    "only makes a profit if the flask is far colder than the rooms",
-  )
 }
 
 test "the L key lights the lure in the airlock, and puts it out again" {

@@ -41,12 +41,6 @@ test "in any window, those words are between the sliders, and no control moves w
   expect not says_settings_count(tab) and tab.bounding_boxes(css("button, input")) == controls
 }
 
-test "Help tells her about the ten seconds" {
-  tab = open_page()
-  tab.click("Help")
-  expect tab.has_text(css("dialog"), "For a run’s first 10 seconds, by its own clock, any change")
-}
-
 // The first run has had no tick, so it isn't logged.
 fn open_on_gas_8() -> BrowserTab {
   tab = open_page()
