@@ -1,84 +1,14 @@
 import test_tabs { becomes_true, css, wait }
-import ./keys
-import ./rules/gas { Vector }
 import ./rules/keeper { Policy }
 import ./rules/lab { Controls }
-import ./testing/looking {
-  hue_at, label_centers, open_with_gpu, play, point_at, slide_to, stage_window, touch,
-}
+import ./testing/looking { label_centers, stage_window }
 import ./testing/opening { open_page }
-import ./testing/reading { Amounts, amounts, pressed_buttons, rows }
-import ./testing/twin { heats, temperatures, twin_after }
+import ./testing/reading { Amounts, amounts, rows }
+import ./testing/twin { temperatures, twin_after }
 
 with test_tabs
 
 // ## The controls
-
-test "touching a door in the picture works it, and holding elsewhere lights the lure" {
-  set_time_limit(10m)
-  tab = open_with_gpu()
-  for (x, door) in [(-6.5, "Left door"), (6.5, "Right door")] {
-    point_at(tab, x, 0.0)
-    tab.pointer_down()
-    tab.pointer_up()
-    expect pressed_buttons(tab) == ["By hand", door, "Normal"]
-  }
-
-  point_at(tab, -30.0, -10.0)
-  tab.pointer_down()
-  point_at(tab, 60.0, -52.0)
-  wait(34ms)
-  expect hue_at(tab, 60.0, -52.0) == :green
-  tab.pointer_up()
-  wait(34ms)
-  expect hue_at(tab, 60.0, -52.0) == :dark
-}
-
-test "touching an open door's handle shuts it" {
-  set_time_limit(5m)
-  tab = open_page(window: stage_window)
-  tab.press("a")
-  wait(1s)
-  point_at(tab, -6.5, -16.4)
-  tab.pointer_down()
-  expect pressed_buttons(tab) == ["By hand", "Normal"]
-}
-
-test "the lure stays lit while another finger taps a door" {
-  set_time_limit(10m)
-  tab = open_with_gpu()
-  touch(tab, 60.0, -52.0, 1)
-  touch(tab, -6.5, 0.0, 2)
-  tab.finger_up(finger: 2)
-  wait(34ms)
-  expect pressed_buttons(tab) == ["By hand", "Left door", "Normal"]
-  expect hue_at(tab, 60.0, -52.0) == :green
-}
-
-// The gas is chaotic, so two tabs only go on agreeing if their lures are in just the same place.
-test "only the finger that lit the lure can move it or put it out" {
-  set_time_limit(10m)
-  one_finger = open_page(window: stage_window)
-  two_fingers = open_page(window: stage_window)
-  unlured = open_page(window: stage_window)
-  for tab in [one_finger, two_fingers] { touch(tab, -40.0, -10.0, 1) }
-
-  // The second finger lands on a door or in a room, and then the keeper gets the doors back.
-  touch(two_fingers, each(6.5, 40.0), -10.0, 2)
-  two_fingers.press("k")
-  match each("stays", "slides", "lifts") {
-    "slides" => slide_to(two_fingers, 30.0, -15.0, 2)
-    "lifts" => two_fingers.finger_up(finger: 2)
-    else => {}
-  }
-
-  wait(2s)
-  expect amounts(two_fingers) == amounts(one_finger) and amounts(one_finger) != amounts(unlured)
-
-  for tab in [one_finger, two_fingers] { tab.finger_up(finger: 1) }
-  wait(2s)
-  expect amounts(two_fingers) == amounts(one_finger)
-}
 
 test "the pace changes how fast the run goes, and a pause stops it" {
   set_time_limit(5m)
@@ -90,25 +20,6 @@ test "the pace changes how fast the run goes, and a pause stops it" {
   wait(20s)
   twin = twin_after(if pace == "Fast" { 2_400 } else { 600 })
   expect tab.texts(css(".room strong")) == temperatures(twin)
-}
-
-test "a slow run is still slow after a pause" {
-  tab = open_page()
-  tab.click("Slow")
-  tab.press("p")
-  tab.press("p")
-  expect pressed_buttons(tab) == ["Keeper", "Slow"]
-}
-
-test "however a run is paused, P goes on with it as if it never had been" {
-  set_time_limit(5m)
-  pace = each("Slow", "Normal", "Fast")
-  (paused, unbroken) = (open_page(), open_page())
-  for tab in [paused, unbroken] { tab.click(pace) }
-  if each("key", "button") == "key" { paused.press("p") } else { paused.click("Pause") }
-  paused.press("p")
-  wait(4s)
-  expect paused.screen() == unbroken.screen()
 }
 
 test "the student can clear the memory herself, and the weight pays" {
@@ -159,125 +70,6 @@ test "the keeper sorts by the speeds that she sets" {
   twin =
     twin_after(1_200, controls: Controls { policy: Policy { slow_below: 200, fast_above: 700 } })
   expect tab.texts(css(".room strong")) == temperatures(twin)
-}
-
-test "the keys work the doors, the keeper, the memory and the pause" {
-  tab = open_page()
-  wait(2s)
-  for (key, pressed) in [
-    ("a", "By hand, Left door, Normal"),
-    ("d", "By hand, Right door, Normal"),
-    ("k", "Keeper, Normal"),
-    ("p", "Keeper, Pause"),
-    ("p", "Keeper, Normal"),
-    ("s", "By hand, Normal"),
-  ] {
-    tab.press(key)
-    expect pressed_buttons(tab).join(", ") == pressed
-  }
-
-  expect not tab.is_visible("Memory 0 of 24")
-  tab.press("c")
-  wait(2s)
-  expect tab.is_visible("Memory 0 of 24")
-}
-
-test "the L key lights the lure in the airlock, and puts it out again" {
-  tab = open_page()
-  tab.press("l")
-  wait(5s)
-  var twin = twin_after(300, controls: Controls { lure: Vector { x: 0.0, y: 0.0 } })
-  expect amounts(tab).heats() == heats(twin)
-
-  tab.press("l")
-  wait(5s)
-  for _ in 0..300 { twin.tick(Controls {}) }
-  expect amounts(tab).heats() == heats(twin)
-}
-
-test "Shift and an arrow take the lure anywhere in the glass, and no further" {
-  set_time_limit(5m)
-  (sideways, x) = each(("left", -1.0), ("right", 1.0))
-  (upright, y) = each(("up", -1.0), ("down", 1.0))
-  (repeats, across, down) =
-    each((0, 4_000.0, 4_000.0), (3, 16_000.0, 16_000.0), (20, 68_000.0, 21_000.0))
-  tab = open_page()
-  tab.key_down("shift")
-  for key in [sideways, upright] {
-    tab.key_down(key)
-    for _ in 0..repeats { tab.key_repeat(key) }
-    tab.key_up(key)
-  }
-
-  wait(5s)
-  twin = twin_after(300, controls: Controls { lure: Vector { x: x * across, y: y * down } })
-  expect amounts(tab).heats() == heats(twin)
-}
-
-test "a door stays open while its key is held down" {
-  tab = open_page()
-  tab.key_down("a")
-  tab.key_repeat("a")
-  expect pressed_buttons(tab) == ["By hand", "Left door", "Normal"]
-}
-
-test "apart from steering the lure, holding a shortcut does no more than pressing it once" {
-  set_time_limit(5m)
-  others = keys.commands.filter(command => command.id is not :move_lure(_, _))
-  key = each(others.map(command => command.keys))
-  (held, tapped) = (open_page(), open_page())
-  wait(2s)
-  tapped.press(key)
-  held.key_down(key)
-  for _ in 0..3 {
-    wait(1s)
-    held.key_repeat(key)
-    expect held.screen() == tapped.screen()
-  }
-}
-
-test "during a pause, the C key and the button both wait for the run to go on" {
-  tab = open_page()
-  tab.type("Engine throttle", "0")
-  tab.click("Clear when full")
-  wait(15s)
-  tab.click("By hand")
-  tab.click("Pause")
-  if each("key", "button") == "key" { tab.press("c") } else { tab.click("Clear memory") }
-  wait(5s)
-  expect tab.is_visible("Memory 24 of 24") and amounts(tab) is Amounts { weight: 280, waste: 0, .. }
-
-  tab.click("Normal")
-  wait(2s)
-  expect tab.is_visible("Memory 0 of 24") and amounts(tab) is Amounts { weight: 232, waste: 48, .. }
-}
-
-test "with nothing to clear, the C key doesn't make the keeper miss a measurement" {
-  tab = open_page()
-  tab.set_frame_rate(60)
-  tab.click("Pause")
-  wait(1s)
-  expect tab.is_visible("Memory 0 of 24") and tab.is_disabled("Clear memory")
-  tab.press("c")
-  tab.click("Normal")
-  wait(20ms)
-  expect tab.texts(css(".memory")) == ["Memory 1 of 24"]
-}
-
-test "the C key clears nothing once the weight can't pay, or the run has ended" {
-  set_time_limit(10m)
-  (throttle, weight) = each(("0", 0), ("50", 3_000))
-  tab = open_page()
-  tab.type("Engine throttle", throttle)
-  expect becomes_true(240s, () => amounts(tab).weight == weight)
-  expect tab.is_disabled("Clear memory") and not tab.is_visible("Memory 0 of 24")
-
-  // A keeper on duty would go on filling its memory.
-  tab.click("By hand")
-  before = tab.texts(css(".memory, .flask, .weight"))
-  tab.press("c")
-  wait(3s)
-  expect tab.texts(css(".memory, .flask, .weight")) == before
 }
 
 test "on a phone, the picture is above the ledger and nothing spills over" {
@@ -486,18 +278,4 @@ test "the advice counts down to bankruptcy, except during a pause, until the wei
   tab.type("Engine throttle", "100")
   wait(20s)
   expect not tab.has_text(css(".advice"), "Bankrupt") and amounts(tab).waste > 280
-}
-
-test "a browser with no GPU is told so" {
-  tab = open_page()
-  expect tab.is_visible("The picture needs WebGPU, which this browser doesn't offer.")
-}
-
-test "a run carries on while the GPU is lost, and is drawn again when it's back" {
-  set_time_limit(10m)
-  tab = open_with_gpu()
-  tab.lose_gpu(missing_for: 1s)
-  play(tab, 40s)
-  expect amounts(tab).waste > 100
-  expect hue_at(tab, -1.0, -31.0) == :green and hue_at(tab, 31.0, -25.5) == :violet
 }

@@ -1,5 +1,4 @@
-// The page's first run is always the same, so a test can play its twin to work out what should
-// show.
+// The page's first run is always the same, so a twin of it can tell a test what should show.
 import ../rules/accounts { Accounts }
 import ../rules/lab { Controls, Lab }
 import ../rules/setup { first_gas }
