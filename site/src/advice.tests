@@ -1,4 +1,7 @@
+import test_tabs { css, wait }
 import ./rules/lab { lab_with_rooms }
+import ./testing/opening { open_page }
+import ./testing/reading { amounts }
 
 test "the advice follows a keeper who runs out of work to spend" {
   var lab = Lab(1)
@@ -56,4 +59,23 @@ test "the advice only says that the flask has warmed up if that's what made forg
   note = advice(lab, Controls {})
   expect note.starts_with("The flask was warm from the start") == is_dear_at_first
   expect note.starts_with("The flask has warmed up") == not is_dear_at_first
+}
+
+test "the advice counts down to bankruptcy, except during a pause, until the weight can pay"
+    with test_tabs {
+  set_time_limit(5m)
+  tab = open_page()
+  tab.type("Engine throttle", "0")
+  wait(65s)
+  expect tab.has_text(css(".advice"), "Bankrupt in 20 seconds. The throttle is shut")
+  tab.click("Pause")
+  wait(40s)
+  expect tab.has_text(css(".advice"), "Bankrupt in 20 seconds.")
+  tab.click("Normal")
+  wait(5s)
+  expect tab.has_text(css(".advice"), "Bankrupt in 15 seconds.")
+
+  tab.type("Engine throttle", "100")
+  wait(20s)
+  expect not tab.has_text(css(".advice"), "Bankrupt") and amounts(tab).waste > 280
 }

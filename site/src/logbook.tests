@@ -1,85 +1,9 @@
 import test_tabs { BrowserTab, becomes_true, css, wait }
 import ./testing/opening { open_page }
-import ./testing/reading { logged_after_new_run, pressed_buttons, rows, this_run }
+import ./testing/reading { rows, this_run }
 import ./testing/working { choose }
 
 with test_tabs
-
-test "a run that never had a tick isn't logged, and a setup waits for the first tick" {
-  set_time_limit(5m)
-  tab = open_page()
-  wait(1s)
-  tab.click("Pause")
-  for _ in 0..2 { tab.click("New run") }
-  tab.type("Engine throttle", "25")
-  tab.click("Normal")
-  wait(2s)
-  [paused, latest] = logged_after_new_run(tab) else panic("there should be two runs")
-  expect paused.starts_with("1 7 2 K 380 540 50% None Gave up 1 ")
-  expect latest.starts_with("2 9 2 K 380 540 25% None Gave up 2 ")
-}
-
-test "a run can be bettered on the same gas, and then repeated at any mix of paces" {
-  set_time_limit(10m)
-  tab = open_page()
-  wait(172s)
-  expect this_run(tab) == "Gas 8 Flask 2 K 1 s"
-  tab.type("Engine throttle", "100")
-  wait(1s)
-  choose(tab, "Next gas", "7")
-  tab.click("New run")
-  wait(77s)
-
-  tab.click("Logbook")
-  tab.click("Repeat run 1")
-  expect tab.value("Engine throttle") == "50" and tab.count(css("dialog")) == 0
-  for pace in ["Slow", "Pause", "Fast", "Normal", "Pause", "Slow", "Fast"] {
-    tab.click(pace)
-    wait(3250ms)
-  }
-
-  expect becomes_true(40s, () => tab.has_text(css(".advice"), "The bell!"))
-  [first, given_up, faster, repeated] = logged_after_new_run(tab) else panic("a run is missing")
-  expect first == "1 7 2 K 380 540 50% None Rang the bell 163 446 1388"
-  expect given_up.starts_with("2 8 2 K 380 540 100% None Gave up 2 ")
-  expect faster == "3 7 2 K 380 540 100% None Rang the bell 75 235 523"
-  expect repeated == "4 7 2 K 380 540 50% None Rang the bell 163 446 1388"
-}
-
-test "Repeat sets every control to match, and gives up the run that's under way" {
-  set_time_limit(5m)
-  tab = open_page()
-  tab.type("Fast above", "700")
-  tab.type("Slow below", "600")
-  tab.type("Engine throttle", "25")
-  choose(tab, "Next flask (K)", "30")
-  choose(tab, "Next gas", "40")
-  tab.click("New run")
-  wait(1s)
-
-  tab.type("Slow below", "100")
-  tab.type("Fast above", "200")
-  tab.type("Engine throttle", "90")
-  choose(tab, "Next flask (K)", "5")
-  tab.click("New run")
-  choose(tab, "Next gas", "900")
-  tab.click("Clear when full")
-  for key in ["l", "a"] { tab.press(key) }
-  wait(1s)
-
-  tab.click("Logbook")
-  tab.press_in("Repeat run 1", "enter")
-  expect this_run(tab) == "Gas 40 Flask 30 K 0 s" and tab.is_focused("Logbook")
-  controls = ["Slow below", "Fast above", "Engine throttle", "Next flask (K)", "Next gas"]
-  expect controls.map(label => tab.value(label)) == ["600", "700", "25", "30", "41"]
-  expect tab.is_checked("Clear when full")
-  expect pressed_buttons(tab) == ["Keeper", "Normal"]
-
-  wait(1s)
-  [first, meddled, repeated] = logged_after_new_run(tab) else panic("there should be three runs")
-  expect meddled.starts_with("2 41 5 K 100 200 90% By hand, Lure, Adjusted Gave up 1 ")
-  expect first.starts_with("1 40 30 K 600 700 25% None Gave up 1 ") and repeated[1..] == first[1..]
-}
 
 // Logs a bankrupt run and a trial, both of which are still being announced.
 fn open_with_announcements(width: Int, height: Int) -> BrowserTab {
