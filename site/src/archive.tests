@@ -3,7 +3,7 @@ import test_tabs { BrowserTab, css, wait }
 import ./rules/run { Figures }
 import ./rules/setup { Settings }
 import ./testing/opening { open_page, reload }
-import ./testing/reading { rows, this_run }
+import ./testing/reading { logged_after_the_bell, rows, this_run }
 import ./testing/working { choose }
 
 with test_tabs
@@ -60,6 +60,23 @@ test "the latest 100 runs and a trial outlast a reload, until she erases them" {
   expect logged(tab) == ([], [])
   give_up_a_run(tab)
   expect logged(tab) == ([1], [])
+}
+
+test "erasing the logbook stops neither a trial nor the run on show, and each is then number 1" {
+  set_time_limit(10m)
+  tab = open_page()
+  wait(1s)
+  tab.click("New run")
+  wait(1s)
+  tab.type("Engine throttle", "100")
+  for button in ["Trial", "Logbook"] { tab.click(button) }
+  expect numbers(tab) == [1]
+  for button in ["Erase the logbook", "Erase it", "Close"] { tab.click(button) }
+  expect tab.is_visible("Cancel trial")
+
+  expect logged_after_the_bell(tab) == ["1 8 2 K 380 540 100% None Rang the bell 152 447 1388"]
+  tab.click("Trials")
+  expect rows(tab) == ["1 2 K 380 540 100% 17 3 0 0 131 1028"]
 }
 
 test "a saved run that was out of time goes on past 600 seconds when it's repeated" {

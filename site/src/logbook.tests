@@ -1,9 +1,57 @@
 import test_tabs { BrowserTab, becomes_true, css, wait }
 import ./testing/opening { open_page }
-import ./testing/reading { rows, this_run }
-import ./testing/working { choose }
+import ./testing/reading { pressed_buttons, rows, this_run, wait_for_gas }
+import ./testing/working { choose, trial_time }
 
 with test_tabs
+
+fn sort_by(tab: BrowserTab, heading: Str) { tab.click(css("th button", text: heading)) }
+
+test "sorted by seconds, the top row's Repeat plays that row's run, and a pause goes on" {
+  set_time_limit(10m)
+  tab = open_page()
+  tab.click("Fast")
+  wait_for_gas(tab, 10)
+  for button in ["Pause", "Logbook"] { tab.click(button) }
+  sort_by(tab, "Seconds")
+  expect rows(tab) == [
+    "2 8 2 K 380 540 50% None Rang the bell 84 245 595",
+    "1 7 2 K 380 540 50% None Rang the bell 163 446 1388",
+    "3 9 2 K 380 540 50% None Rang the bell 203 546 1972",
+  ]
+
+  tab.click(css("tbody tr:first-child button"))
+  expect this_run(tab) == "Gas 8 Flask 2 K 0 s" and tab.value("Next gas") == "9"
+  wait(5s)
+  expect pressed_buttons(tab) == ["Keeper", "Pause"] and this_run(tab) == "Gas 8 Flask 2 K 0 s"
+}
+
+test "sorted by how many rang, a trial opens into its own runs, and Repeat has its settings" {
+  set_time_limit(10m)
+  tab = open_page()
+  tab.click("Pause")
+  for (throttle, flask) in [("50", "2"), ("100", "2"), ("100", "300")] {
+    tab.type("Engine throttle", throttle)
+    choose(tab, "Next flask (K)", flask)
+    tab.click("Trial")
+    wait(trial_time)
+  }
+
+  for button in ["Logbook", "Trials"] { tab.click(button) }
+  sort_by(tab, "Rang")
+  expect rows(tab) == [
+    "3 300 K 380 540 100% 0 0 20 0 None None",
+    "2 2 K 380 540 100% 17 3 0 0 131 1028",
+    "1 2 K 380 540 50% 19 1 0 0 141 1028",
+  ]
+
+  tab.click("Open trial 2")
+  expect tab.texts(css(".open-trial thead th"))
+    == ["Gas", "Result", "Seconds", "Measured", "Waste", "Repeat"]
+  tab.click("Repeat gas 7")
+  expect this_run(tab) == "Gas 7 Flask 2 K 0 s" and tab.value("Engine throttle") == "100"
+  expect (tab.value("Next gas"), tab.value("Next flask (K)")) == ("8", "2")
+}
 
 // Logs a bankrupt run and a trial, both of which are still being announced.
 fn open_with_announcements(width: Int, height: Int) -> BrowserTab {

@@ -66,6 +66,19 @@ test "any other gas or temperature is refused with a reason, and changes nothing
   expect this_run(tab) == "Gas 12 Flask 40 K 0 s"
 }
 
+test "a gas may have spaces around it and a comma for its thousands, and outlasts two refusals" {
+  set_time_limit(5m)
+  tab = open_page()
+  choose(tab, gas_field, " 1,000 ")
+  expect choices(tab) == ("1000", "2")
+  choose(tab, gas_field, "1,00")
+  expect tab.texts(css(".refusal")) == ["Refused: gases are whole numbers, 1 to 9,999."]
+  choose(tab, flask_field, "301")
+  expect tab.texts(css(".refusal")) == ["Refused: flasks start at whole kelvins, 2 to 300."]
+  tab.click("New run")
+  expect this_run(tab) == "Gas 1000 Flask 2 K 0 s"
+}
+
 test "gas 9,999 rings in 144 seconds, and gas 1 follows it" {
   set_time_limit(10m)
   tab = open_page()

@@ -53,6 +53,15 @@ test "a lost run is logged once, even if she starts the next while it's on show"
   expect row.starts_with("1 7 2 K 200 720 50% None Filled the flask ") and row.ends_with(" 3002")
 }
 
+test "a run that's logged is announced with just its result, its seconds and its waste" {
+  set_time_limit(10m)
+  tab = open_page()
+  choose(tab, "Next gas", "6")
+  for button in ["New run", "Fast"] { tab.click(button) }
+  wait(63s)
+  expect tab.texts(css(".toast span")) == ["Filled the flask in 247 seconds, with 3,002 wasted."]
+}
+
 // The memory jams one tick short of 55 seconds, and the logbook rounds down.
 test "a run that's stuck for 30 seconds goes bankrupt, and the next one follows" {
   set_time_limit(10m)

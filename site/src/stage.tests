@@ -1,7 +1,7 @@
-import test_tabs { wait }
+import test_tabs { css, wait }
 import ./testing/looking { hue_at, open_with_gpu, point_at, stage_window }
 import ./testing/opening { open_page }
-import ./testing/reading { amounts, pressed_buttons }
+import ./testing/reading { amounts, logged_after_new_run, pressed_buttons }
 
 with test_tabs
 
@@ -33,6 +33,18 @@ test "touching an open door's handle shuts it" {
   point_at(tab, -6.5, -16.4)
   tab.pointer_down()
   expect pressed_buttons(tab) == ["By hand", "Normal"]
+}
+
+test "a right click on a door leaves the keeper on duty, and the run unmarked" {
+  set_time_limit(5m)
+  tab = open_with_gpu()
+  tab.set_gpu_drawing(false)
+  wait(2s)
+  point_at(tab, -6.5, 0.0)
+  tab.right_click(css("canvas"))
+  expect pressed_buttons(tab) == ["Keeper", "Normal"]
+  wait(2s)
+  expect logged_after_new_run(tab)[0].starts_with("1 7 2 K 380 540 50% None Gave up 4 ")
 }
 
 test "a browser with no GPU is told so" {

@@ -71,6 +71,23 @@ test "a throttle that's set at 2 or at 9 seconds is the run's, and is logged wit
   expect logged_after_the_bell(tab) == ["1 7 2 K 380 540 100% None Rang the bell 75 235 523"]
 }
 
+test "two speeds that she sets alike at once are the run's, and are logged with no marks" {
+  set_time_limit(10m)
+  tab = open_page()
+  for slider in ["Slow below", "Fast above"] { tab.type(slider, "460") }
+  expect logged_after_the_bell(tab) == ["1 7 2 K 460 460 50% None Rang the bell 128 351 927"]
+}
+
+test "a run that's played again keeps the flask that she chose for it" {
+  set_time_limit(10m)
+  tab = open_page()
+  choose(tab, "Next gas", "7")
+  choose(tab, "Next flask (K)", "3")
+  tab.click("New run")
+  set_throttle(tab, 100, 9)
+  expect logged_after_the_bell(tab) == ["1 7 3 K 380 540 100% None Rang the bell 84 253 803"]
+}
+
 test "a pause doesn't use up her seconds, and speeds that she sets in it count when she goes on" {
   set_time_limit(10m)
   tab = open_page()

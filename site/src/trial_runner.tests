@@ -1,18 +1,9 @@
-import test_tabs { BrowserTab, css, wait }
+import test_tabs { css, wait }
 import ./testing/opening { open_page }
-import ./testing/reading { rows, this_run }
-import ./testing/working { choose }
+import ./testing/reading { logged_trials, rows, this_run }
+import ./testing/working { choose, trial_time }
 
 with test_tabs
-
-// In a page test, a worker takes 10 ms over each gas.
-const trial_time = 250ms
-
-fn logged_trials(tab: BrowserTab) -> List<Text> {
-  tab.click("Logbook")
-  tab.click("Trials")
-  rows(tab)
-}
 
 test "a trial opens into its twenty runs, and one that's repeated on show ends the same way" {
   set_time_limit(10m)

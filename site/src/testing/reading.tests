@@ -56,3 +56,9 @@ pub fn logged_after_the_bell(tab: BrowserTab) -> List<Text> {
   expect becomes_true(60s, () => tab.has_text(css(".advice"), "The bell!"))
   logged_after_new_run(tab)
 }
+
+pub fn logged_trials(tab: BrowserTab) -> List<Text> {
+  tab.click("Logbook")
+  tab.click("Trials")
+  rows(tab)
+}

@@ -1,6 +1,9 @@
 // Helpers that work the page's controls.
 import test_tabs { BrowserTab, css, wait }
 
+// A trial is over by then, since a page test's worker takes 10 ms over each gas.
+pub const trial_time = 250ms
+
 // Types in one of the next run's fields, and presses Enter.
 pub fn choose(tab: BrowserTab, field: Str, text: Str) {
   tab.type(field, text)
