@@ -1,5 +1,5 @@
 import test_tabs { css, wait }
-import ./rules/lab { lab_with_rooms }
+import ./rules/staging { lab_with_rooms }
 import ./testing/opening { open_page }
 import ./testing/reading { amounts }
 

@@ -66,6 +66,13 @@ pub fn Lab.new(seed: Int, flask_kelvin: FlaskKelvin = usual_flask_kelvin) -> Lab
     gas.collide(edit ledger)
   }
 
+  Lab.of(gas, ledger)
+}
+
+// A lab whose doors are shut, whose memory is empty, and whose clock hasn't started.
+pub fn Lab.of(take gas: Gas, take ledger: Ledger) -> Lab {
+  require ledger.waste == 0
+
   Lab { ledger, gas, airlock: Airlock(), keeper: Keeper(), engine: Engine() }
 }
 

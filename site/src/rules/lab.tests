@@ -1,5 +1,4 @@
 import ./memory { Slot }
-import ./staging { rooms_at }
 
 const by_hand = Controls { operator: :student(none) }
 
@@ -304,10 +303,4 @@ test "whatever the student does, no molecule gets across without stopping in the
       }
     }
   }
-}
-
-// A run that's staged as `staging.rooms_at` says.
-pub fn lab_with_rooms(left: Size?, right: Size?) -> Lab {
-  (gas, ledger) = rooms_at(left, right)
-  Lab { ..Lab(1), gas, ledger }
 }

@@ -1,5 +1,6 @@
 // Helpers that set up rooms which a run would take a long time to reach.
 import ./gas { Gas }
+import ./lab { Lab }
 import ./ledger { Ledger }
 import ./vessel { Place }
 
@@ -16,4 +17,10 @@ pub fn rooms_at(left: Size?, right: Size?) -> (Gas, Ledger) {
   }
 
   (Gas.of(molecules), ledger)
+}
+
+// A lab that's ready to run, with rooms as `rooms_at` makes them.
+pub fn lab_with_rooms(left: Size?, right: Size?) -> Lab {
+  (gas, ledger) = rooms_at(left, right)
+  Lab.of(gas, ledger)
 }
