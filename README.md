@@ -272,7 +272,7 @@ only about ticks that don't.
 It's all in site/src.
 
 - rules/ has the world, with no drawing. Start with ledger.stet, and then lab.stet and run.stet.
-  laws.stet, heat.stet and replay.stet only serve the claims, and are never run.
+  laws.stet, heat.stet and repeatability.stet only serve the claims, and are never run.
 - picture/ draws it. scene.stet puts the parts together, and each is built from the one shape in
   forms.stet.
 - The rest is the page. session.stet plays the runs on show, trial_runner.stet plays trials in a worker,

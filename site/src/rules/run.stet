@@ -1,7 +1,7 @@
 // A lab, with the record of how it was set up and whether the student has had a hand in it since.
 import json { Json }
 import ./lab { Controls, Lab, ticks_per_second }
-import ./replay { follows_setup, ticked }
+import ./repeatability { follows_setup, ticked }
 import ./setup { Settings, Setup }
 
 // She has this many of a run's own seconds to choose its speeds and its throttle.
