@@ -57,7 +57,7 @@ test "after a run is played again, the chart is of the new run, and no trail cro
   }
 
   run.tick(fussy)
-  scene.jump(run.lab, run.replayed else panic("the run wasn't played again"))
+  scene.jump(run.lab, run.replayed_seconds else panic("the run wasn't played again"))
   scene.follow(run.lab, fussy)
 
   var twin = Lab(7), twin_scene = Scene(twin)
@@ -66,7 +66,7 @@ test "after a run is played again, the chart is of the new run, and no trail cro
   expect scene.trails == Trails(twin.gas)
 
   run.tick(fussy)
-  expect run.replayed is none
+  expect run.replayed_seconds is none
 }
 
 test "once a run is played again, the sparks and the flask show nothing of the run that it replaced" {
@@ -81,7 +81,7 @@ test "once a run is played again, the sparks and the flask show nothing of the r
   }
 
   run.tick(changed)
-  each_second = run.replayed else panic("the run wasn't played again")
+  each_second = run.replayed_seconds else panic("the run wasn't played again")
   var scenes = [scene, Scene(run.lab)]
   for edit shown in scenes {
     shown.jump(run.lab, each_second)

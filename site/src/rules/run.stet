@@ -2,13 +2,22 @@
 import json { Json }
 import ./lab { Controls, Lab, ticks_per_second }
 import ./repeatability { follows_setup, ticked }
-import ./setup { Settings, Setup }
+import ./replay { Replay }
+import ./setup { Setup }
 
 // She has this many of a run's own seconds to choose its speeds and its throttle.
 pub const setup_seconds = 10
 
 pub data Marks { by_hand: Bool = false, lure: Bool = false, adjusted: Bool = false }
 pub Marks is Json
+
+// Adds a mark for each way that a tick's controls differ from those that play the setup alone.
+fn Marks.add(edit self, controls: Controls, setup: Setup) {
+  alone = setup.settings.controls()
+  if controls.operator != alone.operator { @by_hand = true }
+  if controls.lure != alone.lure { @lure = true }
+  if controls.policy != alone.policy or controls.throttle != alone.throttle { @adjusted = true }
+}
 
 pub table Ending   | label: Str {
   rang_the_bell    | "Rang the bell"
@@ -23,13 +32,12 @@ pub Ending is Json
 pub data Figures { ending: Ending, seconds: Int, measured: Int, waste: Int }
 pub Figures is Json
 
-// If the latest tick played the run again, `replayed` has the lab at each whole second of that,
-// from 0.
+// If the latest tick played the run again, `replayed_seconds` is that replay's `each_second`.
 pub type Run {
   pub readonly lab: Lab,
   pub readonly setup: Setup,
   pub readonly marks: Marks,
-  pub readonly replayed: List<Lab>? = none,
+  pub readonly replayed_seconds: List<Lab>? = none,
 }
   claim @lab.ledger.empty_flask_kelvin == @setup.settings.flask_kelvin
   claim @lab.ticks >= 0
@@ -73,51 +81,21 @@ pub fn Run.tick(edit self, controls: Controls) {
   claim @marks.lure == (old @marks.lure or (is_on and controls.lure is not none))
   claim @marks.adjusted == (old @marks.adjusted or (is_on and is_adjusted))
 
-  settings = Settings.of(@setup.settings.flask_kelvin, controls)
-  is_revised = settings != @setup.settings and @is_setup_open()
-  if is_revised { @setup.settings = settings }
-  if @lab.outcome() is none {
-    if controls.operator != :keeper { @marks.by_hand = true }
-    if controls.lure is not none { @marks.lure = true }
-    if settings != @setup.settings or not controls.policy.clears_when_full {
-      @marks.adjusted = true
-    }
-  }
+  earlier_setup = @setup
+  if @is_setup_open() { @setup = @setup.revised(controls) }
+  if @lab.outcome() is none { @marks.add(controls, @setup) }
 
-  // The ticks so far had other settings, and without this, Repeat could end another way. A marked
+  // The ticks so far had another setup, and without this, Repeat could end another way. A marked
   // run promises no such thing, and playing it again would undo what she did.
-  @replayed = none
-  if is_revised and @marks == Marks {} {
-    (lab, each_second) = replay(@setup, @lab.ticks)
-    (@lab, @replayed) = (lab, each_second)
+  @replayed_seconds = none
+  if @setup != earlier_setup and @marks == Marks {} {
+    Replay { lab, each_second } = Replay.of(@setup, @lab.ticks)
+    (@lab, @replayed_seconds) = (lab, each_second)
   }
 
   prove if @marks == Marks {} { follows_setup(@lab, @setup) }
   prove if @marks == Marks {} and @lab.outcome() is none { controls == @setup.settings.controls() }
   @lab.tick(controls)
-}
-
-// The lab that a setup has after this many ticks with nobody's hand in it, and the one that it
-// had at each whole second.
-fn replay(setup: Setup, ticks: Int) -> (Lab, List<Lab>) {
-  proved require ticks >= 0
-  spec replayed = result.0
-  claim follows_setup(replayed, setup)
-  claim replayed.ledger.empty_flask_kelvin == setup.settings.flask_kelvin
-  claim 0 <= replayed.ticks <= ticks and (replayed.ticks == ticks or replayed.outcome() is not none)
-  claim if replayed.ticks == 0 { replayed.keeper.memory.slots.is_empty() }
-
-  var lab = Lab(setup.gas, flask_kelvin: setup.settings.flask_kelvin)
-  var each_second: List<Lab> = [lab]
-  controls = setup.settings.controls()
-  while lab.ticks < ticks and lab.outcome() is none {
-    invariant follows_setup(lab, setup)
-
-    lab.tick(controls)
-    if lab.ticks % ticks_per_second == 0 { each_second.push(lab) }
-  }
-
-  (lab, each_second)
 }
 
 spec fn has_settings(controls: Controls, setup: Setup) -> Bool {

@@ -1,7 +1,7 @@
 import ./gas { Vector }
 import ./keeper { Policy }
 import ./ledger { FlaskKelvin }
-import ./setup { GasNumber, usual_settings }
+import ./setup { GasNumber, Settings, usual_settings }
 
 const usual = Controls {}
 const first = Setup { gas: 7, settings: usual_settings }

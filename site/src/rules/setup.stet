@@ -41,6 +41,11 @@ pub fn Settings.of(flask_kelvin: FlaskKelvin, controls: Controls) -> Settings {
   }
 }
 
+// The same gas and flask, with the speeds and the throttle of these controls.
+pub fn Setup.revised(self, controls: Controls) -> Setup {
+  Setup { gas: @gas, settings: Settings.of(@settings.flask_kelvin, controls) }
+}
+
 // The controls that play these settings and leave no mark.
 pub fn Settings.controls(self) -> Controls {
   Controls {
