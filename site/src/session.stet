@@ -38,8 +38,7 @@ pub fn advance(seconds: F64) {
 
 fn tick() {
   @run.tick(desk.controls)
-  if @run.replayed_seconds is some(each_second) { @picture.jump(@run.lab, each_second) }
-  @picture.follow(@run.lab, desk.controls)
+  @picture.follow(@run, desk.controls)
   if @run.lab.outcome() is none { return }
 
   @ticks_since_end += 1

@@ -37,13 +37,15 @@ pub fn Pose.of(lab: Lab, operator: Operator) -> Pose {
     strokes: share(lab.engine.crank, notches_per_stroke),
     lift: share(lab.ledger.weight, full_lift),
     ringing: level(lab.outcome() == Outcome.rang_the_bell),
-    waste: share(lab.ledger.waste, full_flask),
+    waste: flask_level(lab),
     gaze: gaze_of(lab),
     wakefulness: level(operator == :keeper),
     worry: share(lab.keeper.memory.slots.size, memory.capacity).powi(4),
     forgetting: level(lab.keeper.is_clearing() and lab.outcome() is none),
   }
 }
+
+pub fn flask_level(lab: Lab) -> F32 { share(lab.ledger.waste, full_flask) }
 
 // An empty room is drawn as the rooms are at the start, with neither glow nor frost.
 fn kelvin_drawn(lab: Lab, room: Side) -> F32 { F32(lab.kelvin(room) else starting_kelvin) }

@@ -1,4 +1,4 @@
-// The whole picture. A Scene watches the lab and keeps what the animation needs, but never changes
+// The whole picture. A Scene watches the run and keeps what the animation needs, but never changes
 // it.
 import browser
 import graphics as g
@@ -6,6 +6,7 @@ import shading { Rgb, Vec2, black, tanh, transparent }
 import ../rules/airlock { Side }
 import ../rules/engine { Stroke }
 import ../rules/lab { Controls, Lab, ticks_per_second }
+import ../rules/run { Run }
 import ./backdrop { Backdrop }
 import ./colors
 import ./drawing { Drawing }
@@ -16,7 +17,7 @@ import ./imp
 import ./layout
 import ./molecules { Trails }
 import ./piston
-import ./pose { Pose }
+import ./pose { Pose, flask_level }
 import ./recorder { Figure, Recorder }
 import ./rooms
 import ./slots
@@ -53,18 +54,11 @@ pub fn Scene.restarted(self, lab: Lab) -> Scene {
   Scene { ..Scene(lab), earlier_pose: pose, pose }
 }
 
-// Call this before `follow` if the run has been played again, with its lab at each whole second.
-pub fn Scene.jump(edit self, lab: Lab, each_second: [Lab]) {
-  @trails = Trails(lab.gas)
-  @sparks = Sparks()
-  @pose.waste = Pose.of(lab, :keeper).waste
-  @cleared = lab.keeper.memory.cleared
-  @recorder = Recorder(each_second[0])
-  for earlier in each_second[1..] { @recorder.add(earlier) }
-}
+// Call this after each of the run's ticks.
+pub fn Scene.follow(edit self, run: Run, controls: Controls) {
+  lab = run.lab
+  if run.replayed_seconds is some(each_second) { @jump(lab, each_second) }
 
-// Call this after each of the lab's ticks.
-pub fn Scene.follow(edit self, lab: Lab, controls: Controls) {
   @ticks += 1
   @trails.follow(lab.gas)
   (@earlier_pose, @pose) = (@pose, @pose.following(Pose.of(lab, controls.operator)))
@@ -78,6 +72,22 @@ pub fn Scene.follow(edit self, lab: Lab, controls: Controls) {
   }
 
   @cleared = lab.keeper.memory.cleared
+}
+
+// Once a run has been played again, this drops whatever would show events that now never happened.
+// The histograms and the rest of the pose only show how things stand, so they can ease to the new
+// lab as they do in any tick. `ticks` stays because the run's clock does.
+fn Scene.jump(edit self, lab: Lab, each_second: [Lab]) {
+  // Trails would streak from the old places to the new ones.
+  @trails = Trails(lab.gas)
+
+  // The old run's strokes and clearings leave no sparks or waste, and the replay's send no sparks.
+  @sparks = Sparks()
+  @pose.waste = flask_level(lab)
+  @cleared = lab.keeper.memory.cleared
+
+  @recorder = Recorder(each_second[0])
+  for earlier in each_second[1..] { @recorder.add(earlier) }
 }
 
 // Heat goes into the cylinder, and comes out as work and as cooler heat.

@@ -1,12 +1,13 @@
 import ../rules/keeper { Policy }
-import ../rules/run { Run }
-import ../rules/setup { Settings, Setup, usual_settings }
+import ../rules/setup { GasNumber, Settings, Setup, usual_settings }
 
 fn holding(door: Side?) -> Controls { Controls { operator: :student(door) } }
 
-fn play(edit scene: Scene, edit lab: Lab, controls: Controls) {
-  lab.tick(controls)
-  scene.follow(lab, controls)
+fn usual_run(gas: GasNumber) -> Run { Run(Setup { gas, settings: usual_settings }) }
+
+fn play(edit scene: Scene, edit run: Run, controls: Controls) {
+  run.tick(controls)
+  scene.follow(run, controls)
 }
 
 fn doors_shown_open(scene: Scene, progress: F32) -> Int {
@@ -15,12 +16,12 @@ fn doors_shown_open(scene: Scene, progress: F32) -> Int {
 }
 
 test "the last run's door isn't still shown open as the next run's other door lifts" {
-  var lab = Lab(1), scene = Scene(lab)
-  for _ in 0..4 { play(edit scene, edit lab, holding(Side.left)) }
+  var run = usual_run(1), scene = Scene(run.lab)
+  for _ in 0..4 { play(edit scene, edit run, holding(Side.left)) }
 
-  lab = Lab(2)
-  scene = scene.restarted(lab)
-  play(edit scene, edit lab, holding(Side.right))
+  run = usual_run(2)
+  scene = scene.restarted(run.lab)
+  play(edit scene, edit run, holding(Side.right))
   expect doors_shown_open(scene, 0.5) == 1
 }
 
@@ -30,18 +31,18 @@ test "whatever she does, no frame shows both doors open, and each tick ends with
   moves: [Move; 6],
 ) {
   set_time_limit(120s)
-  var lab = Lab(1), scene = Scene(lab)
+  var run = usual_run(1), scene = Scene(run.lab)
   for move in moves {
     if move.starts_anew {
-      lab = Lab(1)
-      scene = scene.restarted(lab)
+      run = usual_run(1)
+      scene = scene.restarted(run.lab)
     }
 
     for _ in 0..move.ticks {
-      play(edit scene, edit lab, holding(move.held))
+      play(edit scene, edit run, holding(move.held))
       for quarter in 0..=4 { expect doors_shown_open(scene, F32(quarter) / 4) <= 1 }
       for door in Side.all {
-        expect scene.pose.door(door) * 4 == F32(lab.airlock.opening(door))
+        expect scene.pose.door(door) * 4 == F32(run.lab.airlock.opening(door))
       }
     }
   }
@@ -50,20 +51,16 @@ test "whatever she does, no frame shows both doors open, and each tick ends with
 test "after a run is played again, the chart is of the new run, and no trail crosses the jump" {
   (usual, fussy) = (Controls {}, Controls { policy: Policy { slow_below: 100, fast_above: 900 } })
   ticks = each(0, 539, 540, 541)
-  var run = Run(Setup { gas: 7, settings: usual_settings }), scene = Scene(run.lab)
-  for _ in 0..ticks {
-    run.tick(usual)
-    scene.follow(run.lab, usual)
-  }
+  var run = usual_run(7), scene = Scene(run.lab)
+  for _ in 0..ticks { play(edit scene, edit run, usual) }
+  play(edit scene, edit run, fussy)
+  expect run.replayed_seconds is not none
 
-  run.tick(fussy)
-  scene.jump(run.lab, run.replayed_seconds else panic("the run wasn't played again"))
-  scene.follow(run.lab, fussy)
-
-  var twin = Lab(7), twin_scene = Scene(twin)
+  // The twin is fussy from the start, and so is never played again.
+  var twin = Run(Setup { gas: 7, settings: Settings.of(2, fussy) }), twin_scene = Scene(twin.lab)
   for _ in 0..=ticks { play(edit twin_scene, edit twin, fussy) }
   expect scene.recorder == twin_scene.recorder and scene.cleared == twin_scene.cleared
-  expect scene.trails == Trails(twin.gas)
+  expect scene.trails == Trails(twin.lab.gas)
 
   run.tick(fussy)
   expect run.replayed_seconds is none
@@ -75,18 +72,12 @@ test "once a run is played again, the sparks and the flask show nothing of the r
   (usual, changed) = (Controls {}, Controls { policy: Policy { slow_below: 300 }, throttle: 100 })
   var run = Run(Setup { gas: 7, settings: Settings { ..usual_settings, flask_kelvin } })
   var scene = Scene(run.lab)
-  for _ in 0..ticks {
-    run.tick(usual)
-    scene.follow(run.lab, usual)
-  }
+  for _ in 0..ticks { play(edit scene, edit run, usual) }
 
   run.tick(changed)
-  each_second = run.replayed_seconds else panic("the run wasn't played again")
+  expect run.replayed_seconds is not none
   var scenes = [scene, Scene(run.lab)]
-  for edit shown in scenes {
-    shown.jump(run.lab, each_second)
-    shown.follow(run.lab, changed)
-  }
+  for edit shown in scenes { shown.follow(run, changed) }
 
   [watched, fresh] = scenes
   expect watched.sparks == fresh.sparks
