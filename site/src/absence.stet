@@ -15,8 +15,7 @@ pub fn watch_for_her() {
   window.on_keydown(event => if not event.repeat { @runs_ended = 0 }, capture: true)
 }
 
-// Counts a run that has just come to its end, and says whether to log it.
-pub fn admit_run() -> Bool {
-  @runs_ended += 1
-  @runs_ended <= most_runs_logged
-}
+pub fn count_run() { @runs_ended += 1 }
+
+// Whether the run that was counted last may be logged.
+pub fn allows_logging() -> Bool { @runs_ended <= most_runs_logged }

@@ -20,8 +20,13 @@ with PressClock = EventStamps {}
 // The logbook is only erased once she has confirmed it.
 claim before archive.erase() { dialog.confirm returned true }
 
-// A run that has ended is only logged if it was admitted. Any other is one that she has given up.
-claim before archive.add_run(run) { run.lab.outcome() is none or absence.admit_run returned true }
+// A run that has ended is only logged if the count allows it. Any other is one that she gave up.
+claim before archive.add_run(run) {
+  run.lab.outcome() is none or absence.allows_logging returned true
+}
+
+// That count has taken in the run.
+claim before absence.allows_logging() { absence.count_run called }
 
 view Page() {
   var shows_logbook = false

@@ -9,10 +9,6 @@ import ./rules/records { Entry, TrialEntry }
 import ./rules/run { Figures, Marks }
 import ./rules/setup { Settings, Setup }
 
-pub fn summary(figures: Figures) -> Text {
-  "{figures.ending.label} in {figures.seconds} seconds, with {figures.waste.with_commas()} wasted."
-}
-
 table Part | label: Str {
   runs     | "Runs"
   trials   | "Trials"

@@ -5,11 +5,10 @@ import widgets/toasts
 import ./absence
 import ./archive
 import ./desk
-import ./logbook
 import ./next_run
 import ./picture/scene { Scene }
 import ./rules/lab { ticks_per_second }
-import ./rules/run { Run }
+import ./rules/run { Figures, Run }
 import ./rules/setup { Setup, first_gas, usual_settings }
 
 // A hidden tab gets no frames, so the time between two of them has to be limited.
@@ -42,15 +41,25 @@ fn tick() {
   if @run.lab.outcome() is none { return }
 
   @ticks_since_end += 1
-  if @ticks_since_end == 1 { log_and_announce() }
+  if @ticks_since_end == 1 { wind_up() }
   if @ticks_since_end == interval_ticks { start_anew() }
 }
 
-fn log_and_announce() {
-  var announcement = logbook.summary(@run.figures())
-  if absence.admit_run() { archive.add_run(@run) } else { announcement.add(" It was not logged.") }
+// Each run comes here once, as it ends or as she gives it up. One that she gives up shows that
+// she's there, and is no news to her, so it's neither counted nor announced.
+fn wind_up() {
+  is_given_up = @run.lab.outcome() is none
+  if not is_given_up { absence.count_run() }
 
-  toasts.show(announcement, duration: 8s)
+  is_logged = is_given_up or absence.allows_logging()
+  if is_logged { archive.add_run(@run) }
+  if not is_given_up { announce(@run.figures(), is_logged) }
+}
+
+fn announce(figures: Figures, is_logged: Bool) {
+  Figures { ending, seconds, waste, .. } = figures
+  summary = "{ending.label} in {seconds} seconds, with {waste.with_commas()} wasted."
+  toasts.show(if is_logged { summary } else { "{summary} It was not logged." }, duration: 8s)
 }
 
 pub fn start_anew() {
@@ -63,7 +72,7 @@ pub fn repeat(setup: Setup) {
 }
 
 fn start(setup: Setup) {
-  if @run.lab.outcome() is none { archive.add_run(@run) }
+  if @run.lab.outcome() is none { wind_up() }
   @run = Run(setup)
   next_run.follow(setup)
   @ticks_since_end = 0
