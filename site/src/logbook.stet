@@ -1,13 +1,13 @@
 // The record of the runs and the trials that have ended.
 import fields { Fields }
-import extra/data_table { column }
 import widgets/dialog { Dialog }
 import widgets/tabs { Panel, Tabs }
 import ./archive { StorageNotice }
-import ./record_table { Numbered, RecordTable, settings_columns }
+import ./record_table { Column, Numbered, RecordTable }
 import ./rules/records { Entry, TrialEntry }
 import ./rules/run { Figures, Marks }
 import ./rules/setup { Settings, Setup }
+import ./rules/trial { Trial }
 
 table Part | label: Str {
   runs     | "Runs"
@@ -54,22 +54,41 @@ action ask_to_erase() {
   if is_sure { archive.erase() }
 }
 
-// ## Runs
+// ## Columns that the tables share
 
-data RunRow {
-  number: Int,
-  setup: Setup,
-  marks: Text,
-  result: Text,
-  seconds: Int,
-  measured: Int,
-  waste: Int,
+// These are for a row's field that holds Settings.
+fn settings_columns(field: Str) -> List<Column> {
+  [
+    Column("{field}.flask_kelvin", "Flask", unit: " K"),
+    Column("{field}.slow_below", "Slow"),
+    Column("{field}.fast_above", "Fast"),
+    Column("{field}.throttle", "Throttle", unit: "%"),
+  ]
 }
 
+// A run's figures, with its result in the words that it's sorted by.
+data ShownFigures { result: Text, seconds: Int, measured: Int, waste: Int }
+ShownFigures is Fields
+
+fn ShownFigures.of(figures: Figures) -> ShownFigures {
+  Figures { ending, seconds, measured, waste } = figures
+  ShownFigures { result: ending.label, seconds, measured, waste }
+}
+
+const figures_columns: List<Column> = [
+  Column("figures.result", "Result"),
+  Column("figures.seconds", "Seconds"),
+  Column("figures.measured", "Measured"),
+  Column("figures.waste", "Waste"),
+]
+
+// ## Runs
+
+data RunRow { number: Int, setup: Setup, marks: Text, figures: ShownFigures }
 RunRow is Fields
 
 RunRow is Numbered {
-  fn entry_number(self) -> Int { @number }
+  fn row_number(self) -> Int { @number }
 }
 
 fn RunRow.of(entry: Entry) -> RunRow {
@@ -77,10 +96,7 @@ fn RunRow.of(entry: Entry) -> RunRow {
     number: entry.number,
     setup: entry.setup,
     marks: describe(entry.marks),
-    result: entry.figures.ending.label,
-    seconds: entry.figures.seconds,
-    measured: entry.figures.measured,
-    waste: entry.figures.waste,
+    figures: ShownFigures.of(entry.figures),
   }
 }
 
@@ -92,29 +108,16 @@ fn describe(marks: Marks) -> Text {
   if names.is_empty() { "None" } else { names.join(", ") }
 }
 
-// A trial's runs all have its settings and no marks, so those are left out.
-view Runs(entries: List<Entry>, is_trial: Bool = false, on.repeat: Setup) {
-  live setup_columns = if is_trial {
-    [column("number", "Gas")]
-  } else {
-    [column("number", "Run"), column("setup.gas", "Gas")]
-      + settings_columns("setup.settings")
-      + [column("marks", "Marks")]
-  }
+const run_columns = [Column("number", "Run"), Column("setup.gas", "Gas")]
+  + settings_columns("setup.settings")
+  + [Column("marks", "Marks")]
+  + figures_columns
 
-  live columns = @setup_columns + [
-    column("result", "Result"),
-    column("seconds", "Seconds"),
-    column("measured", "Measured"),
-    column("waste", "Waste"),
-  ]
-
+view Runs(entries: List<Entry>, on.repeat: Setup) {
   <RecordTable
     rows={entries.map(RunRow.of)}
-    columns={@columns}
-    noun={if is_trial { "Gas" } else { "Run" }}
+    columns={run_columns}
     verb="Repeat"
-    opens_at_end={not is_trial}
     on.choose={on.repeat(value.setup)}
   />
 }
@@ -135,7 +138,7 @@ data TrialRow {
 TrialRow is Fields
 
 TrialRow is Numbered {
-  fn entry_number(self) -> Int { @number }
+  fn row_number(self) -> Int { @number }
 }
 
 fn TrialRow.of(entry: TrialEntry) -> TrialRow {
@@ -151,22 +154,22 @@ fn TrialRow.of(entry: TrialEntry) -> TrialRow {
   }
 }
 
+// A trial in which no run rang has no medians.
+const trial_columns = [Column("number", "Trial")] + settings_columns("settings") + [
+  Column("rang", "Rang"),
+  Column("filled", "Flask full"),
+  Column("bankrupt", "Bankrupt"),
+  Column("out_of_time", "Out of time"),
+  Column("seconds", "Median seconds", if_none: "None"),
+  Column("waste", "Median waste", if_none: "None"),
+]
+
 view Trials(entries: List<TrialEntry>, on.repeat: Setup) {
   var opened: TrialEntry? = none
 
-  live columns = [column("number", "Trial")] + settings_columns("settings") + [
-    column("rang", "Rang"),
-    column("filled", "Flask full"),
-    column("bankrupt", "Bankrupt"),
-    column("out_of_time", "Out of time"),
-    column("seconds", "Median seconds"),
-    column("waste", "Median waste"),
-  ]
-
   <RecordTable
     rows={entries.map(TrialRow.of)}
-    columns={@columns}
-    noun="Trial"
+    columns={trial_columns}
     verb="Open"
     on.choose={@opened = entries.first_where(entry => entry.number == value.number)}
   />
@@ -174,6 +177,25 @@ view Trials(entries: List<TrialEntry>, on.repeat: Setup) {
     <OpenTrial entry={entry} on.close={@opened = none} on.repeat={on.repeat(value)}/>
   }
 }
+
+// ## A trial's runs
+
+data GasRow { setup: Setup, figures: ShownFigures }
+GasRow is Fields
+
+GasRow is Numbered {
+  fn row_number(self) -> Int { @setup.gas }
+}
+
+fn gas_rows(trial: Trial) -> List<GasRow> {
+  List.filled_by(trial.runs.size, index => GasRow {
+    setup: Setup { gas: index + 1, settings: trial.settings },
+    figures: ShownFigures.of(trial.runs[index]),
+  })
+}
+
+// They all have the trial's settings and no marks, so those are left out.
+const gas_columns = [Column("setup.gas", "Gas")] + figures_columns
 
 view OpenTrial(entry: TrialEntry, on.close, on.repeat: Setup) {
   live settings = entry.trial.settings
@@ -184,7 +206,13 @@ view OpenTrial(entry: TrialEntry, on.close, on.repeat: Setup) {
       "Flask at {@settings.flask_kelvin} K, speeds of {@settings.slow_below} and "
       "{@settings.fast_above}, and throttle {@settings.throttle}%."
     </p>
-    <Runs entries={entry.runs()} is_trial on.repeat={on.repeat(value)}/>
+    <RecordTable
+      rows={gas_rows(entry.trial)}
+      columns={gas_columns}
+      verb="Repeat"
+      opens_at_end={false}
+      on.choose={on.repeat(value.setup)}
+    />
     <footer><button on.click={on.close()}>"Back"</button></footer>
   </Dialog>
 }

@@ -1,16 +1,27 @@
 // The logbook's table, whose rows each have a number and one button.
 import browser
 import fields { Fields }
-import extra/data_table { Column, Query, Table, actions_column, column }
+import extra/data_table { Query, Table, actions_column }
 import ./rules/records { most_runs }
 
-pub trait Numbered { entry_number(self) -> Int uses nothing }
+pub trait Numbered { row_number(self) -> Int uses nothing }
 
-// `noun` says what a row is, and `verb` what its button does. The latest rows are at the end.
+// A column shows a row's `field` and then its `unit`, or `if_none` where the field has no value.
+pub data Column { field: Text, label: Text, unit: Text = "", if_none: Text = "" }
+
+pub fn Column.new(field: Str, label: Str, unit: Str = "", if_none: Str = "") -> Column {
+  Column { field, label, unit, if_none }
+}
+
+fn Column.show(self, value: Str) -> Text {
+  if value.is_empty() { @if_none } else { "{value}{@unit}" }
+}
+
+// The first column has the row's number, and its label says what a row is. `verb` says what a row's
+// button does. A table whose latest rows are at its end should open there.
 pub view RecordTable<Row: Numbered + Fields + Owned + Copy>(
   rows: List<Row>,
   columns: List<Column>,
-  noun: Str,
   verb: Str,
   opens_at_end: Bool = true,
   on.choose: Row,
@@ -18,11 +29,13 @@ pub view RecordTable<Row: Numbered + Fields + Owned + Copy>(
   // One page holds all that the logbook keeps.
   var query = Query { page_size: most_runs }
 
-  live name = noun.lower_ascii()
-  live all_columns = columns + [actions_column(verb, width: 90)]
+  live noun = columns[0].label
+  live name = @noun.lower_ascii()
+  live all_columns = columns.map(column => data_table.column(column.field, column.label))
+    + [actions_column(verb, width: 90)]
   live table = data_table.table(
     rows,
-    row => "{row.entry_number()}",
+    row => "{row.row_number()}",
     @all_columns,
     @query,
     on.query: @query = value,
@@ -36,37 +49,21 @@ pub view RecordTable<Row: Numbered + Fields + Owned + Copy>(
     on.mount={if opens_at_end { element.scroll_top = F64(element.scroll_height) }}
   >
     view cell(row, field) {
-      match field {
-        "number" => {
-          <span class="narrow-only">"{noun} "</span> "{row.entry_number()}"
+      match columns.find_where(column => column.field == field) {
+        some(0) => {
+          <span class="narrow-only">"{@noun} "</span> "{row.row_number()}"
         }
-        "actions" => {
+        some(at) => "{columns[at].show(@table.cell_text(row, field))}"
+        none => {
           <button
             class="small"
-            aria-label="{verb} {@name} {row.entry_number()}"
+            aria-label="{verb} {@name} {row.row_number()}"
             on.click={on.choose(row)}
           >
             {verb}
           </button>
         }
-        else => "{with_unit(@table.cell_text(row, field), field)}"
       }
     }
   </Table>
-}
-
-// The columns for a row's field that holds Settings.
-pub fn settings_columns(field: Str) -> List<Column> {
-  [
-    column("{field}.flask_kelvin", "Flask"),
-    column("{field}.slow_below", "Slow"),
-    column("{field}.fast_above", "Fast"),
-    column("{field}.throttle", "Throttle"),
-  ]
-}
-
-fn with_unit(text: Str, field: Str) -> Text {
-  if text.is_empty() { return "None" }
-  if field.ends_with("flask_kelvin") { return "{text} K" }
-  if field.ends_with("throttle") { "{text}%" } else { text }
 }

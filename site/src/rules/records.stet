@@ -52,11 +52,3 @@ pub fn Records.add_trial(edit self, trial: Trial) {
   @trials.push(TrialEntry { number: (@trials.last()?.number else 0) + 1, trial })
   if @trials.size > most_trials { _ = @trials.remove(0) }
 }
-
-// A trial's runs, each numbered by its gas.
-pub fn TrialEntry.runs(self) -> List<Entry> {
-  List.filled_by(@trial.runs.size, index => {
-    setup = Setup { gas: index + 1, settings: @trial.settings }
-    Entry { number: setup.gas, setup, marks: Marks {}, figures: @trial.runs[index] }
-  })
-}
