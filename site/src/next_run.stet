@@ -1,7 +1,7 @@
 // The gas and the flask that the next run will have.
 import ./desk
-import ./rules/ledger { FlaskKelvin, usual_flask_kelvin }
-import ./rules/setup { GasNumber, Settings, Setup, first_gas, gas_after, read_whole_number }
+import ./rules/ledger { FlaskKelvin, coldest_flask, usual_flask_kelvin, warmest_flask }
+import ./rules/setup { GasNumber, Settings, Setup, first_gas, gas_after, highest_gas, lowest_gas }
 
 pub var gas = gas_after(first_gas)
 var flask_kelvin: FlaskKelvin = usual_flask_kelvin
@@ -16,21 +16,31 @@ pub fn follow(started: Setup) {
   @flask_kelvin = started.settings.flask_kelvin
 }
 
-fn choose_gas(typed: Str) {
-  if read_whole_number(typed) is some(number) and GasNumber.of(number) is some(chosen) {
-    @gas = chosen
+table Choice | low: Int      | high: Int     | rule: Str {
+  gas        | lowest_gas    | highest_gas   | "gases are whole numbers"
+  flask      | coldest_flask | warmest_flask | "flasks start at whole kelvins"
+}
+
+fn choose_or_refuse(choice: Choice, typed: Str) {
+  if read_whole_number(typed) is some(number) and choice.low <= number <= choice.high {
+    match choice {
+      :gas => @gas = number
+      :flask => @flask_kelvin = number
+    }
   } else {
-    refuse("gases are whole numbers, 1 to 9,999")
+    refuse("{choice.rule}, {choice.low.with_commas()} to {choice.high.with_commas()}")
   }
 }
 
-fn choose_flask(typed: Str) {
-  if read_whole_number(typed) is some(number) and FlaskKelvin.of(number) is some(chosen) {
-    @flask_kelvin = chosen
-  } else {
-    refuse("flasks start at whole kelvins, 2 to 300")
-  }
+// A comma may only set off the thousands, since "7,5" could mean seven and a half.
+fn read_whole_number(typed: Str) -> Int? {
+  text = typed.trim()
+  number = try text.replace(",", "").to_int()
+  if text.has(',') and text != number.with_commas() { none } else { number }
 }
+
+expect ["7", " 9999 ", "9,999"].filter_map(read_whole_number) == [7, 9_999, 9_999]
+expect ["", "7.5", "7,5", "1e3", "7 K", "99999999999999999999"].filter_map(read_whole_number) == []
 
 action refuse(reason: Text) {
   restart if running
@@ -49,13 +59,13 @@ pub view NextRun() {
       label="Next gas"
       chosen={@gas}
       typed={edit @typed_gas}
-      on.enter={choose_gas(value)}
+      on.enter={choose_or_refuse(:gas, value)}
     />
     <NumberField
       label="Next flask (K)"
       chosen={@flask_kelvin}
       typed={edit @typed_flask}
-      on.enter={choose_flask(value)}
+      on.enter={choose_or_refuse(:flask, value)}
     />
     <p class="note">
       if @typed_gas is not none or @typed_flask is not none { "Press Enter to choose it." }

@@ -16,7 +16,9 @@ pub const starting_lift = 280
 pub const full_lift = 3_000
 
 // Waste heat goes into a flask that usually starts very cold, and warms as it fills.
-pub type FlaskKelvin = Int where 2 <= it <= 300
+pub const coldest_flask = 2
+pub const warmest_flask = 300
+pub type FlaskKelvin = Int where coldest_flask <= it <= warmest_flask
 pub const usual_flask_kelvin = 2
 const waste_per_kelvin = 250
 pub const full_flask = 3_000

@@ -7,8 +7,9 @@ import ./lab { Controls }
 import ./ledger { FlaskKelvin, usual_flask_kelvin }
 
 // A gas's number is the seed that scatters its molecules.
-pub const last_gas = 9_999
-pub type GasNumber = Int where 1 <= it <= last_gas
+pub const lowest_gas = 1
+pub const highest_gas = 9_999
+pub type GasNumber = Int where lowest_gas <= it <= highest_gas
 
 // Every visit opens on the same run, until the student changes something.
 pub const first_gas: GasNumber = 7
@@ -59,15 +60,5 @@ pub fn Settings.controls(self) -> Controls {
 pub fn gas_after(gas: GasNumber) -> GasNumber {
   claim result == (if gas == 9_999 { 1 } else { gas + 1 })
 
-  gas % last_gas + 1
+  if gas == highest_gas { lowest_gas } else { gas + 1 }
 }
-
-// A comma may only set off the thousands, since "7,5" could mean seven and a half.
-pub fn read_whole_number(typed: Str) -> Int? {
-  text = typed.trim()
-  number = try text.replace(",", "").to_int()
-  if text.has(',') and text != number.with_commas() { none } else { number }
-}
-
-expect ["7", " 9999 ", "9,999"].filter_map(read_whole_number) == [7, 9_999, 9_999]
-expect ["", "7.5", "7,5", "1e3", "7 K", "99999999999999999999"].filter_map(read_whole_number) == []
