@@ -229,8 +229,7 @@ fn Lab.work(edit self, controls: Controls) {
 }
 
 pub fn Lab.can_clear_memory(self) -> Bool {
-  can_pay = @ledger.weight >= @ledger.clearing_price()
-  can_pay and @outcome() is none and not @keeper.memory.slots.is_empty()
+  @ledger.can_pay_for_clearing() and @outcome() is none and not @keeper.memory.slots.is_empty()
 }
 
 // Asks for clearing, which the ticks that follow carry out.

@@ -86,6 +86,8 @@ proof fn six_digits_are_enough(kelvin: Int) {
   claim kelvin * 693_148 <= (kelvin * 693_147).ceil_div(1_000_000) * 1_000_000
 }
 
+pub fn Ledger.can_pay_for_clearing(self) -> Bool { @weight >= @clearing_price() }
+
 // Lowers the weight to pay for clearing one slot. Returns false if the weight can't afford that.
 pub fn Ledger.pay_for_clearing(edit self) -> Bool {
   spec price = old @clearing_price()
@@ -96,8 +98,8 @@ pub fn Ledger.pay_for_clearing(edit self) -> Bool {
 
   claim if not result { identical(self, old self) }
 
+  if not @can_pay_for_clearing() { return false }
   cost = @clearing_price()
-  if @weight < cost { return false }
   @weight -= cost
   @waste += cost
   true

@@ -44,7 +44,7 @@ pub fn Memory.is_full(self) -> Bool { @slots.size == capacity }
 pub fn Memory.is_jammed(self, ledger: Ledger) -> Bool {
   claim result == (@slots.size == 24 and ledger.weight < ledger.clearing_price())
 
-  @is_full() and ledger.weight < ledger.clearing_price()
+  @is_full() and not ledger.can_pay_for_clearing()
 }
 
 pub fn Memory.knows(self, molecule: MoleculeId) -> Bool {
