@@ -23,7 +23,10 @@ const middle = Vector { x: 0.0, y: 0.0 }
 const lure_step = 4_000
 
 var operator: Operator = usual.operator
-var middling = Range { low: usual.policy.slow_below, high: usual.policy.fast_above }
+
+// The keeper takes a molecule to be slow below `low`, and fast above `high`.
+var speeds = Range { low: usual.policy.slow_below, high: usual.policy.fast_above }
+
 var clears_when_full = usual.policy.clears_when_full
 var throttle: Throttle = usual.throttle
 var lure: Vector? = none
@@ -33,8 +36,8 @@ var pace_to_resume = Pace.normal
 pub live controls = Controls {
   operator: @operator,
   policy: Policy {
-    slow_below: @middling.low,
-    fast_above: @middling.high,
+    slow_below: @speeds.low,
+    fast_above: @speeds.high,
     clears_when_full: @clears_when_full,
   },
   throttle: @throttle,
@@ -43,7 +46,7 @@ pub live controls = Controls {
 
 pub fn set_controls(wanted: Controls) {
   @operator = wanted.operator
-  @middling = Range { low: wanted.policy.slow_below, high: wanted.policy.fast_above }
+  @speeds = Range { low: wanted.policy.slow_below, high: wanted.policy.fast_above }
   @clears_when_full = wanted.policy.clears_when_full
   @throttle = wanted.throttle
   @lure = wanted.lure
@@ -127,10 +130,10 @@ pub view Desk(can_clear: Bool, is_setup_open: Bool, on.clear) {
 view Orders() {
   <div class="duty">
     <p class="setting">
-      <span class="cold">"← under " <b>"{@middling.low}"</b> " m/s"</span> " "
-      <span class="hot">"over " <b>"{@middling.high}"</b> " m/s →"</span>
+      <span class="cold">"← under " <b>"{@speeds.low}"</b> " m/s"</span> " "
+      <span class="hot">"over " <b>"{@speeds.high}"</b> " m/s →"</span>
     </p>
-    <SwipeGuard setting={edit @middling}>
+    <SwipeGuard setting={edit @speeds}>
       <range_slider.Slider
         aria-label="Speeds to admit"
         low_label="Slow below"
@@ -138,7 +141,7 @@ view Orders() {
         min={100}
         max={900}
         step={10}
-        value={edit @middling}
+        value={edit @speeds}
       />
     </SwipeGuard>
   </div>
