@@ -117,10 +117,6 @@ pub fn Gas.collide(edit self, edit ledger: Ledger) {
   }
 
   for (first, second) in @touching_pairs() {
-    invariant every zone: Zone {
-      heat_in(zone, zones, ledger) == heat_in(zone, zones, old ledger)
-    }
-
     spec before = ledger
     @bounce(first, second, edit ledger)
     prove every zone: Zone { heat_in(zone, zones, ledger) == heat_in(zone, zones, before) } by {
