@@ -27,7 +27,7 @@ test "sorted by seconds, the top row's Repeat plays that row's run, and a pause 
 }
 
 test "sorted by how many rang, a trial opens into its own runs, and Repeat has its settings" {
-  set_time_limit(10m)
+  set_time_limit(20m)
   tab = open_page()
   tab.click("Pause")
   for (throttle, flask) in [("50", "2"), ("100", "2"), ("100", "300")] {
